@@ -1,0 +1,31 @@
+// The stored data, and the changes that can be made to it.
+import server/saved_state
+import server/store
+import ./parts { Part }
+import ./recipes { Recipe }
+import ./refusal { Refusal }
+import ./units { Name }
+
+// The tables are on disk, since a plant never stops making parts.
+pub type State { parts: store.Table<Name, Part, store.OnDisk> = store.Table() }
+
+pub State is store.Tables
+
+pub const database = saved_state.Database<State>.new()
+
+pub State is saved_state.Stored {
+  fn rules(_before: State, _after: State, edit _tx: saved_state.Tx) {}
+}
+
+// Returns the part with this serial number, and begins its record if it's new.
+pub fn State.open_part(edit self, serial: Name, recipe_name: Name, recipes: [Recipe]) -> Part {
+  if @parts.get(serial) is some(known) {
+    if known.recipe.name != recipe_name { fail Refusal.wrong_recipe }
+    return known
+  }
+
+  recipe = recipes.first_where(each => each.name == recipe_name) else fail Refusal.unknown_recipe
+  part = Part(recipe)
+  @parts.insert(serial, part)
+  part
+}
