@@ -1,6 +1,8 @@
-// The recipes that come with the program, for other tests to use.
+// The recipes that come with the program, and curves drawn by hand, for other tests to use.
 import json
+import ./judge { Curve }
 import ./recipes { Recipe, Recipes }
+import ./units { NewtonMeters, Torque }
 
 pub const recipes_file: [u8] = embed "../recipes.json"
 
@@ -11,3 +13,22 @@ pub fn all_recipes() -> Recipes {
 // It has the pattern 1, 3, 2, 4. A good bolt seats after 720 to 1440 degrees with a drag of at most
 // 2 Nm, is snug at 6 Nm, and ends at 23 to 27 Nm, 40 to 80 degrees after it seats.
 pub fn water_pump() -> Recipe { all_recipes()[0] }
+
+// Draws straight lines from (0, 0) through each (degree, torque).
+pub fn curve_through(corners: [(Int, Torque)]) -> Curve {
+  var curve: List<Torque> = [0]
+  for (corner, torque) in corners {
+    start = curve.size - 1
+    from = curve[start]
+    for step in 1..=corner - start {
+      curve.push(NewtonMeters.units(from.units + (torque - from).units * step / (corner - start)))
+    }
+  }
+
+  curve
+}
+
+// A water pump's bolt that runs down with 1 Nm of drag, seats, and tightens evenly.
+pub fn even_curve(seat: Int = 1000, angle: Int = 60, torque: Torque = 25) -> Curve {
+  curve_through([(1, 1), (seat, 1), (seat + angle, torque)])
+}

@@ -1,0 +1,143 @@
+// Judges a bolt from its curve and its recipe alone. It isn't told what the joint was.
+import ./recipes { Recipe }
+import ./units { Torque }
+
+// The torque at each whole degree, from where the wrench started to where it stopped.
+pub type Curve = List<Torque> where not it.is_empty()
+
+// If several faults apply, the verdict is the first of them.
+pub type Verdict =
+  | good
+  | already_tight   // It was snug almost as soon as it began to turn.
+  | not_seated      // It wasn't seated by the end of the rundown.
+  | cross_threaded  // It bound in the thread, or took load too early to have run down.
+  | stripped        // It seated, and then the torque fell away.
+  | torque_low      // It ended below the torque window.
+  | angle_low       // It reached the torque too soon after it seated.
+  | angle_high      // It reached the torque too long after it seated.
+  | torque_high     // It went above the torque window.
+
+pub data Seating {
+  at: Int,     // The degrees that the bolt turned before it seated.
+  angle: Int,  // The degrees that it turned afterwards.
+}
+
+pub data Judgement { verdict: Verdict, torque: Torque, peak: Torque, seating: Seating? }
+
+// A tight bolt only winds up the tool, which takes fewer degrees than this.
+const windup_degrees = 15
+
+pub fn judge(recipe: Recipe, curve: Curve) -> Judgement {
+  // A good bolt's figures are inside the recipe's windows, so the right torque at the wrong angle
+  // is a failure.
+  claim if result.verdict is :good { result.meets(recipe) }
+
+  // Those figures are the curve's own.
+  claim result.torque == curve[curve.size - 1]
+  claim curve.has(result.peak) and every torque in curve { torque <= result.peak }
+  claim if result.seating is some(seating) { seating.at + seating.angle == curve.size - 1 }
+
+  // Wherever the seat is found, a bolt isn't good if it was tight at the start, bound on its way
+  // down, or was under load for longer than the recipe allows.
+  claim if result.verdict is :good {
+    every degree in 0..curve.size {
+      if degree < recipe.rundown.min or degree < curve.size - 1 - recipe.angle.max {
+        curve[degree] <= recipe.max_drag
+      }
+    }
+  }
+
+  // Nor is it good if it ever lost more than a fifth of its torque once it was snug.
+  claim if result.verdict is :good {
+    every earlier in 0..curve.size {
+      every later in earlier..curve.size {
+        if curve[earlier] >= recipe.snug_torque { curve[later] * 5 >= curve[earlier] * 4 }
+      }
+    }
+  }
+
+  end = curve.size - 1
+  torque = curve[end]
+  peak = curve.max() else panic("a curve isn't empty")
+  snug_at = curve.find_where(sample => sample >= recipe.snug_torque)
+    else return Judgement { verdict: :not_seated, torque, peak, seating: none }
+  if snug_at < windup_degrees {
+    return Judgement { verdict: :already_tight, torque, peak, seating: none }
+  }
+
+  seat = find_seat(curve[..snug_at], curve[snug_at], recipe.max_drag)
+  angle = end - seat
+  verdict: Verdict = if seat > recipe.rundown.max {
+    :not_seated
+  } else if seat < recipe.rundown.min or curve[..seat].any(sample => sample > recipe.max_drag) {
+    :cross_threaded
+  } else if gives_way(curve, snug_at) {
+    :stripped
+  } else if torque < recipe.torque.min {
+    :torque_low
+  } else if angle < recipe.angle.min {
+    :angle_low
+  } else if angle > recipe.angle.max {
+    :angle_high
+  } else if peak > recipe.torque.max {
+    :torque_high
+  } else {
+    :good
+  }
+
+  Judgement { verdict, torque, peak, seating: Seating { at: seat, angle } }
+}
+
+// Whether the figures are inside all of the recipe's windows.
+pub fn Judgement.meets(self, recipe: Recipe) -> Bool {
+  seating = @seating else return false
+  recipe.rundown.min <= seating.at <= recipe.rundown.max
+    and recipe.angle.min <= seating.angle <= recipe.angle.max
+    and recipe.torque.min <= @torque <= @peak <= recipe.torque.max
+}
+
+// Returns the angle at which the bolt's head met the part. `approach` is the curve before the first
+// snug sample.
+//
+// A bolt has already seated by the time its torque stands out from the drag. So this takes the
+// slope on which the torque rose to snug, and follows it back down to the usual drag.
+fn find_seat(approach: [Torque], snug: Torque, max_drag: Torque) -> Size {
+  require snug > max_drag
+  claim result <= approach.size
+
+  last_free = approach.find_last_where(sample => sample <= max_drag) else return 0
+  usual_drag = approach[..last_free + 1].sorted()[last_free / 2]
+  above_drag = approach[last_free] - usual_drag
+  if above_drag <= 0 { return last_free }
+
+  rise = snug - approach[last_free]
+  degrees_back = above_drag.units.mul_div(approach.size - last_free, rise.units, :half_even)
+    else panic("a torque times an angle fits in an Int")
+  max(last_free - degrees_back, 0)
+}
+
+// Whether a joint that has carried `peak` has let go. Friction alone makes smaller dips.
+pub fn has_let_go(torque: Torque, peak: Torque) -> Bool { torque * 5 < peak * 4 }
+
+// Whether the joint lets go anywhere from `start` on.
+fn gives_way(curve: [Torque], start: Size) -> Bool {
+  claim if not result {
+    every earlier in start..curve.size {
+      every later in earlier..curve.size { curve[later] * 5 >= curve[earlier] * 4 }
+    }
+  }
+
+  var peak: Torque = 0
+  for degree in start..curve.size {
+    invariant every earlier in start..degree { curve[earlier] <= peak }
+    invariant every earlier in start..degree {
+      every later in earlier..degree { curve[later] * 5 >= curve[earlier] * 4 }
+    }
+
+    torque = curve[degree]
+    peak = max(peak, torque)
+    if has_let_go(torque, peak) { return true }
+  }
+
+  false
+}
