@@ -1,0 +1,88 @@
+import ./joints { Kind, Supply }
+import ./judge { Verdict }
+import ./recipes { AngleWindow, TorqueWindow }
+import ./samples { all_recipes, water_pump }
+import ./units { NewtonMeters }
+
+fn run_on(kind: Kind, recipe: Recipe, seed: Int) -> Run {
+  tighten(recipe, Supply { seed, script: [kind] }.joint(0, recipe))
+}
+
+test "each kind of joint stops the wrench in its own stage, and gets its own verdict" {
+  expected: [(Kind, Stage, Verdict)] = [
+    (:sound, :final, :good),
+    (:cross_threaded, :engage, :cross_threaded),
+    (:stripped, :final, :stripped),
+    (:already_tight, :engage, :already_tight),
+    (:hard, :final, :angle_low),
+    (:soft, :final, :angle_high),
+  ]
+  (kind, stage, verdict) = each(expected)
+  for recipe in all_recipes() {
+    for seed in 0..200 {
+      run = run_on(kind, recipe, seed)
+      expect (run.stage, judge.judge(recipe, run.curve).verdict) == (stage, verdict)
+    }
+  }
+}
+
+test "the wrench gives up on a bolt that never gets snug, or never gets to the target" {
+  recipe = water_pump()
+  long_bolt = Recipe { ..recipe, rundown: AngleWindow { min: 3000, max: 3000 } }
+  spun = tighten(recipe, Supply { seed: 1, script: [:sound] }.joint(0, long_bolt))
+  expect (spun.stage, spun.curve.size - 1) == (:rundown, 1521)
+  expect judge.judge(recipe, spun.curve).verdict == :not_seated
+
+  spongy = Recipe { ..recipe, angle: AngleWindow { min: 1200, max: 1200 } }
+  stalled = tighten(recipe, Supply { seed: 1, script: [:sound] }.joint(0, spongy))
+  expect (stalled.stage, stalled.curve.size - 1) == (:final, 1601)
+  expect judge.judge(recipe, stalled.curve).verdict is not :good
+}
+
+test "a random supply is mostly sound, has every fault, and repeats with its seed" {
+  recipe = water_pump()
+  (supply, other_supply) = (Supply { seed: 7 }, Supply { seed: 8 })
+  var counts = Map<Text, Int>()
+  for number in 0..400 {
+    curve = tighten(recipe, supply.joint(number, recipe)).curve
+    expect curve == tighten(recipe, supply.joint(number, recipe)).curve
+    if curve.size > 20 {
+      expect curve != tighten(recipe, other_supply.joint(number, recipe)).curve
+    }
+
+    counts.increment(judge.judge(recipe, curve).verdict.name)
+  }
+
+  expect counts.size == Kind.all.size
+  expect counts.get("good") is some(good) and 320 <= good <= 360
+}
+
+// In hundredths of a newton meter. Five of them add up to no more than the sensor's full scale.
+type Gap = Int where 0 <= it <= 199_999
+
+test "whatever the recipe, a cross-threaded, stripped or tight joint is never good" (
+  gaps: [Gap; 5],
+  rundown: AngleWindow,
+  angle: AngleWindow,
+  kind: Kind,
+  seed: Int,
+) {
+  max_drag = NewtonMeters.units(1 + gaps[0])
+  snug_torque = max_drag + NewtonMeters.units(1 + gaps[1])
+  least = snug_torque + NewtonMeters.units(1 + gaps[2])
+  target_torque = least + NewtonMeters.units(gaps[3])
+  torque = TorqueWindow { min: least, max: target_torque + NewtonMeters.units(gaps[4]) }
+  recipe = Recipe {
+    name: "any",
+    pattern: [1],
+    rundown,
+    max_drag,
+    snug_torque,
+    target_torque,
+    torque,
+    angle,
+  }
+
+  verdict = judge.judge(recipe, run_on(kind, recipe, seed).curve).verdict
+  if kind is :cross_threaded | :stripped | :already_tight { expect verdict is not :good }
+}
