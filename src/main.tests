@@ -1,13 +1,17 @@
 // These tests run the real main on a simulated network, disk and clock.
+import tasks
 import server/scenarios { power_loss, start, write_bytes }
 import ./samples
 
 with scenarios
 
-fn with_server(scenario: fn()) {
+// The wrench meets the kinds of joint in `script`, in turn.
+fn with_server(script: [Str], scenario: fn()) {
+  var arguments: List<Str> = ["--listen", "127.0.0.1:8090", "--seed", "1"]
+  for kind in script { arguments.extend(["--joint", kind]) }
   scenarios.run(
     main,
-    settings: ["--listen", "127.0.0.1:8090"],
+    settings: arguments,
     files: [("recipes.json", samples.recipes_file)],
     scenario,
   )
@@ -18,24 +22,75 @@ fn send(connection: Str, line: Str) -> Text {
   write_bytes(connection, "{line}\n", 10s).bytes().utf8_lossy().trim_end()
 }
 
+fn select(connection: Str, serial: Str) {
+  expect send(connection, "SELECT {serial} water-pump").starts_with("OK")
+}
+
+// Puts the tool on a bolt, and returns the reply to a command there.
+fn at_bolt(connection: Str, bolt: Int, command: Str) -> Text {
+  expect send(connection, "POSITION {bolt}").starts_with("OK")
+  send(connection, command)
+}
+
 test "a part keeps the recipe that it was begun with" {
-  with_server(() => {
+  with_server(["sound"], () => {
     expect send("a", "SELECT P1 teapot") == "ERR unknown_recipe"
-    expect send("a", "SELECT P1 water-pump") == "OK part=P1 recipe=water-pump"
+    expect send("a", "SELECT P1 water-pump") == "OK part=P1 recipe=water-pump done=0/4 next=1"
 
     power_loss()
     start([])
     expect send("b", "SELECT P1 wheel-hub") == "ERR wrong_recipe"
-    expect send("b", "SELECT P1 water-pump") == "OK part=P1 recipe=water-pump"
+    expect send("b", "SELECT P1 water-pump") == "OK part=P1 recipe=water-pump done=0/4 next=1"
   })
 }
 
 test "a line that isn't a command closes the connection, and the lines after it aren't run" {
-  with_server(() => {
+  with_server(["sound"], () => {
     line = each("HELLO", "", "SELECT P1", "SELECT P/1 oil-pan", "SELECT {"9".repeat(300)} oil-pan")
     reply = write_bytes("a", "{line}\nSELECT P1 oil-pan\n", 1s)
     expect reply.bytes() == "ERR syntax\n"
     expect reply.is_closed()
     expect send("b", "SELECT P1 water-pump").starts_with("OK")
+  })
+}
+
+test "a pull of the trigger gets a verdict and the next bolt" {
+  with_server(["sound", "hard"], () => {
+    select("a", "P1")
+    expect send("a", "POSITION 1") == "OK bolt=1 done=0/4 next=1"
+    expect send("a", "TRIGGER")
+      == "OK bolt=1 verdict=good torque=25.23 peak=25.23 seated_at=1168 angle=62 stage=final done=1/4 next=3"
+    expect send("a", "TRIGGER") == "ERR already_done"
+    expect at_bolt("a", 2, "TRIGGER") == "ERR out_of_order"
+    expect at_bolt("a", 3, "TRIGGER")
+      == "NOK bolt=3 verdict=angle_low torque=25.84 peak=25.84 seated_at=981 angle=29 stage=final done=1/4 next=3"
+    expect send("a", "TRIGGER") == "ERR loosen_first"
+  })
+}
+
+test "after a refused SELECT or POSITION, the trigger doesn't work on the last bolt" {
+  with_server(["sound"], () => {
+    expect send("a", "POSITION 1") == "ERR no_part"
+    select("a", "P1")
+    expect at_bolt("a", 1, "POSITION 5") == "ERR unknown_bolt"
+    expect send("a", "TRIGGER") == "ERR no_position"
+    expect at_bolt("a", 1, "SELECT P2 water-pump").starts_with("OK")
+    expect send("a", "TRIGGER") == "ERR no_position"
+    expect at_bolt("a", 1, "SELECT P3 teapot") == "ERR unknown_recipe"
+    expect send("a", "TRIGGER") == "ERR no_part"
+  })
+}
+
+test "when several stations pull the trigger on one bolt at once, it counts once" {
+  with_server(["sound"], () => {
+    stations = ["a", "b", "c"]
+    for station in stations {
+      select(station, "P1")
+      expect send(station, "POSITION 1").starts_with("OK")
+    }
+
+    replies = simulate(only: [], () => tasks.map(stations, station => send(station, "TRIGGER")))
+    expect replies.count(reply => reply == "ERR already_done") == 2
+    expect send("a", "POSITION 3") == "OK bolt=3 done=1/4 next=3"
   })
 }

@@ -1,12 +1,91 @@
-// One part on the line, and the rules for working on it.
+// One part on the line, and the rules for working on it. Other modules can't write its fields.
 import server/store
+import ./judge { Curve, Judgement }
 import ./recipes { Recipe }
+import ./refusal { Refusal }
 
 pub type Part {
   // A part has its own copy, so that a change to the recipes file doesn't rewrite its record.
   pub readonly recipe: Recipe,
+  // Each bolt's latest result, starting with bolt 1. A loose bolt has none.
+  pub readonly results: List<Judgement?>,
 }
+  // Each bolt has one place for a result, so it can't be counted twice.
+  claim @results.size == @recipe.pattern.size
+  // A bolt only stands as good with figures that are inside the recipe's windows.
+  claim every result in @results {
+    if result is some(judgement) and judgement.verdict is :good { judgement.meets(@recipe) }
+  }
 
 pub Part is store.Row
 
-pub fn Part.new(recipe: Recipe) -> Part { Part { recipe } }
+pub fn Part.new(recipe: Recipe) -> Part {
+  claim result.recipe == recipe and every each in result.results { each is none }
+
+  Part { recipe, results: List<Judgement?>.filled(recipe.pattern.size, none) }
+}
+
+fn is_good(latest: Judgement?) -> Bool {
+  claim result == (latest is some(judgement) and judgement.verdict is :good)
+
+  latest?.verdict == some(:good)
+}
+
+pub fn Part.good_count(self) -> Size { @results.count(is_good) }
+
+// The first bolt in the pattern that isn't good yet.
+pub fn Part.next_bolt(self) -> Int? {
+  claim (result is none) == every latest in @results { is_good(latest) }
+  claim if result is some(bolt) { @has_turn(bolt) and not is_good(@results[bolt - 1]) }
+
+  // The pattern leaves out no bolt, so none can be bad when the search finds nothing.
+  prove every index in 0..@results.size { @recipe.pattern.has(index + 1) }
+  place = try @recipe.pattern.find_where(bolt => not is_good(@results[bolt - 1]))
+  @recipe.pattern[place]
+}
+
+// Whether the pattern has this bolt, and all of the bolts before it are good.
+spec fn Part.has_turn(self, bolt: Int) -> Bool {
+  @recipe.pattern.find(bolt) is some(place)
+    and every earlier in 0..place { is_good(@results[@recipe.pattern[earlier] - 1]) }
+}
+
+pub fn Part.check_has_bolt(self, bolt: Int) {
+  if not (1 <= bolt <= @results.size) { fail Refusal.unknown_bolt }
+}
+
+// Fails if the tool has to stay locked on this bolt.
+pub fn Part.check_can_tighten(self, bolt: Int) {
+  @check_has_bolt(bolt)
+  if @results[bolt - 1] is some(latest) {
+    fail if latest.verdict is :good { Refusal.already_done } else { Refusal.loosen_first }
+  }
+
+  if @next_bolt() != some(bolt) { fail Refusal.out_of_order }
+}
+
+// Judges a bolt's curve, and makes that its latest result.
+pub fn Part.record(edit self, bolt: Int, curve: Curve) -> Judgement {
+  // A bolt can be tightened exactly when it's loose and its turn in the pattern has come.
+  claim succeeds == ((old self).has_turn(bolt) and (old @results)[bolt - 1] is none)
+  claim if fails { identical(self, old self) }
+
+  // Only that bolt changes, and it's counted only if it's good.
+  claim if succeeds {
+    result == judge.judge(@recipe, curve)
+      and @results[bolt - 1] == some(result)
+      and @differs_only_at(bolt, old self)
+      and @good_count() == (old self).good_count() + if result.verdict is :good { 1 } else { 0 }
+  }
+
+  @check_can_tighten(bolt)
+  judgement = judge.judge(@recipe, curve)
+  @results[bolt - 1] = judgement
+  judgement
+}
+
+spec fn Part.differs_only_at(self, bolt: Int, other: Part) -> Bool {
+  @recipe == other.recipe and every index in 0..@results.size {
+    index == bolt - 1 or @results[index] == other.results[index]
+  }
+}

@@ -26,7 +26,8 @@ pub data Recipe {
 pub Recipe is Json
 
 fn is_pattern(bolts: [Int]) -> Bool {
-  bolts.all(bolt => 1 <= bolt <= bolts.size) and every bolt in 1..=bolts.size { bolts.has(bolt) }
+  bolts.all(bolt => 1 <= bolt <= bolts.size)
+    and every index in 0..bolts.size { bolts.has(index + 1) }
 }
 
 // What the recipes file holds.

@@ -2,3 +2,10 @@
 pub type Refusal =
   | unknown_recipe  // The recipes file has no such recipe.
   | wrong_recipe    // The part was begun with another recipe.
+  | unknown_part    // No part has that serial number.
+  | unknown_bolt    // The part has no bolt with that number.
+  | no_part         // The station hasn't selected a part.
+  | no_position     // The station hasn't put the tool on a bolt.
+  | already_done    // The bolt has a good result.
+  | loosen_first    // The bolt has a bad result.
+  | out_of_order    // A bolt that comes before it in the pattern isn't good yet.

@@ -1,19 +1,60 @@
 // Carries out one connection's commands. A change gets its reply only once it's on disk.
 import server/rules
+import server/store
+import ./joints { Supply }
 import ./protocol { Command }
 import ./recipes { Recipe }
 import ./refusal { Refusal }
+import ./replies
 import ./state { database, State }
+import ./units { Name }
+
+// What the server was started with.
+pub data Setup { recipes: List<Recipe>, supply: Supply }
+
+// The part that a station has selected, and the bolt that its tool is on.
+pub type Session { serial: Name? = none, bolt: Int? = none }
+
+pub fn Session.new() -> Session { Session {} }
 
 // Returns the reply.
-pub fn run(command: Command, recipes: [Recipe]) -> Text {
+pub fn Session.run(edit self, command: Command, setup: Setup) -> Text {
   match command {
-    :select(serial, recipe) => {
-      part = change((state, _) => state.open_part(serial, recipe, recipes))
-      "OK part={serial} recipe={part.recipe.name}"
-    }
+    :select(serial, recipe) => @select(serial, recipe, setup.recipes)
+    :position(bolt) => @position(bolt)
+    :trigger => @trigger(setup.supply)
   }
 }
+
+fn Session.select(edit self, serial: Name, recipe: Name, recipes: [Recipe]) -> Text {
+  // If this is refused, what the station does next mustn't be put down to the last part.
+  @serial = none
+  @bolt = none
+
+  part = change((state, _) => state.open_part(serial, recipe, recipes))
+  @serial = serial
+  "OK part={serial} recipe={recipe} {replies.progress(part)}"
+}
+
+fn Session.position(edit self, bolt: Int) -> Text {
+  @bolt = none  // The tool has left the last bolt, even if this is refused.
+
+  serial = @selected_part()
+  part = store.read_state(database.state(), state => state.part(serial))
+  part.check_has_bolt(bolt)
+  @bolt = bolt
+  "OK bolt={bolt} {replies.progress(part)}"
+}
+
+fn Session.trigger(self, supply: Supply) -> Text {
+  (serial, bolt) = (@selected_part(), @bolt_under_tool())
+  (tightening, part) = change((state, _) => state.tighten(serial, bolt, supply))
+  status = if tightening.judgement.verdict is :good { "OK" } else { "NOK" }
+  "{status} {replies.tightening(tightening)} {replies.progress(part)}"
+}
+
+fn Session.selected_part(self) -> Name { @serial else fail Refusal.no_part }
+fn Session.bolt_under_tool(self) -> Int { @bolt else fail Refusal.no_position }
 
 type Outcome<T: Copy + Owned> = saved(T) | refused(Refusal)
 

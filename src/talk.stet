@@ -3,9 +3,8 @@ import error
 import net
 import server/listener
 import ./protocol
-import ./recipes { Recipe }
 import ./refusal { Refusal }
-import ./session
+import ./session { Session, Setup }
 
 const max_line_size = 256
 
@@ -16,7 +15,8 @@ pub const options: listener.Options = listener.Options {
   shutdown_timeout: 4s,
 }
 
-pub fn handle_connection(edit connection: listener.Connection, recipes: [Recipe]) {
+pub fn handle_connection(edit connection: listener.Connection, setup: Setup) {
+  var station = Session()
   loop {
     connection.mark_idle()
     line = connection.read_line(max_line_size)
@@ -24,7 +24,7 @@ pub fn handle_connection(edit connection: listener.Connection, recipes: [Recipe]
     // Hang up after a bad line, or a TRIGGER sent behind a garbled SELECT would go to the last
     // part.
     command = protocol.parse(line) else return connection.send("ERR syntax\n")
-    reply = session.run(command, recipes) catch e {
+    reply = station.run(command, setup) catch e {
       match e {
         Refusal(refusal) => "ERR {refusal.name}"
         error.Error(failure) => {

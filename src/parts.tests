@@ -1,0 +1,31 @@
+import ./samples { even_curve, water_pump }
+
+fn part_with_good(bolts: [Int]) -> Part {
+  var part = Part(water_pump())
+  for bolt in bolts { expect part.record(bolt, even_curve()).verdict == :good }
+  part
+}
+
+test "bolts are tightened in the pattern's order" {
+  expect part_with_good([]).next_bolt() == 1
+  expect part_with_good([1]).next_bolt() == 3
+  expect part_with_good([1, 3, 2, 4]).next_bolt() is none
+
+  var part = part_with_good([1])
+  expect part.record(each(2, 4), even_curve()) fails :out_of_order
+  expect part.record(each(-1, 0, 5), even_curve()) fails :unknown_bolt
+}
+
+test "tightening a bolt again doesn't count" {
+  var part = part_with_good([1, 3])
+  expect part.record(each(1, 3), even_curve()) fails :already_done
+  expect (part.good_count(), part.next_bolt()) == (2, some(2))
+}
+
+test "a bad bolt holds up the pattern, and another pull can't make it good" {
+  var part = part_with_good([1])
+  expect part.record(3, even_curve(angle: 20)).verdict == :angle_low
+  expect part.record(3, even_curve()) fails :loosen_first
+  expect part.record(2, even_curve()) fails :out_of_order
+  expect (part.good_count(), part.next_bolt()) == (1, some(3))
+}
