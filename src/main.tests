@@ -32,6 +32,12 @@ fn at_bolt(connection: Str, bolt: Int, command: Str) -> Text {
   send(connection, command)
 }
 
+fn tighten_well(connection: Str, bolts: [Int]) {
+  for bolt in bolts {
+    expect at_bolt(connection, bolt, "TRIGGER").starts_with("OK")
+  }
+}
+
 test "a part keeps the recipe that it was begun with" {
   with_server(["sound"], () => {
     expect send("a", "SELECT P1 teapot") == "ERR unknown_recipe"
@@ -92,5 +98,32 @@ test "when several stations pull the trigger on one bolt at once, it counts once
     replies = simulate(only: [], () => tasks.map(stations, station => send(station, "TRIGGER")))
     expect replies.count(reply => reply == "ERR already_done") == 2
     expect send("a", "POSITION 3") == "OK bolt=3 done=1/4 next=3"
+  })
+}
+
+test "a part is reworked and then released for good" {
+  with_server(["stripped", "sound", "sound", "sound", "sound", "sound"], () => {
+    select("a", "P1")
+    expect at_bolt("a", 1, "TRIGGER").starts_with("NOK bolt=1 verdict=stripped ")
+    expect send("a", "LOOSEN") == "OK loosened=1 done=0/4 next=1"
+    tighten_well("a", [1, 3, 2, 4])
+    expect at_bolt("a", 3, "LOOSEN") == "OK loosened=3 done=3/4 next=3"
+    expect send("a", "RELEASE") == "ERR incomplete"
+    expect send("a", "TRIGGER").ends_with(" done=4/4 next=-")
+    expect send("a", "RELEASE") == "OK released=P1"
+    expect send("a", "LOOSEN") == "ERR released"
+    expect send("b", "SELECT P1 water-pump") == "ERR released"
+  })
+}
+
+test "when one station loosens a bolt as another releases the part, only one succeeds" {
+  with_server(["sound"], () => {
+    for station in ["a", "b"] { select(station, "P1") }
+    tighten_well("a", [1, 3, 2, 4])
+
+    replies =
+      simulate(only: [], () => tasks.all(() => send("a", "LOOSEN"), () => send("b", "RELEASE")))
+    expect replies == ("OK loosened=4 done=3/4 next=4", "ERR incomplete")
+      or replies == ("ERR released", "OK released=P1")
   })
 }

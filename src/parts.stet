@@ -9,6 +9,7 @@ pub type Part {
   pub readonly recipe: Recipe,
   // Each bolt's latest result, starting with bolt 1. A loose bolt has none.
   pub readonly results: List<Judgement?>,
+  pub readonly is_released: Bool = false,
 }
   // Each bolt has one place for a result, so it can't be counted twice.
   claim @results.size == @recipe.pattern.size
@@ -16,11 +17,16 @@ pub type Part {
   claim every result in @results {
     if result is some(judgement) and judgement.verdict is :good { judgement.meets(@recipe) }
   }
+  // A part is released only when every bolt's latest result is good.
+  claim if @is_released {
+    every latest in @results { is_good(latest) }
+  }
 
 pub Part is store.Row
 
 pub fn Part.new(recipe: Recipe) -> Part {
-  claim result.recipe == recipe and every each in result.results { each is none }
+  claim result.recipe == recipe and not result.is_released
+  claim every latest in result.results { latest is none }
 
   Part { recipe, results: List<Judgement?>.filled(recipe.pattern.size, none) }
 }
@@ -54,8 +60,13 @@ pub fn Part.check_has_bolt(self, bolt: Int) {
   if not (1 <= bolt <= @results.size) { fail Refusal.unknown_bolt }
 }
 
+fn Part.check_not_released(self) {
+  if @is_released { fail Refusal.released }
+}
+
 // Fails if the tool has to stay locked on this bolt.
 pub fn Part.check_can_tighten(self, bolt: Int) {
+  @check_not_released()
   @check_has_bolt(bolt)
   if @results[bolt - 1] is some(latest) {
     fail if latest.verdict is :good { Refusal.already_done } else { Refusal.loosen_first }
@@ -84,8 +95,38 @@ pub fn Part.record(edit self, bolt: Int, curve: Curve) -> Judgement {
   judgement
 }
 
-spec fn Part.differs_only_at(self, bolt: Int, other: Part) -> Bool {
-  @recipe == other.recipe and every index in 0..@results.size {
-    index == bolt - 1 or @results[index] == other.results[index]
+pub fn Part.loosen(edit self, bolt: Int) {
+  // Any bolt that has a result can be loosened, in any order, until the part is released.
+  spec has_result = 1 <= bolt <= (old @results).size and (old @results)[bolt - 1] is not none
+
+  claim succeeds == (has_result and not old @is_released)
+  claim if fails { identical(self, old self) }
+
+  // That withdraws its result, and no other.
+  claim if succeeds {
+    @results[bolt - 1] is none and @differs_only_at(bolt, old self)
   }
+
+  @check_not_released()
+  @check_has_bolt(bolt)
+  if @results[bolt - 1] is none { fail Refusal.not_tightened }
+  @results[bolt - 1] = none
+}
+
+pub fn Part.release(edit self) {
+  claim succeeds == (not old @is_released and every latest in old @results { is_good(latest) })
+  claim @is_released == (succeeds or old @is_released)
+  claim @recipe == old @recipe and @results == old @results
+
+  @check_not_released()
+  if @next_bolt() is not none { fail Refusal.incomplete }
+  @is_released = true
+}
+
+spec fn Part.differs_only_at(self, bolt: Int, other: Part) -> Bool {
+  @recipe == other.recipe
+    and @is_released == other.is_released
+    and every index in 0..@results.size {
+      index == bolt - 1 or @results[index] == other.results[index]
+    }
 }

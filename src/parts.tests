@@ -29,3 +29,33 @@ test "a bad bolt holds up the pattern, and another pull can't make it good" {
   expect part.record(2, even_curve()) fails :out_of_order
   expect (part.good_count(), part.next_bolt()) == (1, some(3))
 }
+
+test "loosening a bolt withdraws its result, and it's next again" {
+  var part = part_with_good([1, 3, 2, 4])
+  part.loosen(2)
+  part.loosen(3)
+  expect (part.good_count(), part.next_bolt()) == (2, some(3))
+  expect part.loosen(3) fails :not_tightened
+  expect part.loosen(each(0, 5)) fails :unknown_bolt
+  expect part.release() fails :incomplete
+}
+
+test "only a bolt's latest result counts toward a release" {
+  var part = part_with_good([1, 3, 2, 4])
+  part.loosen(1)
+  _ = part.record(1, even_curve(angle: 100))
+  expect part.release() fails :incomplete
+
+  part.loosen(1)
+  _ = part.record(1, even_curve())
+  part.release()
+  expect part.is_released
+}
+
+test "a released part can't be worked on" {
+  var part = part_with_good([1, 3, 2, 4])
+  part.release()
+  expect part.loosen(1) fails :released
+  expect part.record(1, even_curve()) fails :released
+  expect part.release() fails :released
+}

@@ -9,3 +9,6 @@ pub type Refusal =
   | already_done    // The bolt has a good result.
   | loosen_first    // The bolt has a bad result.
   | out_of_order    // A bolt that comes before it in the pattern isn't good yet.
+  | not_tightened   // The bolt has no result to withdraw.
+  | incomplete      // Some bolt isn't good, so the part can't be released.
+  | released        // The part has been released, so it can't be worked on.

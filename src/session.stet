@@ -23,6 +23,8 @@ pub fn Session.run(edit self, command: Command, setup: Setup) -> Text {
     :select(serial, recipe) => @select(serial, recipe, setup.recipes)
     :position(bolt) => @position(bolt)
     :trigger => @trigger(setup.supply)
+    :loosen => @loosen()
+    :release => @release()
   }
 }
 
@@ -51,6 +53,18 @@ fn Session.trigger(self, supply: Supply) -> Text {
   (tightening, part) = change((state, _) => state.tighten(serial, bolt, supply))
   status = if tightening.judgement.verdict is :good { "OK" } else { "NOK" }
   "{status} {replies.tightening(tightening)} {replies.progress(part)}"
+}
+
+fn Session.loosen(self) -> Text {
+  (serial, bolt) = (@selected_part(), @bolt_under_tool())
+  part = change((state, _) => state.loosen(serial, bolt))
+  "OK loosened={bolt} {replies.progress(part)}"
+}
+
+fn Session.release(self) -> Text {
+  serial = @selected_part()
+  change((state, _) => state.release(serial))
+  "OK released={serial}"
 }
 
 fn Session.selected_part(self) -> Name { @serial else fail Refusal.no_part }

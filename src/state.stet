@@ -28,6 +28,7 @@ pub fn State.part(self, serial: Name) -> Part { @parts.get(serial) else fail Ref
 // Returns the part with this serial number, and begins its record if it's new.
 pub fn State.open_part(edit self, serial: Name, recipe_name: Name, recipes: [Recipe]) -> Part {
   if @parts.get(serial) is some(known) {
+    if known.is_released { fail Refusal.released }
     if known.recipe.name != recipe_name { fail Refusal.wrong_recipe }
     return known
   }
@@ -50,4 +51,18 @@ pub fn State.tighten(edit self, serial: Name, bolt: Int, supply: Supply) -> (Tig
   judgement = part.record(bolt, run.curve)
   @parts.put(serial, part)
   (Tightening { bolt, stage: run.stage, judgement }, part)
+}
+
+// Returns the part as it now stands.
+pub fn State.loosen(edit self, serial: Name, bolt: Int) -> Part {
+  var part = @part(serial)
+  part.loosen(bolt)
+  @parts.put(serial, part)
+  part
+}
+
+pub fn State.release(edit self, serial: Name) {
+  var part = @part(serial)
+  part.release()
+  @parts.put(serial, part)
 }
