@@ -22,7 +22,12 @@ fn send(connection: Str, line: Str) -> Text {
   write_bytes(connection, "{line}\n", 10s).bytes().utf8_lossy().trim_end()
 }
 
+fn name_station(connection: Str) {
+  expect send(connection, "STATION {connection}") == "OK station={connection}"
+}
+
 fn select(connection: Str, serial: Str) {
+  name_station(connection)
   expect send(connection, "SELECT {serial} water-pump").starts_with("OK")
 }
 
@@ -40,11 +45,14 @@ fn tighten_well(connection: Str, bolts: [Int]) {
 
 test "a part keeps the recipe that it was begun with" {
   with_server(["sound"], () => {
+    expect send("a", "SELECT P1 water-pump") == "ERR no_station"
+    name_station("a")
     expect send("a", "SELECT P1 teapot") == "ERR unknown_recipe"
     expect send("a", "SELECT P1 water-pump") == "OK part=P1 recipe=water-pump done=0/4 next=1"
 
     power_loss()
     start([])
+    name_station("b")
     expect send("b", "SELECT P1 wheel-hub") == "ERR wrong_recipe"
     expect send("b", "SELECT P1 water-pump") == "OK part=P1 recipe=water-pump done=0/4 next=1"
   })
@@ -53,10 +61,10 @@ test "a part keeps the recipe that it was begun with" {
 test "a line that isn't a command closes the connection, and the lines after it aren't run" {
   with_server(["sound"], () => {
     line = each("HELLO", "", "SELECT P1", "SELECT P/1 oil-pan", "SELECT {"9".repeat(300)} oil-pan")
-    reply = write_bytes("a", "{line}\nSELECT P1 oil-pan\n", 1s)
-    expect reply.bytes() == "ERR syntax\n"
+    reply = write_bytes("a", "STATION a\n{line}\nSELECT P1 oil-pan\n", 1s)
+    expect reply.bytes() == "OK station=a\nERR syntax\n"
     expect reply.is_closed()
-    expect send("b", "SELECT P1 water-pump").starts_with("OK")
+    expect send("b", "HISTORY P1") == "ERR unknown_part"
   })
 }
 
@@ -112,6 +120,7 @@ test "a part is reworked and then released for good" {
     expect send("a", "TRIGGER").ends_with(" done=4/4 next=-")
     expect send("a", "RELEASE") == "OK released=P1"
     expect send("a", "LOOSEN") == "ERR released"
+    name_station("b")
     expect send("b", "SELECT P1 water-pump") == "ERR released"
   })
 }
@@ -125,5 +134,31 @@ test "when one station loosens a bolt as another releases the part, only one suc
       simulate(only: [], () => tasks.all(() => send("a", "LOOSEN"), () => send("b", "RELEASE")))
     expect replies == ("OK loosened=4 done=3/4 next=4", "ERR incomplete")
       or replies == ("ERR released", "OK released=P1")
+  })
+}
+
+// Returns a listing without its times.
+fn ask(query: Str) -> List<Text> {
+  send("inspector", query).lines().map(line => {
+    line.words().filter(word => not word.starts_with("at=")).join(" ")
+  })
+}
+
+test "a part's history says who did what, and keeps a result that was withdrawn" {
+  with_server(["sound"], () => {
+    for serial in ["P10", "P1"] { select("a", serial) }
+    tighten_well("a", [1])
+    expect send("a", "TRIGGER") == "ERR already_done"
+    select("b", "P1")
+    expect at_bolt("b", 1, "LOOSEN").starts_with("OK")
+
+    expect ask("HISTORY P1") == [
+      "OK lines=3 more=no",
+      "event=1 station=a action=begun",
+      "event=2 station=a action=tightened bolt=1 verdict=good torque=25.23 peak=25.23 seated_at=1168 angle=62 stage=final",
+      "event=3 station=b action=loosened bolt=1",
+    ]
+    expect ask("HISTORY P1 2") == ["OK lines=1 more=no", "event=3 station=b action=loosened bolt=1"]
+    expect ask("HISTORY P1 {Int.max_value()}") == ["OK lines=0 more=no"]
   })
 }

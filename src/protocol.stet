@@ -2,19 +2,26 @@
 import ./units { Name }
 
 pub type Command =
+  | station(name: Name)
   | select(serial: Name, recipe: Name)
   | position(bolt: Int)
   | trigger
   | loosen
   | release
+  | query(Query)
+
+pub type Query = history(serial: Name, after: Int)
 
 pub fn parse(line: [u8]) -> Command? {
   match (try line.utf8()).words().list() {
+    ["STATION", name] => :station(try Name.of(name))
     ["SELECT", serial, recipe] => :select(try Name.of(serial), try Name.of(recipe))
     ["POSITION", bolt] => :position(try bolt.parse_digits(10))
     ["TRIGGER"] => :trigger
     ["LOOSEN"] => :loosen
     ["RELEASE"] => :release
+    ["HISTORY", serial] => :query(:history(try Name.of(serial), 0))
+    ["HISTORY", serial, after] => :query(:history(try Name.of(serial), try after.parse_digits(10)))
     else => none
   }
 }

@@ -4,6 +4,7 @@ pub type Refusal =
   | wrong_recipe    // The part was begun with another recipe.
   | unknown_part    // No part has that serial number.
   | unknown_bolt    // The part has no bolt with that number.
+  | no_station      // The station hasn't given its name.
   | no_part         // The station hasn't selected a part.
   | no_position     // The station hasn't put the tool on a bolt.
   | already_done    // The bolt has a good result.

@@ -1,8 +1,10 @@
 // Carries out one connection's commands. A change gets its reply only once it's on disk.
 import server/rules
 import server/store
+import ./events { Stamp }
 import ./joints { Supply }
 import ./protocol { Command }
+import ./queries
 import ./recipes { Recipe }
 import ./refusal { Refusal }
 import ./replies
@@ -12,19 +14,24 @@ import ./units { Name }
 // What the server was started with.
 pub data Setup { recipes: List<Recipe>, supply: Supply }
 
-// The part that a station has selected, and the bolt that its tool is on.
-pub type Session { serial: Name? = none, bolt: Int? = none }
+// A station's name, the part that it has selected, and the bolt that its tool is on.
+pub type Session { station: Name? = none, serial: Name? = none, bolt: Int? = none }
 
 pub fn Session.new() -> Session { Session {} }
 
 // Returns the reply.
 pub fn Session.run(edit self, command: Command, setup: Setup) -> Text {
   match command {
+    :station(name) => {
+      self = Session { station: name }
+      "OK station={name}"
+    }
     :select(serial, recipe) => @select(serial, recipe, setup.recipes)
     :position(bolt) => @position(bolt)
     :trigger => @trigger(setup.supply)
     :loosen => @loosen()
     :release => @release()
+    :query(query) => store.read_state(database.state(), state => queries.run(state, query))
   }
 }
 
@@ -33,7 +40,7 @@ fn Session.select(edit self, serial: Name, recipe: Name, recipes: [Recipe]) -> T
   @serial = none
   @bolt = none
 
-  part = change((state, _) => state.open_part(serial, recipe, recipes))
+  part = @change((state, stamp) => state.open_part(serial, recipe, recipes, stamp))
   @serial = serial
   "OK part={serial} recipe={recipe} {replies.progress(part)}"
 }
@@ -50,20 +57,20 @@ fn Session.position(edit self, bolt: Int) -> Text {
 
 fn Session.trigger(self, supply: Supply) -> Text {
   (serial, bolt) = (@selected_part(), @bolt_under_tool())
-  (tightening, part) = change((state, _) => state.tighten(serial, bolt, supply))
+  (tightening, part) = @change((state, stamp) => state.tighten(serial, bolt, supply, stamp))
   status = if tightening.judgement.verdict is :good { "OK" } else { "NOK" }
   "{status} {replies.tightening(tightening)} {replies.progress(part)}"
 }
 
 fn Session.loosen(self) -> Text {
   (serial, bolt) = (@selected_part(), @bolt_under_tool())
-  part = change((state, _) => state.loosen(serial, bolt))
+  part = @change((state, stamp) => state.loosen(serial, bolt, stamp))
   "OK loosened={bolt} {replies.progress(part)}"
 }
 
 fn Session.release(self) -> Text {
   serial = @selected_part()
-  change((state, _) => state.release(serial))
+  @change((state, stamp) => state.release(serial, stamp))
   "OK released={serial}"
 }
 
@@ -73,10 +80,12 @@ fn Session.bolt_under_tool(self) -> Int { @bolt else fail Refusal.no_position }
 type Outcome<T: Copy + Owned> = saved(T) | refused(Refusal)
 
 // Saves all of the edits that `apply` makes, or none if it's refused.
-fn change<T: Copy + Owned>(apply: fn(edit State, Moment) -> T fails Refusal) -> T {
+fn Session.change<T: Copy + Owned>(self, apply: fn(edit State, Stamp) -> T fails Refusal) -> T {
+  station = @station else fail Refusal.no_station
+
   // database.change can't pass on a Refusal, so that comes out in its result.
   outcome = database.change(rules.no_caller(), (state, tx) => {
-    Outcome<T>.saved(apply(edit state, tx.now)) catch refusal {
+    Outcome<T>.saved(apply(edit state, Stamp { station, at: tx.now })) catch refusal {
       tx.rollback()
       Outcome<T>.refused(refusal)
     }

@@ -1,17 +1,19 @@
 // The stored data, and the changes that can be made to it.
 import server/saved_state
 import server/store
+import ./events { Action, Event, Stamp, Tightening }
 import ./joints { Supply }
-import ./judge { Judgement }
 import ./parts { Part }
 import ./recipes { Recipe }
 import ./refusal { Refusal }
 import ./units { Name }
-import ./wrench { Stage }
+import ./wrench
 
 // The tables are on disk, since a plant never stops making parts.
 pub type State {
   parts: store.Table<Name, Part, store.OnDisk> = store.Table(),
+  // Each part's events are numbered from 1.
+  pub readonly history: store.Table<(Name, Int), Event, store.OnDisk> = store.Table(),
   joints_used: Size = 0,
 }
 
@@ -20,13 +22,32 @@ pub State is store.Tables
 pub const database = saved_state.Database<State>.new()
 
 pub State is saved_state.Stored {
-  fn rules(_before: State, _after: State, edit _tx: saved_state.Tx) {}
+  // This runs after every change, and nothing is saved if a rule is broken.
+  fn rules(before: State, after: State, edit tx: saved_state.Tx) {
+    history_is_fixed = after.history.all_old_rows(before.history, _ => false)
+    tx.guard_rule("an event is never changed or removed", history_is_fixed)
+
+    release_is_final = after.parts.all_old_rows(before.parts, part => not part.is_released)
+    tx.guard_rule("a released part never changes", release_is_final)
+
+    is_recorded = after.parts.all_changes(before.parts, (serial, _, _) => {
+      after.history.count_under(serial) > before.history.count_under(serial)
+    })
+
+    tx.guard_rule("each change to a part is in its history", is_recorded)
+  }
 }
 
 pub fn State.part(self, serial: Name) -> Part { @parts.get(serial) else fail Refusal.unknown_part }
 
 // Returns the part with this serial number, and begins its record if it's new.
-pub fn State.open_part(edit self, serial: Name, recipe_name: Name, recipes: [Recipe]) -> Part {
+pub fn State.open_part(
+  edit self,
+  serial: Name,
+  recipe_name: Name,
+  recipes: [Recipe],
+  stamp: Stamp,
+) -> Part {
   if @parts.get(serial) is some(known) {
     if known.is_released { fail Refusal.released }
     if known.recipe.name != recipe_name { fail Refusal.wrong_recipe }
@@ -35,34 +56,43 @@ pub fn State.open_part(edit self, serial: Name, recipe_name: Name, recipes: [Rec
 
   recipe = recipes.first_where(each => each.name == recipe_name) else fail Refusal.unknown_recipe
   part = Part(recipe)
-  @parts.insert(serial, part)
+  @save(serial, part, stamp, :begun)
   part
 }
 
-pub data Tightening { bolt: Int, stage: Stage, judgement: Judgement }
-
 // Runs the wrench on the supply's next joint. Returns what happened, and the part as it now stands.
-pub fn State.tighten(edit self, serial: Name, bolt: Int, supply: Supply) -> (Tightening, Part) {
+pub fn State.tighten(
+  edit self,
+  serial: Name,
+  bolt: Int,
+  supply: Supply,
+  stamp: Stamp,
+) -> (Tightening, Part) {
   var part = @part(serial)
   part.check_can_tighten(bolt)
   run = wrench.tighten(part.recipe, supply.joint(@joints_used, part.recipe))
   @joints_used += 1
 
-  judgement = part.record(bolt, run.curve)
-  @parts.put(serial, part)
-  (Tightening { bolt, stage: run.stage, judgement }, part)
+  tightening = Tightening { bolt, stage: run.stage, judgement: part.record(bolt, run.curve) }
+  @save(serial, part, stamp, :tightened(tightening))
+  (tightening, part)
 }
 
 // Returns the part as it now stands.
-pub fn State.loosen(edit self, serial: Name, bolt: Int) -> Part {
+pub fn State.loosen(edit self, serial: Name, bolt: Int, stamp: Stamp) -> Part {
   var part = @part(serial)
   part.loosen(bolt)
-  @parts.put(serial, part)
+  @save(serial, part, stamp, :loosened(bolt))
   part
 }
 
-pub fn State.release(edit self, serial: Name) {
+pub fn State.release(edit self, serial: Name, stamp: Stamp) {
   var part = @part(serial)
   part.release()
+  @save(serial, part, stamp, :released)
+}
+
+fn State.save(edit self, serial: Name, part: Part, stamp: Stamp, action: Action) {
   @parts.put(serial, part)
+  @history.insert((serial, @history.count_under(serial) + 1), Event { stamp, action })
 }

@@ -1,0 +1,25 @@
+// The commands that only read, for inspectors.
+import ./protocol { Query }
+import ./replies
+import ./state { State }
+import ./units { Name }
+
+const page_size = 1_000
+
+// Returns the reply.
+pub fn run(state: State, query: Query) -> Text {
+  match query {
+    :history(serial, after) => history(state, serial, after)
+  }
+}
+
+fn history(state: State, serial: Name, after: Int) -> Text {
+  _ = state.part(serial)
+  events = state.history.all().under(serial).after((serial, after)).limit(page_size + 1).to_list()
+  page(events.map((((_, number), event)) => "event={number} {replies.event(event)}"))
+}
+
+// Takes one line more than fits, if there is one, to tell whether another page follows.
+fn page(lines: [Text]) -> Text {
+  replies.listing("more={replies.yes_or_no(lines.size > page_size)}", lines.first_items(page_size))
+}
