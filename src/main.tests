@@ -73,11 +73,11 @@ test "a pull of the trigger gets a verdict and the next bolt" {
     select("a", "P1")
     expect send("a", "POSITION 1") == "OK bolt=1 done=0/4 next=1"
     expect send("a", "TRIGGER")
-      == "OK bolt=1 verdict=good torque=25.23 peak=25.23 seated_at=1168 angle=62 stage=final done=1/4 next=3"
+      == "OK bolt=1 attempt=1 verdict=good torque=25.23 peak=25.23 seated_at=1168 angle=62 stage=final done=1/4 next=3"
     expect send("a", "TRIGGER") == "ERR already_done"
     expect at_bolt("a", 2, "TRIGGER") == "ERR out_of_order"
     expect at_bolt("a", 3, "TRIGGER")
-      == "NOK bolt=3 verdict=angle_low torque=25.84 peak=25.84 seated_at=981 angle=29 stage=final done=1/4 next=3"
+      == "NOK bolt=3 attempt=1 verdict=angle_low torque=25.84 peak=25.84 seated_at=981 angle=29 stage=final done=1/4 next=3"
     expect send("a", "TRIGGER") == "ERR loosen_first"
   })
 }
@@ -112,7 +112,7 @@ test "when several stations pull the trigger on one bolt at once, it counts once
 test "a part is reworked and then released for good" {
   with_server(["stripped", "sound", "sound", "sound", "sound", "sound"], () => {
     select("a", "P1")
-    expect at_bolt("a", 1, "TRIGGER").starts_with("NOK bolt=1 verdict=stripped ")
+    expect at_bolt("a", 1, "TRIGGER").starts_with("NOK bolt=1 attempt=1 verdict=stripped ")
     expect send("a", "LOOSEN") == "OK loosened=1 done=0/4 next=1"
     tighten_well("a", [1, 3, 2, 4])
     expect at_bolt("a", 3, "LOOSEN") == "OK loosened=3 done=3/4 next=3"
@@ -155,10 +155,27 @@ test "a part's history says who did what, and keeps a result that was withdrawn"
     expect ask("HISTORY P1") == [
       "OK lines=3 more=no",
       "event=1 station=a action=begun",
-      "event=2 station=a action=tightened bolt=1 verdict=good torque=25.23 peak=25.23 seated_at=1168 angle=62 stage=final",
+      "event=2 station=a action=tightened bolt=1 attempt=1 verdict=good torque=25.23 peak=25.23 seated_at=1168 angle=62 stage=final",
       "event=3 station=b action=loosened bolt=1",
     ]
     expect ask("HISTORY P1 2") == ["OK lines=1 more=no", "event=3 station=b action=loosened bolt=1"]
     expect ask("HISTORY P1 {Int.max_value()}") == ["OK lines=0 more=no"]
+  })
+}
+
+test "every attempt's curve is kept, and the latest is the default" {
+  with_server(["already_tight", "sound"], () => {
+    select("a", "P1")
+    expect ask("CURVE P1 1") == ["ERR no_curve"]
+    expect at_bolt("a", 1, "TRIGGER").contains(" verdict=already_tight ")
+    expect send("a", "LOOSEN").starts_with("OK")
+    expect send("a", "TRIGGER")
+      .contains(" attempt=2 verdict=good torque=25.17 peak=25.17 seated_at=981 angle=69 ")
+
+    expect ask("CURVE P1 1 1") == ["OK lines=3 bolt=1 attempt=1", "0 0.84", "1 3.79", "2 6.91"]
+    latest = ask("CURVE P1 1")
+    expect (latest[0], latest[latest.size - 1]) == ("OK lines=1051 bolt=1 attempt=2", "1050 25.17")
+    expect ask("CURVE P1 1 {each(0, 3)}") == ["ERR no_curve"]
+    expect ask("CURVE P1 5") == ["ERR unknown_bolt"]
   })
 }

@@ -10,18 +10,23 @@ pub type Command =
   | release
   | query(Query)
 
-pub type Query = history(serial: Name, after: Int)
+pub type Query = history(serial: Name, after: Int) | curve(serial: Name, bolt: Int, attempt: Int?)
 
 pub fn parse(line: [u8]) -> Command? {
   match (try line.utf8()).words().list() {
     ["STATION", name] => :station(try Name.of(name))
     ["SELECT", serial, recipe] => :select(try Name.of(serial), try Name.of(recipe))
-    ["POSITION", bolt] => :position(try bolt.parse_digits(10))
+    ["POSITION", bolt] => :position(try number(bolt))
     ["TRIGGER"] => :trigger
     ["LOOSEN"] => :loosen
     ["RELEASE"] => :release
     ["HISTORY", serial] => :query(:history(try Name.of(serial), 0))
-    ["HISTORY", serial, after] => :query(:history(try Name.of(serial), try after.parse_digits(10)))
+    ["HISTORY", serial, after] => :query(:history(try Name.of(serial), try number(after)))
+    ["CURVE", serial, bolt] => :query(:curve(try Name.of(serial), try number(bolt), none))
+    ["CURVE", serial, bolt, attempt] =>
+      :query(:curve(try Name.of(serial), try number(bolt), try number(attempt)))
     else => none
   }
 }
+
+fn number(word: Str) -> Int? { word.parse_digits(10) }

@@ -10,6 +10,7 @@ const page_size = 1_000
 pub fn run(state: State, query: Query) -> Text {
   match query {
     :history(serial, after) => history(state, serial, after)
+    :curve(serial, bolt, attempt) => curve(state, serial, bolt, attempt)
   }
 }
 
@@ -17,6 +18,14 @@ fn history(state: State, serial: Name, after: Int) -> Text {
   _ = state.part(serial)
   events = state.history.all().under(serial).after((serial, after)).limit(page_size + 1).to_list()
   page(events.map((((_, number), event)) => "event={number} {replies.event(event)}"))
+}
+
+fn curve(state: State, serial: Name, bolt: Int, wanted: Int?) -> Text {
+  state.part(serial).check_has_bolt(bolt)
+  attempt = wanted else state.attempts(serial, bolt)
+  samples = state.curve(serial, bolt, attempt)
+  lines = List.filled_by(samples.size, degree => "{degree} {samples[degree]}")
+  replies.listing("bolt={bolt} attempt={attempt}", lines)
 }
 
 // Takes one line more than fits, if there is one, to tell whether another page follows.

@@ -13,3 +13,4 @@ pub type Refusal =
   | not_tightened   // The bolt has no result to withdraw.
   | incomplete      // Some bolt isn't good, so the part can't be released.
   | released        // The part has been released, so it can't be worked on.
+  | no_curve        // The bolt hasn't been tightened that many times.

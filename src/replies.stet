@@ -15,7 +15,7 @@ pub fn progress(part: Part) -> Text {
 }
 
 pub fn tightening(done: Tightening) -> Text {
-  "bolt={done.bolt} {figures(done.judgement)} stage={done.stage.name}"
+  "bolt={done.bolt} attempt={done.attempt} {figures(done.judgement)} stage={done.stage.name}"
 }
 
 pub fn event(logged: Event) -> Text {

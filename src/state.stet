@@ -3,6 +3,7 @@ import server/saved_state
 import server/store
 import ./events { Action, Event, Stamp, Tightening }
 import ./joints { Supply }
+import ./judge { Curve }
 import ./parts { Part }
 import ./recipes { Recipe }
 import ./refusal { Refusal }
@@ -14,6 +15,8 @@ pub type State {
   parts: store.Table<Name, Part, store.OnDisk> = store.Table(),
   // Each part's events are numbered from 1.
   pub readonly history: store.Table<(Name, Int), Event, store.OnDisk> = store.Table(),
+  // The curve of every tightening, by serial number, bolt and attempt.
+  curves: store.Table<(Name, Int, Int), Curve, store.OnDisk> = store.Table(),
   joints_used: Size = 0,
 }
 
@@ -25,7 +28,8 @@ pub State is saved_state.Stored {
   // This runs after every change, and nothing is saved if a rule is broken.
   fn rules(before: State, after: State, edit tx: saved_state.Tx) {
     history_is_fixed = after.history.all_old_rows(before.history, _ => false)
-    tx.guard_rule("an event is never changed or removed", history_is_fixed)
+      and after.curves.all_old_rows(before.curves, _ => false)
+    tx.guard_rule("an event or a curve is never changed or removed", history_is_fixed)
 
     release_is_final = after.parts.all_old_rows(before.parts, part => not part.is_released)
     tx.guard_rule("a released part never changes", release_is_final)
@@ -35,7 +39,32 @@ pub State is saved_state.Stored {
     })
 
     tx.guard_rule("each change to a part is in its history", is_recorded)
+
+    is_backed = after.parts.all_changes(before.parts, (serial, old_part, new_part) => {
+      new_part is some(part) and after.backs_new_results(serial, old_part, part)
+    })
+
+    tx.guard_rule("a bolt's result is the verdict on its latest curve", is_backed)
   }
+}
+
+fn State.backs_new_results(self, serial: Name, old_part: Part?, part: Part) -> Bool {
+  for index, latest in part.results {
+    judgement = latest else continue
+    if old_part is some(earlier) and earlier.results[index] == latest { continue }
+    bolt = index + 1
+    curve = @curves.get((serial, bolt, @attempts(serial, bolt))) else return false
+    if judge.judge(part.recipe, curve) != judgement { return false }
+  }
+
+  true
+}
+
+// How many times a bolt has been tightened.
+pub fn State.attempts(self, serial: Name, bolt: Int) -> Int { @curves.count_under((serial, bolt)) }
+
+pub fn State.curve(self, serial: Name, bolt: Int, attempt: Int) -> Curve {
+  @curves.get((serial, bolt, attempt)) else fail Refusal.no_curve
 }
 
 pub fn State.part(self, serial: Name) -> Part { @parts.get(serial) else fail Refusal.unknown_part }
@@ -73,7 +102,10 @@ pub fn State.tighten(
   run = wrench.tighten(part.recipe, supply.joint(@joints_used, part.recipe))
   @joints_used += 1
 
-  tightening = Tightening { bolt, stage: run.stage, judgement: part.record(bolt, run.curve) }
+  judgement = part.record(bolt, run.curve)
+  attempt = @attempts(serial, bolt) + 1
+  @curves.insert((serial, bolt, attempt), run.curve)
+  tightening = Tightening { bolt, attempt, stage: run.stage, judgement }
   @save(serial, part, stamp, :tightened(tightening))
   (tightening, part)
 }

@@ -36,3 +36,14 @@ test "a released part can't be begun again" {
   expect broken_rule(state => state.save("P1", Part(samples.water_pump()), stamp(), :begun))
     .contains("a released part")
 }
+
+test "a curve can't be replaced, and a result can't be saved without one" {
+  expect broken_rule(state => state.curves.put(("P2", 1, 1), samples.even_curve()))
+    .contains("never changed")
+  expect broken_rule(state => {
+    var part = state.part("P2")
+    _ = part.record(3, samples.even_curve())
+    state.curves.insert(("P2", 3, 1), samples.even_curve(angle: 100))
+    state.save("P2", part, stamp(), :begun)
+  }).contains("its latest curve")
+}
