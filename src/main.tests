@@ -179,3 +179,41 @@ test "every attempt's curve is kept, and the latest is the default" {
     expect ask("CURVE P1 5") == ["ERR unknown_bolt"]
   })
 }
+
+const water_pump_line = "recipe=water-pump pattern=1,3,2,4 rundown=720..1440 max_drag=2.00 snug_torque=6.00 target_torque=25.00 torque=23.00..27.00 angle=40..80"
+
+test "a report has the part's limits, and each bolt's latest result" {
+  with_server(["sound", "hard"], () => {
+    select("a", "P1")
+    tighten_well("a", [1])
+    expect at_bolt("a", 3, "TRIGGER").starts_with("NOK")
+    expect ask("REPORT P1") == [
+      "OK lines=5 part=P1 recipe=water-pump released=no done=1/4 next=3",
+      water_pump_line,
+      "bolt=1 attempts=1 verdict=good torque=25.23 peak=25.23 seated_at=1168 angle=62",
+      "bolt=2 attempts=0 verdict=-",
+      "bolt=3 attempts=1 verdict=angle_low torque=25.84 peak=25.84 seated_at=981 angle=29",
+      "bolt=4 attempts=0 verdict=-",
+    ]
+
+    expect at_bolt("a", 1, "LOOSEN").starts_with("OK")
+    expect ask("REPORT P1")[2] == "bolt=1 attempts=1 verdict=-"
+    expect ask("REPORT P2") == ["ERR unknown_part"]
+  })
+}
+
+test "recipes and parts are listed" {
+  with_server(["sound"], () => {
+    expect ask("RECIPES")[..2] == ["OK lines=3", water_pump_line]
+    for serial in ["P2", "P1"] { select("a", serial) }
+    tighten_well("a", [1, 3, 2, 4])
+    expect send("a", "RELEASE").starts_with("OK")
+
+    expect ask("PARTS") == [
+      "OK lines=2 more=no",
+      "part=P1 recipe=water-pump released=yes done=4/4 next=-",
+      "part=P2 recipe=water-pump released=no done=0/4 next=1",
+    ]
+    expect ask("PARTS P2") == ["OK lines=0 more=no"]
+  })
+}

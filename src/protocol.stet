@@ -10,7 +10,12 @@ pub type Command =
   | release
   | query(Query)
 
-pub type Query = history(serial: Name, after: Int) | curve(serial: Name, bolt: Int, attempt: Int?)
+pub type Query =
+  | recipes
+  | parts(after: Name?)
+  | report(serial: Name)
+  | history(serial: Name, after: Int)
+  | curve(serial: Name, bolt: Int, attempt: Int?)
 
 pub fn parse(line: [u8]) -> Command? {
   match (try line.utf8()).words().list() {
@@ -20,6 +25,10 @@ pub fn parse(line: [u8]) -> Command? {
     ["TRIGGER"] => :trigger
     ["LOOSEN"] => :loosen
     ["RELEASE"] => :release
+    ["RECIPES"] => :query(:recipes)
+    ["PARTS"] => :query(:parts(none))
+    ["PARTS", after] => :query(:parts(try Name.of(after)))
+    ["REPORT", serial] => :query(:report(try Name.of(serial)))
     ["HISTORY", serial] => :query(:history(try Name.of(serial), 0))
     ["HISTORY", serial, after] => :query(:history(try Name.of(serial), try number(after)))
     ["CURVE", serial, bolt] => :query(:curve(try Name.of(serial), try number(bolt), none))

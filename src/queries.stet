@@ -1,5 +1,6 @@
 // The commands that only read, for inspectors.
 import ./protocol { Query }
+import ./recipes { Recipe }
 import ./replies
 import ./state { State }
 import ./units { Name }
@@ -7,11 +8,33 @@ import ./units { Name }
 const page_size = 1_000
 
 // Returns the reply.
-pub fn run(state: State, query: Query) -> Text {
+pub fn run(state: State, recipes: [Recipe], query: Query) -> Text {
   match query {
+    :recipes => replies.listing("", recipes.map(replies.recipe))
+    :parts(after) => parts(state, after)
+    :report(serial) => report(state, serial)
     :history(serial, after) => history(state, serial, after)
     :curve(serial, bolt, attempt) => curve(state, serial, bolt, attempt)
   }
+}
+
+fn parts(state: State, after: Name?) -> Text {
+  start: Str = if after is some(serial) { serial } else { "" }
+  rows = state.parts.all().after(start).limit(page_size + 1).to_list()
+  page(rows.map(((serial, part)) => replies.summary(serial, part)))
+}
+
+// Has the limits that the part was judged by, and then each bolt's latest result.
+fn report(state: State, serial: Name) -> Text {
+  part = state.part(serial)
+  var lines: List<Text> = [replies.recipe(part.recipe)]
+  for index, latest in part.results {
+    bolt = index + 1
+    outcome: Text = if latest is some(judgement) { replies.figures(judgement) } else { "verdict=-" }
+    lines.push("bolt={bolt} attempts={state.attempts(serial, bolt)} {outcome}")
+  }
+
+  replies.listing(replies.summary(serial, part), lines)
 }
 
 fn history(state: State, serial: Name, after: Int) -> Text {

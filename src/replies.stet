@@ -2,12 +2,32 @@
 import ./events { Event, Tightening }
 import ./judge { Judgement }
 import ./parts { Part }
+import ./recipes { Recipe }
+import ./units { Name }
 
 // A reply of several lines. The first says how many more there are.
 pub fn listing(heading: Str, lines: [Text]) -> Text {
-  var reply = "OK lines={lines.size} {heading}"
+  var reply = "OK lines={lines.size}"
+  if not heading.is_empty() { reply.add(" {heading}") }
   for line in lines { reply.add("\n{line}") }
   reply
+}
+
+pub fn recipe(limits: Recipe) -> Text {
+  [
+    "recipe={limits.name}",
+    "pattern={limits.pattern.map(bolt => "{bolt}").join(",")}",
+    "rundown={limits.rundown.min}..{limits.rundown.max}",
+    "max_drag={limits.max_drag}",
+    "snug_torque={limits.snug_torque}",
+    "target_torque={limits.target_torque}",
+    "torque={limits.torque.min}..{limits.torque.max}",
+    "angle={limits.angle.min}..{limits.angle.max}",
+  ].join(" ")
+}
+
+pub fn summary(serial: Name, part: Part) -> Text {
+  "part={serial} recipe={part.recipe.name} released={yes_or_no(part.is_released)} {progress(part)}"
 }
 
 pub fn progress(part: Part) -> Text {
@@ -29,7 +49,7 @@ pub fn event(logged: Event) -> Text {
   "at={logged.stamp.at} station={logged.stamp.station} action={action}"
 }
 
-fn figures(judgement: Judgement) -> Text {
+pub fn figures(judgement: Judgement) -> Text {
   Judgement { verdict, torque, peak, seating } = judgement
   angles = "seated_at={or_dash(seating?.at)} angle={or_dash(seating?.angle)}"
   "verdict={verdict.name} torque={torque} peak={peak} {angles}"

@@ -31,7 +31,8 @@ pub fn Session.run(edit self, command: Command, setup: Setup) -> Text {
     :trigger => @trigger(setup.supply)
     :loosen => @loosen()
     :release => @release()
-    :query(query) => store.read_state(database.state(), state => queries.run(state, query))
+    :query(query) =>
+      store.read_state(database.state(), state => queries.run(state, setup.recipes, query))
   }
 }
 

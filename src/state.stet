@@ -12,7 +12,7 @@ import ./wrench
 
 // The tables are on disk, since a plant never stops making parts.
 pub type State {
-  parts: store.Table<Name, Part, store.OnDisk> = store.Table(),
+  pub readonly parts: store.Table<Name, Part, store.OnDisk> = store.Table(),
   // Each part's events are numbered from 1.
   pub readonly history: store.Table<(Name, Int), Event, store.OnDisk> = store.Table(),
   // The curve of every tightening, by serial number, bolt and attempt.
@@ -23,6 +23,8 @@ pub type State {
 pub State is store.Tables
 
 pub const database = saved_state.Database<State>.new()
+
+pub fn State.new() -> State { State {} }
 
 pub State is saved_state.Stored {
   // This runs after every change, and nothing is saved if a rule is broken.
