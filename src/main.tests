@@ -1,6 +1,6 @@
 // These tests run the real main on a simulated network, disk and clock.
 import tasks
-import server/scenarios { power_loss, start, write_bytes }
+import server/scenarios { power_loss, send_sigterm, set_disk_fault, start, wait, write_bytes }
 import ./samples
 
 with scenarios
@@ -215,5 +215,69 @@ test "recipes and parts are listed" {
       "part=P2 recipe=water-pump released=no done=0/4 next=1",
     ]
     expect ask("PARTS P2") == ["OK lines=0 more=no"]
+  })
+}
+
+test "whatever fails, a verdict that was given is kept with its curve, and a retry counts once" {
+  with_server(["sound"], () => {
+    select("before", "P1")
+    reply = simulate(() => {
+      _ = send("before", "POSITION 1")
+      send("before", "TRIGGER")
+    })
+
+    was_saved = ask("REPORT P1")[0].ends_with(" done=1/4 next=3")
+    if reply.starts_with("OK") { expect was_saved }
+    expect ask("HISTORY P1")[0] == "OK lines={if was_saved { 2 } else { 1 }} more=no"
+    expect ask("CURVE P1 1")[0]
+      == if was_saved { "OK lines=1231 bolt=1 attempt=1" } else { "ERR no_curve" }
+
+    select("after", "P1")
+    expect (at_bolt("after", 1, "TRIGGER") == "ERR already_done") == was_saved
+    power_loss()
+    start([])
+    expect send("later", "REPORT P1").contains(" done=1/4 next=3\n")
+  })
+}
+
+test "whatever fails, a part isn't released after a loosening that was confirmed" {
+  with_server(["sound"], () => {
+    select("before", "P1")
+    tighten_well("before", [1, 3, 2, 4])
+    reply = simulate(() => send("before", "LOOSEN"))
+
+    was_saved = send("inspector", "HISTORY P1").contains("action=loosened")
+    if reply.starts_with("OK") { expect was_saved }
+    select("after", "P1")
+    expect send("after", "RELEASE") == if was_saved { "ERR incomplete" } else { "OK released=P1" }
+  })
+}
+
+test "a verdict that can't be saved isn't given" {
+  with_server(["sound"], () => {
+    select("a", "P1")
+    set_disk_fault(:full)
+    expect at_bolt("a", 1, "TRIGGER") == "ERR storage"
+    expect ask("REPORT P1")[0].ends_with(" done=0/4 next=1")
+
+    set_disk_fault(:ok)
+    select("b", "P1")
+    tighten_well("b", [1])
+  })
+}
+
+test "a shutdown waits for a tightening that has begun" {
+  with_server(["sound"], () => {
+    select("a", "P1")
+    expect send("a", "POSITION 1").starts_with("OK")
+    set_disk_fault(:slow(1s))
+    (reply, _) = tasks.all(
+      () => send("a", "TRIGGER"),
+      () => {
+        wait(100ms)
+        send_sigterm()
+      },
+    )
+    expect reply.starts_with("OK bolt=1 attempt=1 verdict=good ")
   })
 }
