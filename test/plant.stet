@@ -1,0 +1,107 @@
+// Runs the built server over real sockets: a plant's worth of stations on random joints, the
+// largest recipe, and a restart with different recipes.
+import exec
+import io
+import net
+import settings
+import tasks
+import server/listener
+
+fn recipe_json(name: Str, bolts: Int, rundown: (Int, Int), angle: (Int, Int), torque: Int) -> Text {
+  pattern = List.filled_by(bolts, index => "{bolts - index}").join(",")
+  """
+    \{"name": "{name}", "pattern": [{pattern}], "max_drag": {torque / 20},
+    "snug_torque": {torque / 4}, "target_torque": {torque * 95 / 100},
+    "torque": \{"min": {torque * 9 / 10}, "max": {torque}},
+    "rundown": \{"min": {rundown.0}, "max": {rundown.1}},
+    "angle": \{"min": {angle.0}, "max": {angle.1}}}
+    """
+}
+
+fn ensure(holds: Bool, what: Str) {
+  if not holds { panic("wrong: {what}") }
+}
+
+// Sends one command, and returns the lines of its reply.
+fn ask(edit connection: listener.Connection, command: Str) -> List<Text> {
+  connection.send("{command}\n")
+  var lines: List<Text> = [connection.read_line(4096).utf8_lossy()]
+  for _ in 0..(field(lines[0], "lines")?.to_int() else 0) {
+    lines.push(connection.read_line(4096).utf8_lossy())
+  }
+
+  lines
+}
+
+fn field(line: Str, name: Str) -> Text? {
+  for word in line.words() {
+    if word.strip_prefix("{name}=") is some(value) { return value }
+  }
+
+  none
+}
+
+// Works as a station does: it goes where it's told, and reworks each bad bolt.
+fn build_part(edit connection: listener.Connection, serial: Str, recipe: Str) {
+  var reply = ask(edit connection, "SELECT {serial} {recipe}")[0]
+  while field(reply, "next") is some(bolt) and bolt != "-" {
+    _ = ask(edit connection, "POSITION {bolt}")
+    reply = ask(edit connection, "TRIGGER")[0]
+    if reply.starts_with("NOK") {
+      ensure(ask(edit connection, "RELEASE") == ["ERR incomplete"], "a bad part was released")
+      reply = ask(edit connection, "LOOSEN")[0]
+    }
+  }
+
+  ensure(ask(edit connection, "RELEASE") == ["OK released={serial}"], "{serial} after {reply}")
+}
+
+fn as_station(
+  port: net.Port,
+  name: Str,
+  work: fn(edit listener.Connection) fails listener.EndReason,
+) {
+  socket = net.connect("127.0.0.1", port)
+  var connection = listener.wrap_outgoing(socket.id(), 60s)
+  _ = ask(edit connection, "STATION {name}")
+  work(edit connection)
+}
+
+fn with_server<E>(port: net.Port, recipes: [Text], scenario: fn() fails E) {
+  io.save("recipes.json", "[{recipes.join(",")}]")
+  program = Env.get("PROGRAM") else panic("PROGRAM isn't set")
+  command = exec.any_program(program, ["--listen", "127.0.0.1:{port}", "--seed", "1"])
+  :started(server) = exec.start(command, exec.Start { output: :pipe, error: :inherit })
+    else panic("the server didn't start")
+  ensure(Exec.stream(server, :output)?.next() is not none, "the server didn't listen")
+  scenario()
+  ensure(exec.stop(server, :term, 20s) is :exited(0), "the server didn't stop cleanly")
+}
+
+fn main() {
+  port = settings.port("PORT") else panic("PORT isn't set")
+  usual = recipe_json("usual", 8, (720, 1440), (40, 80), 100)
+  largest = recipe_json("largest", 200, (30_000, 36_000), (30_000, 36_000), 10_000)
+  with_server(port, [usual, largest], () => {
+    _ = tasks.map_index(50, station => as_station(port, "s{station}", connection => {
+      for number in 0..4 { build_part(edit connection, "P{station}-{number}", "usual") }
+    }))
+
+    as_station(port, "big", connection => {
+      build_part(edit connection, "BIG", "largest")
+      ensure(ask(edit connection, "CURVE BIG 200").size > 60_000, "the longest curve")
+    })
+  })
+
+  // The records outlive the process, and the recipes that they were made with.
+  with_server(port, [recipe_json("usual", 2, (720, 1440), (10, 20), 100)], () => {
+    as_station(port, "inspector", connection => {
+      parts = ask(edit connection, "PARTS")
+      ensure(parts.count(line => line.contains(" released=yes ")) == 201, "the released parts")
+      big = ask(edit connection, "REPORT BIG")
+      ensure(big.count(line => line.contains(" verdict=good ")) == 200, "the largest report")
+      ensure(ask(edit connection, "HISTORY BIG").size > 202, "the largest part's history")
+      ensure(ask(edit connection, "REPORT P0-0")[1].ends_with(" angle=40..80"), "the old limits")
+    })
+  })
+}
