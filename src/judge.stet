@@ -39,6 +39,7 @@ pub fn judge(recipe: Recipe, curve: Curve) -> Judgement {
 
   // Wherever the seat is found, a bolt isn't good if it was tight at the start, bound on its way
   // down, or was under load for longer than the recipe allows.
+  claim if result.verdict is :good { curve[0] < recipe.snug_torque }
   claim if result.verdict is :good {
     every degree in 0..curve.size {
       if degree < recipe.rundown.min or degree < curve.size - 1 - recipe.angle.max {
