@@ -17,3 +17,19 @@
 5. A part is released only when every bolt's latest result is good.
 6. Loosening a bolt withdraws its result.
 7. A verdict that a station was given stays on record with its curve, whatever happens afterwards.
+
+## Other rules
+- A part is judged by its recipe as it stood when the part was begun. The recipes file is read at
+  startup, and the server doesn't start if it's invalid.
+- Serial numbers, names and commands are case-sensitive.
+- Several stations may work on one part. None of them holds it.
+- STATION and a refused SELECT leave the station with no part. Any SELECT, and a refused POSITION,
+  leave its tool on no bolt. A new connection has no name, part or position.
+- A released part can't be selected, but can still be inspected.
+- Loosening stands for taking the bolt out and mending the joint, so the next attempt meets a new
+  one. There's no limit on attempts.
+- A refused command isn't in the part's history.
+- The wrench gives up on a bolt that isn't snug after `rundown.max + angle.max` degrees, or isn't at
+  the target after a further `angle.max`.
+- A line may have 256 bytes, and a connection may be idle for an hour.
+- Records are never removed.
