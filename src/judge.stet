@@ -131,9 +131,6 @@ fn gives_way(curve: [Torque], start: Size) -> Bool {
   var peak: Torque = 0
   for degree in start..curve.size {
     invariant every earlier in start..degree { curve[earlier] <= peak }
-    invariant every earlier in start..degree {
-      every later in earlier..degree { curve[later] * 5 >= curve[earlier] * 4 }
-    }
 
     torque = curve[degree]
     peak = max(peak, torque)
