@@ -49,6 +49,16 @@ fn take_step(edit state: State, serial: Str, deed: Deed, kind: Kind, seed: Int) 
   }
 }
 
+// What an inspector learns from a part's history.
+fn recorded_deeds(state: State, serial: Str) -> List<Deed> {
+  state.history.all().under(serial).values().filter_map(event => match event.action {
+    :begun => none
+    :tightened(done) => some(Deed.tightened(done.bolt, done.judgement.verdict is :good))
+    :loosened(bolt) => some(Deed.loosened(bolt))
+    :released => some(Deed.released)
+  })
+}
+
 test "two parts' records agree with the model, whatever is done to them" (
   head_starts: [Bolt; 2],
   steps: List<(Bool, Step)>,
@@ -83,6 +93,7 @@ test "two parts' records agree with the model, whatever is done to them" (
       expect part.good_count() == pattern.count(bolt => standing(log, bolt) is :good)
       expect (part.next_bolt(), part.is_released) == (next_bolt(log), log.has(:released))
       expect state.history.count_under(serials[index]) == 1 + log.size
+      expect recorded_deeds(state, serials[index]) == log
     }
   }
 }

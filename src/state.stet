@@ -42,24 +42,37 @@ pub State is saved_state.Stored {
 
     tx.guard_rule("each change to a part is in its history", is_recorded)
 
-    is_backed = after.parts.all_changes(before.parts, (serial, old_part, new_part) => {
-      new_part is some(part) and after.backs_new_results(serial, old_part, part)
+    is_true = after.history.all_changes(before.history, ((serial, number), _, added) => {
+      number == before.history.count_under(serial) + 1
+        and added is some(event)
+        and event.action.explains(before.parts.get(serial), after.parts.get(serial))
+    })
+
+    tx.guard_rule("a new event is its part's next, and tells just what was done to it", is_true)
+
+    is_backed = after.history.all_changes(before.history, ((serial, _), _, added) => {
+      added?.action is not some(:tightened(done)) or after.backs(serial, done, before)
     })
 
     tx.guard_rule("a bolt's result is the verdict on its latest curve", is_backed)
+
+    is_accounted_for = after.curves.all_changes(before.curves, ((serial, bolt, attempt), _, _) => {
+      event = after.history.get((serial, before.history.count_under(serial) + 1))
+      event?.action is some(:tightened(done)) and done.bolt == bolt and done.attempt == attempt
+    })
+
+    tx.guard_rule("each curve has its tightening in the history", is_accounted_for)
   }
 }
 
-fn State.backs_new_results(self, serial: Name, old_part: Part?, part: Part) -> Bool {
-  for index, latest in part.results {
-    judgement = latest else continue
-    if old_part is some(earlier) and earlier.results[index] == latest { continue }
-    bolt = index + 1
-    curve = @curves.get((serial, bolt, @attempts(serial, bolt))) else return false
-    if judge.judge(part.recipe, curve) != judgement { return false }
-  }
-
-  true
+// Whether a tightening is its bolt's next attempt since `before`, with the verdict on a new curve.
+fn State.backs(self, serial: Name, done: Tightening, before: State) -> Bool {
+  key = (serial, done.bolt, done.attempt)
+  part = @parts.get(serial) else return false
+  curve = @curves.get(key) else return false
+  done.attempt == before.curves.count_under((serial, done.bolt)) + 1
+    and not before.curves.has(key)
+    and done.judgement == judge.judge(part.recipe, curve)
 }
 
 // How many times a bolt has been tightened.

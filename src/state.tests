@@ -41,9 +41,75 @@ test "a curve can't be replaced, and a result can't be saved without one" {
   expect broken_rule(state => state.curves.put(("P2", 1, 1), samples.even_curve()))
     .contains("never changed")
   expect broken_rule(state => {
-    var part = state.part("P2")
-    _ = part.record(3, samples.even_curve())
     state.curves.insert(("P2", 3, 1), samples.even_curve(angle: 100))
-    state.save("P2", part, stamp(), :begun)
+    state.save("P2", with_third_bolt(state), stamp(), tightened(3))
   }).contains("its latest curve")
+
+  expect broken_rule(state => state.save("P2", with_third_bolt(state), stamp(), tightened(3)))
+    .contains("its latest curve")
+}
+
+// P2 after its next bolt has been tightened along an even curve.
+fn with_third_bolt(state: State) -> Part {
+  var part = state.part("P2")
+  _ = part.record(3, samples.even_curve())
+  part
+}
+
+fn tightened(bolt: Int, attempt: Int = 1, curve: Curve = samples.even_curve()) -> Action {
+  judgement = judge.judge(samples.water_pump(), curve)
+  :tightened(Tightening { bolt, attempt, stage: :final, judgement })
+}
+
+// Returns the rule that's broken if that tightening is saved with this event.
+fn tighten_as(action: Action, attempt: Int = 1) -> Text {
+  broken_rule(state => {
+    state.curves.insert(("P2", 3, attempt), samples.even_curve())
+    state.save("P2", with_third_bolt(state), stamp(), action)
+  })
+}
+
+test "a tightening can't be recorded as anything else" {
+  expect tighten_as(tightened(3)) == ""
+  other_verdict = tightened(3, curve: samples.even_curve(angle: 100))
+  lie = each(Action.begun, :released, :loosened(3), tightened(2), other_verdict)
+  expect tighten_as(lie).contains("tells just what was done")
+  expect tighten_as(tightened(3, attempt: 2), attempt: 2).contains("its latest curve")
+}
+
+test "a loosening can't be recorded as another bolt's" {
+  expect broken_rule(state => {
+    var part = state.part("P2")
+    part.loosen(1)
+    state.save("P2", part, stamp(), :loosened(each(0, 2, 5)))
+  }).contains("tells just what was done")
+}
+
+test "an event can't leave out a part of what was done" {
+  expect broken_rule(state => {
+    var part = with_third_bolt(state)
+    _ = part.record(2, samples.even_curve())
+    state.curves.insert(("P2", 3, 1), samples.even_curve())
+    state.save("P2", part, stamp(), tightened(3))
+  }).contains("tells just what was done")
+
+  expect broken_rule(state => state.save("P3", state.part(each("P1", "P2")), stamp(), :begun))
+    .contains("tells just what was done")
+}
+
+test "an event or a curve can't be made up" {
+  expect broken_rule(state => {
+    action = each(Action.begun, :released, :loosened(1), :loosened(3), tightened(3))
+    state.save("P2", state.part("P2"), stamp(), action)
+  }).contains("tells just what was done")
+
+  expect broken_rule(state => state.curves.insert(("P2", 1, 2), samples.even_curve()))
+    .contains("each curve has its tightening")
+}
+
+test "a part's events can't skip a number" {
+  expect broken_rule(state => {
+    state.parts.put("P3", Part(samples.water_pump()))
+    state.history.insert(("P3", 2), Event { stamp: stamp(), action: :begun })
+  }).contains("its part's next")
 }
