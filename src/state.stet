@@ -36,11 +36,28 @@ pub State is saved_state.Stored {
     release_is_final = after.parts.all_old_rows(before.parts, part => not part.is_released)
     tx.guard_rule("a released part never changes", release_is_final)
 
+    keeps_recipe = after.parts.all_changes(before.parts, (_, old_part, new_part) => {
+      old_part is not some(was) or (new_part is some(now) and now.recipe == was.recipe)
+    })
+
+    tx.guard_rule("a part is never removed, and keeps its recipe", keeps_recipe)
+
     is_recorded = after.parts.all_changes(before.parts, (serial, _, _) => {
       after.history.count_under(serial) > before.history.count_under(serial)
     })
 
     tx.guard_rule("each change to a part is in its history", is_recorded)
+
+    keeps_results = after.parts.all_changes(before.parts, (serial, old_part, new_part) => {
+      event = after.history.get((serial, before.history.count_under(serial) + 1))
+      old_part is not some(was) or every index, latest in was.results {
+        latest is none
+          or (new_part is some(now) and now.results.get(index) == some(latest))
+          or event?.action == some(:loosened(index + 1))
+      }
+    })
+
+    tx.guard_rule("a result goes only by a loosening of its bolt", keeps_results)
 
     is_true = after.history.all_changes(before.history, ((serial, number), _, added) => {
       number == before.history.count_under(serial) + 1
@@ -49,6 +66,16 @@ pub State is saved_state.Stored {
     })
 
     tx.guard_rule("a new event is its part's next, and tells just what was done to it", is_true)
+
+    follows_pattern = after.parts.all_changes(before.parts, (_, old_part, new_part) => {
+      new_part is not some(now) or every index, latest in now.results {
+        latest is none
+          or (old_part is some(was)
+            and (was.results.get(index) == some(latest) or was.next_bolt() == some(index + 1)))
+      }
+    })
+
+    tx.guard_rule("only the next bolt in the pattern gets a result", follows_pattern)
 
     is_backed = after.history.all_changes(before.history, ((serial, _), _, added) => {
       added?.action is not some(:tightened(done)) or after.backs(serial, done, before)

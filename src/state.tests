@@ -77,12 +77,37 @@ test "a tightening can't be recorded as anything else" {
   expect tighten_as(tightened(3, attempt: 2), attempt: 2).contains("its latest curve")
 }
 
-test "a loosening can't be recorded as another bolt's" {
+test "a result can't go without a loosening of its own bolt" {
   expect broken_rule(state => {
     var part = state.part("P2")
     part.loosen(1)
-    state.save("P2", part, stamp(), :loosened(each(0, 2, 5)))
-  }).contains("tells just what was done")
+    state.save("P2", part, stamp(), each(Action.begun, :loosened(0), :loosened(2), :loosened(5)))
+  }).contains("only by a loosening")
+
+  // Nor can another take its place.
+  expect broken_rule(state => {
+    var part = Part(samples.water_pump())
+    _ = part.record(1, samples.even_curve())
+    state.curves.insert(("P2", 1, 2), samples.even_curve())
+    state.save("P2", part, stamp(), tightened(1, attempt: 2))
+  }).contains("only by a loosening")
+}
+
+test "a part can't be removed, or be given other limits" {
+  expect broken_rule(state => state.parts.remove("P2")).contains("never removed")
+  lenient = Recipe { ..samples.water_pump(), max_drag: 3 }
+  expect broken_rule(state => state.save("P2", Part(lenient), stamp(), :loosened(1)))
+    .contains("keeps its recipe")
+}
+
+test "a bolt can't get a result out of turn" {
+  expect broken_rule(state => {
+    var part = with_third_bolt(state)
+    _ = part.record(2, samples.even_curve())
+    part.loosen(3)
+    state.curves.insert(("P2", 2, 1), samples.even_curve())
+    state.save("P2", part, stamp(), tightened(2))
+  }).contains("only the next bolt")
 }
 
 test "an event can't leave out a part of what was done" {
