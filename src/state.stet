@@ -27,28 +27,35 @@ pub const database = saved_state.Database<State>.new()
 pub fn State.new() -> State { State {} }
 
 pub State is saved_state.Stored {
-  // This runs after every change, and nothing is saved if a rule is broken.
+  // These are proved of every command, including any that's added later. They also run after every
+  // change, and nothing is saved if one is broken.
   fn rules(before: State, after: State, edit tx: saved_state.Tx) {
     history_is_fixed = after.history.all_old_rows(before.history, _ => false)
       and after.curves.all_old_rows(before.curves, _ => false)
-    tx.guard_rule("an event or a curve is never changed or removed", history_is_fixed)
+    kept_history_is_fixed =
+      tx.keeps_rule("an event or a curve is never changed or removed", history_is_fixed)
+    proved require kept_history_is_fixed
 
     release_is_final = after.parts.all_old_rows(before.parts, part => not part.is_released)
-    tx.guard_rule("a released part never changes", release_is_final)
+    kept_release_is_final = tx.keeps_rule("a released part never changes", release_is_final)
+    proved require kept_release_is_final
 
-    keeps_recipe = after.parts.all_changes(before.parts, (_, old_part, new_part) => {
+    has_same_recipe = after.parts.all_changes(before.parts, (_, old_part, new_part) => {
       old_part is not some(was) or (new_part is some(now) and now.recipe == was.recipe)
     })
 
-    tx.guard_rule("a part is never removed, and keeps its recipe", keeps_recipe)
+    kept_has_same_recipe =
+      tx.keeps_rule("a part is never removed, and keeps its recipe", has_same_recipe)
+    proved require kept_has_same_recipe
 
     is_recorded = after.parts.all_changes(before.parts, (serial, _, _) => {
       after.history.count_under(serial) > before.history.count_under(serial)
     })
 
-    tx.guard_rule("each change to a part is in its history", is_recorded)
+    kept_is_recorded = tx.keeps_rule("each change to a part is in its history", is_recorded)
+    proved require kept_is_recorded
 
-    keeps_results = after.parts.all_changes(before.parts, (serial, old_part, new_part) => {
+    no_result_is_lost = after.parts.all_changes(before.parts, (serial, old_part, new_part) => {
       event = after.history.get((serial, before.history.count_under(serial) + 1))
       old_part is not some(was) or every index, latest in was.results {
         latest is none
@@ -57,7 +64,9 @@ pub State is saved_state.Stored {
       }
     })
 
-    tx.guard_rule("a result goes only by a loosening of its bolt", keeps_results)
+    kept_no_result_is_lost =
+      tx.keeps_rule("a result goes only by a loosening of its bolt", no_result_is_lost)
+    proved require kept_no_result_is_lost
 
     is_true = after.history.all_changes(before.history, ((serial, number), _, added) => {
       number == before.history.count_under(serial) + 1
@@ -65,7 +74,9 @@ pub State is saved_state.Stored {
         and event.action.explains(before.parts.get(serial), after.parts.get(serial))
     })
 
-    tx.guard_rule("a new event is its part's next, and tells just what was done to it", is_true)
+    kept_is_true =
+      tx.keeps_rule("a new event is its part's next, and tells just what was done to it", is_true)
+    proved require kept_is_true
 
     follows_pattern = after.parts.all_changes(before.parts, (_, old_part, new_part) => {
       new_part is not some(now) or every index, latest in now.results {
@@ -75,20 +86,25 @@ pub State is saved_state.Stored {
       }
     })
 
-    tx.guard_rule("only the next bolt in the pattern gets a result", follows_pattern)
+    kept_follows_pattern =
+      tx.keeps_rule("only the next bolt in the pattern gets a result", follows_pattern)
+    proved require kept_follows_pattern
 
     is_backed = after.history.all_changes(before.history, ((serial, _), _, added) => {
       added?.action is not some(:tightened(done)) or after.backs(serial, done, before)
     })
 
-    tx.guard_rule("a bolt's result is the verdict on its latest curve", is_backed)
+    kept_is_backed = tx.keeps_rule("a bolt's result is the verdict on its latest curve", is_backed)
+    proved require kept_is_backed
 
     is_accounted_for = after.curves.all_changes(before.curves, ((serial, bolt, attempt), _, _) => {
       event = after.history.get((serial, before.history.count_under(serial) + 1))
       event?.action is some(:tightened(done)) and done.bolt == bolt and done.attempt == attempt
     })
 
-    tx.guard_rule("each curve has its tightening in the history", is_accounted_for)
+    kept_is_accounted_for =
+      tx.keeps_rule("each curve has its tightening in the history", is_accounted_for)
+    proved require kept_is_accounted_for
   }
 }
 
