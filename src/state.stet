@@ -135,6 +135,24 @@ pub fn State.open_part(
   recipes: [Recipe],
   stamp: Stamp,
 ) -> Part {
+  // A part that's been begun can be taken up again with its own recipe, until it's released.
+  claim if (old @parts).row(serial) is some(known) {
+    identical(self, old self)
+      and succeeds == (not known.is_released and known.recipe.name == recipe_name)
+  }
+
+  // A new one gets the recipe that was asked for.
+  claim if (old @parts).row(serial) is none {
+    succeeds == recipes.any(each => each.name == recipe_name)
+      and if succeeds {
+        recipes.has(result.recipe) and @has_logged(old self, serial, stamp, :begun)
+      }
+  }
+
+  claim if succeeds {
+    @parts.row(serial) == some(result) and result.recipe.name == recipe_name
+  }
+
   if @parts.get(serial) is some(known) {
     if known.is_released { fail Refusal.released }
     if known.recipe.name != recipe_name { fail Refusal.wrong_recipe }
@@ -155,6 +173,17 @@ pub fn State.tighten(
   supply: Supply,
   stamp: Stamp,
 ) -> (Tightening, Part) {
+  // A bolt that's loose and next is never refused, and what's returned is what's on record.
+  claim succeeds
+    == ((old @parts).row(serial) is some(was)
+      and was.next_bolt() == some(bolt)
+      and was.results[bolt - 1] is none)
+  claim if succeeds {
+    result.0.bolt == bolt
+      and @parts.row(serial) == some(result.1)
+      and @has_logged(old self, serial, stamp, :tightened(result.0))
+  }
+
   var part = @part(serial)
   part.check_can_tighten(bolt)
   run = wrench.tighten(part.recipe, supply.joint(@joints_used, part.recipe))
@@ -170,6 +199,14 @@ pub fn State.tighten(
 
 // Returns the part as it now stands.
 pub fn State.loosen(edit self, serial: Name, bolt: Int, stamp: Stamp) -> Part {
+  claim succeeds
+    == ((old @parts).row(serial) is some(was)
+      and not was.is_released
+      and was.results.get(bolt - 1) is some(some(_)))
+  claim if succeeds {
+    @parts.row(serial) == some(result) and @has_logged(old self, serial, stamp, :loosened(bolt))
+  }
+
   var part = @part(serial)
   part.loosen(bolt)
   @save(serial, part, stamp, :loosened(bolt))
@@ -177,6 +214,10 @@ pub fn State.loosen(edit self, serial: Name, bolt: Int, stamp: Stamp) -> Part {
 }
 
 pub fn State.release(edit self, serial: Name, stamp: Stamp) {
+  claim succeeds
+    == ((old @parts).row(serial) is some(was) and not was.is_released and was.next_bolt() is none)
+  claim if succeeds { @has_logged(old self, serial, stamp, :released) }
+
   var part = @part(serial)
   part.release()
   @save(serial, part, stamp, :released)
@@ -185,4 +226,11 @@ pub fn State.release(edit self, serial: Name, stamp: Stamp) {
 fn State.save(edit self, serial: Name, part: Part, stamp: Stamp, action: Action) {
   @parts.put(serial, part)
   @history.insert((serial, @history.count_under(serial) + 1), Event { stamp, action })
+}
+
+// Whether this is the part's next event since `before`, and no other part has changed.
+spec fn State.has_logged(self, before: State, serial: Name, stamp: Stamp, action: Action) -> Bool {
+  @parts.differs_only_at(before.parts, serial)
+    and @history.row((serial, before.history.count_in(:under(serial)) + 1))
+      == some(Event { stamp, action })
 }
