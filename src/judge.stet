@@ -37,6 +37,10 @@ pub fn judge(recipe: Recipe, curve: Curve) -> Judgement {
   claim curve.has(result.peak) and every torque in curve { torque <= result.peak }
   claim if result.seating is some(seating) { seating.at + seating.angle == curve.size - 1 }
 
+  // The verdict is the first that fits, so a bolt with no fault passes, and a fault gets its name.
+  claim result.verdict == first_verdict(recipe, curve, result.seating)
+  claim (result.seating is none) == (is_snug_at_once(recipe, curve) or is_never_snug(recipe, curve))
+
   // Wherever the seat is found, a bolt isn't good if it was tight at the start, bound on its way
   // down, or was under load for longer than the recipe allows.
   claim if result.verdict is :good { curve[0] < recipe.snug_torque }
@@ -89,6 +93,40 @@ pub fn judge(recipe: Recipe, curve: Curve) -> Judgement {
   Judgement { verdict, torque, peak, seating: Seating { at: seat, angle } }
 }
 
+// README.md's table of verdicts. It shares no helper or constant with `judge`.
+spec fn first_verdict(recipe: Recipe, curve: [Torque], seating: Seating?) -> Verdict {
+  if is_snug_at_once(recipe, curve) { return :already_tight }
+  Seating { at, angle } = seating else return :not_seated
+  if at > recipe.rundown.max { return :not_seated }
+  if at < recipe.rundown.min or binds_before(recipe, curve, at) { return :cross_threaded }
+  if falls_away(recipe, curve) { return :stripped }
+  if curve.last() is some(last) and last < recipe.torque.min { return :torque_low }
+  if angle < recipe.angle.min { return :angle_low }
+  if angle > recipe.angle.max { return :angle_high }
+  if curve.any(torque => torque > recipe.torque.max) { return :torque_high }
+  :good
+}
+
+spec fn is_snug_at_once(recipe: Recipe, curve: [Torque]) -> Bool {
+  any degree in 0..curve.size { degree < 15 and curve[degree] >= recipe.snug_torque }
+}
+
+spec fn is_never_snug(recipe: Recipe, curve: [Torque]) -> Bool {
+  every torque in curve { torque < recipe.snug_torque }
+}
+
+spec fn binds_before(recipe: Recipe, curve: [Torque], seat: Int) -> Bool {
+  any degree in 0..curve.size { degree < seat and curve[degree] > recipe.max_drag }
+}
+
+spec fn falls_away(recipe: Recipe, curve: [Torque]) -> Bool {
+  any earlier in 0..curve.size {
+    any later in earlier..curve.size {
+      curve[earlier] >= recipe.snug_torque and curve[later] * 5 < curve[earlier] * 4
+    }
+  }
+}
+
 // Whether the figures are inside all of the recipe's windows.
 pub fn Judgement.meets(self, recipe: Recipe) -> Bool {
   seating = @seating else return false
@@ -122,15 +160,14 @@ pub fn has_let_go(torque: Torque, peak: Torque) -> Bool { torque * 5 < peak * 4 
 
 // Whether the joint lets go anywhere from `start` on.
 fn gives_way(curve: [Torque], start: Size) -> Bool {
-  claim if not result {
-    every earlier in start..curve.size {
-      every later in earlier..curve.size { curve[later] * 5 >= curve[earlier] * 4 }
-    }
+  claim result == any earlier in start..curve.size {
+    any later in earlier..curve.size { curve[later] * 5 < curve[earlier] * 4 }
   }
 
   var peak: Torque = 0
   for degree in start..curve.size {
     invariant every earlier in start..degree { curve[earlier] <= peak }
+    invariant peak == 0 or any earlier in start..degree { curve[earlier] == peak }
 
     torque = curve[degree]
     peak = max(peak, torque)

@@ -32,6 +32,11 @@ test "a bolt that's snug at once was already tight" {
   expect verdict([25]) == :already_tight
 }
 
+test "a bolt that's snug in 14 degrees was already tight, and in 15 it wasn't" {
+  expect verdict(curve_through([(14, 6), (60, 25)])) == :already_tight
+  expect verdict(curve_through([(15, 6), (60, 25)])) == :cross_threaded
+}
+
 test "a bolt that binds is cross-threaded, even if it comes free and then tightens well" {
   expect verdict(curve_through([(200, 1), (600, 25)])) == :cross_threaded
   expect verdict(curve_through([(800, 1), (850, 4), (900, 1), (1000, 1), (1060, 25)]))
