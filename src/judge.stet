@@ -52,6 +52,20 @@ pub fn judge(recipe: Recipe, curve: Curve) -> Judgement {
     }
   }
 
+  // It can't have seated while it still turned freely, so it isn't good if it did that within
+  // `angle.min` degrees of its end.
+  claim every degree in 0..curve.size {
+    if result.seating is some(seating) and turns_freely(recipe, curve, degree) {
+      degree <= seating.at
+    }
+  }
+
+  claim if result.verdict is :good {
+    every degree in 0..curve.size {
+      if turns_freely(recipe, curve, degree) { degree + recipe.angle.min <= curve.size - 1 }
+    }
+  }
+
   // Nor is it good if it ever lost more than a fifth of its torque once it was snug.
   claim if result.verdict is :good {
     every earlier in 0..curve.size {
@@ -127,6 +141,14 @@ spec fn falls_away(recipe: Recipe, curve: [Torque]) -> Bool {
   }
 }
 
+// Whether this degree is in the bolt's run down, with no more than the median torque of that run.
+// The run ends with the last reading that's within `max_drag` before the bolt is snug.
+spec fn turns_freely(recipe: Recipe, curve: [Torque], degree: Int) -> Bool {
+  snug_at = curve.find_where(torque => torque >= recipe.snug_torque) else return false
+  last = curve[..snug_at].find_last_where(torque => torque <= recipe.max_drag) else return false
+  0 <= degree <= last and curve[..last + 1].count(torque => torque < curve[degree]) * 2 <= last
+}
+
 // Whether the figures are inside all of the recipe's windows.
 pub fn Judgement.meets(self, recipe: Recipe) -> Bool {
   seating = @seating else return false
@@ -139,20 +161,35 @@ pub fn Judgement.meets(self, recipe: Recipe) -> Bool {
 // snug sample.
 //
 // A bolt has already seated by the time its torque stands out from the drag. So this takes the
-// slope on which the torque rose to snug, and follows it back down to the usual drag.
+// slope on which the torque rose to snug, and follows it back down to the usual drag. It goes no
+// further than the curve does, since a seat that's too early would let a stiff joint pass.
 fn find_seat(approach: [Torque], snug: Torque, max_drag: Torque) -> Size {
   require snug > max_drag
   claim result <= approach.size
 
   last_free = approach.find_last_where(sample => sample <= max_drag) else return 0
-  usual_drag = approach[..last_free + 1].sorted()[last_free / 2]
+  run_down = approach[..last_free + 1]
+  usual_drag = median(run_down)
   above_drag = approach[last_free] - usual_drag
   if above_drag <= 0 { return last_free }
 
   rise = snug - approach[last_free]
   degrees_back = above_drag.units.mul_div(approach.size - last_free, rise.units, :half_even)
     else panic("a torque times an angle fits in an Int")
-  max(last_free - degrees_back, 0)
+  last_unloaded = run_down.find_last_where(sample => sample <= usual_drag)
+    else panic("the median is one of the samples")
+  max(last_free - degrees_back, last_unloaded)
+}
+
+// Of an even number of samples, this is the lower of the middle two.
+fn median(samples: [Torque]) -> Torque {
+  require not samples.is_empty()
+  claim samples.has(result)
+  claim every torque in samples {
+    (torque <= result) == (samples.count(sample => sample < torque) * 2 < samples.size)
+  }
+
+  samples.sorted()[(samples.size - 1) / 2]
 }
 
 // Whether a joint that has carried `peak` has let go. Friction alone makes smaller dips.

@@ -16,6 +16,17 @@ test "the target torque at the wrong angle is a failure" {
   expect verdict(even_curve(seat: 1441)) == :not_seated
 }
 
+test "a stiff joint isn't credited with degrees in which it still turned freely" {
+  // The slope up to snug is so gentle that it leads back to degree 992, which would pass.
+  curve = curve_through([(1, 1), (999, 1), (1000, 2), (1030, 6), (1035, 25)])
+  expect judge(water_pump(), curve) == Judgement {
+    verdict: :angle_low,
+    torque: 25,
+    peak: 25,
+    seating: Seating { at: 999, angle: 36 },
+  }
+}
+
 test "the torque window includes its ends" {
   expect verdict(even_curve(torque: 22.99)) == :torque_low
   expect verdict(even_curve(torque: 23)) == :good
