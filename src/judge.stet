@@ -1,4 +1,6 @@
 // Judges a bolt from its curve and its recipe alone. It isn't told what the joint was.
+part proofs/judge
+
 import ./recipes { Recipe }
 import ./units { Torque }
 
@@ -105,6 +107,38 @@ pub fn judge(recipe: Recipe, curve: Curve) -> Judgement {
   }
 
   Judgement { verdict, torque, peak, seating: Seating { at: seat, angle } }
+}
+
+// If a bolt runs down with a steady drag and then tightens in a straight line, its seat is found to
+// the degree. So it's good exactly when its true figures are in the recipe's windows. `rise` is in
+// hundredths of a newton meter for each degree.
+pub proof fn straight_curve_is_judged_truly(recipe: Recipe, curve: Curve, seat: Int, rise: Int) {
+  require 15 <= seat < curve.size, rise > 0
+  require every degree in 0..curve.size {
+    curve[degree].units == curve[0].units + rise * max(degree - seat, 0)
+  }
+
+  require curve[0] <= recipe.max_drag, curve[curve.size - 1] >= recipe.snug_torque
+
+  // It runs down for at least as long as it would take to rise by `max_drag`.
+  require seat * rise >= recipe.max_drag.units
+
+  spec angle = curve.size - 1 - seat
+
+  claim judge(recipe, curve).seating is some(found) and found.at == seat and found.angle == angle
+  claim (judge(recipe, curve).verdict is :good)
+    == (recipe.rundown.min <= seat <= recipe.rundown.max
+      and recipe.angle.min <= angle <= recipe.angle.max
+      and recipe.torque.min <= curve[curve.size - 1] <= recipe.torque.max)
+
+  prove every later in 0..curve.size {
+    every earlier in 0..later + 1 { curve[earlier] <= curve[later] }
+  }
+
+  if curve.find_where(torque => torque >= recipe.snug_torque) is some(snug_at) {
+    prove seat < snug_at
+    finds_straight_seat(curve[..snug_at], curve[snug_at], recipe.max_drag, seat, rise)
+  }
 }
 
 // README.md's table of verdicts. It shares no helper or constant with `judge`.
