@@ -8,6 +8,30 @@ fn run_on(kind: Kind, recipe: Recipe, seed: Int) -> Run {
   tighten(recipe, Supply { seed, script: [kind] }.joint(0, recipe))
 }
 
+// The verdicts that 200 joints of one kind get.
+fn verdicts(kind: Kind, recipe: Recipe) -> List<Verdict> {
+  var seen = List<Verdict>()
+  for seed in 0..200 {
+    _ = seen.push_unique(judge.judge(recipe, run_on(kind, recipe, seed).curve).verdict)
+  }
+
+  seen
+}
+
+test "a sound joint passes, even if one degree adds more torque than the window has room for" {
+  recipe = Recipe {
+    ..water_pump(),
+    max_drag: 4,
+    snug_torque: 12,
+    target_torque: 50,
+    torque: TorqueWindow { min: 48.5, max: 51.5 },
+    angle: each(AngleWindow { min: 20, max: 40 }, AngleWindow { min: 15, max: 30 }),
+  }
+
+  expect verdicts(:sound, recipe) == [:good]
+  expect verdicts(:hard, recipe) == [:angle_low]
+}
+
 test "each kind of joint stops the wrench in its own stage, and gets its own verdict" {
   expected: [(Kind, Stage, Verdict)] = [
     (:sound, :final, :good),
