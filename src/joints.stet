@@ -1,6 +1,6 @@
 // Makes up the joints that the wrench meets. They're sized from the recipe, so any recipe has them.
 import random { Rng }
-import ./recipes { AngleWindow, Recipe }
+import ./recipes { AngleWindow, Recipe, windup_degrees }
 import ./units { full_scale, NewtonMeters, Torque }
 
 pub table Kind   | percent: F64 {
@@ -38,15 +38,22 @@ pub fn Supply.joint(self, number: Size, recipe: Recipe) -> Joint {
 
   loads_at = match kind {
     :sound | :stripped | :hard | :soft => well_inside(edit rng, recipe.rundown)
-    :cross_threaded => share(edit rng, recipe.rundown.min, 10, 40)
+    // It turns for longer than a tight bolt would, if the rundown has room for that.
+    :cross_threaded =>
+      max(share(edit rng, recipe.rundown.min, 10, 40), min(windup_degrees, recipe.rundown.min) - 1)
     :already_tight => 0
   }
 
   climb = match kind {
     :sound | :stripped => well_inside(edit rng, recipe.angle)
     :hard => share(edit rng, recipe.angle.min, 50, 75)
-    :soft => share(edit rng, recipe.angle.max, 125, 170)
-    :cross_threaded => share(edit rng, recipe.rundown.min, 30, 50)
+    // It gets snug before the wrench gives up on that.
+    :soft => min(
+      share(edit rng, recipe.angle.max, 125, 170),
+      recipe.rundown.max + recipe.angle.max + 1 - loads_at,
+    )
+    :cross_threaded =>
+      min(share(edit rng, recipe.rundown.min, 30, 50), recipe.rundown.min - loads_at)
     :already_tight => rng.between(4, 10)
   }
 

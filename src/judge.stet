@@ -1,7 +1,7 @@
 // Judges a bolt from its curve and its recipe alone. It isn't told what the joint was.
 part proofs/judge
 
-import ./recipes { Recipe }
+import ./recipes { Recipe, windup_degrees }
 import ./units { Torque }
 
 // The torque at each whole degree, from where the wrench started to where it stopped.
@@ -25,9 +25,6 @@ pub data Seating {
 }
 
 pub data Judgement { verdict: Verdict, torque: Torque, peak: Torque, seating: Seating? }
-
-// A tight bolt only winds up the tool, which takes fewer degrees than this.
-const windup_degrees = 15
 
 pub fn judge(recipe: Recipe, curve: Curve) -> Judgement {
   // A good bolt's figures are inside the recipe's windows, so the right torque at the wrong angle

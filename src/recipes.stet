@@ -4,6 +4,9 @@ import ./units { Degrees, Name, Torque }
 
 const max_bolts = 200
 
+// A tight bolt only winds up the tool, which takes fewer degrees than this.
+pub const windup_degrees = 15
+
 // A window includes both of its ends.
 pub data TorqueWindow { min: Torque, max: Torque } where min <= max, "min can't be above max"
 pub data AngleWindow { min: Degrees, max: Degrees } where min <= max, "min can't be above max"

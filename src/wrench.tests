@@ -32,6 +32,16 @@ test "a sound joint passes, even if one degree adds more torque than the window 
   expect verdicts(:hard, recipe) == [:angle_low]
 }
 
+test "a cross-threaded joint isn't taken for a tight one when the rundown is short" {
+  recipe = Recipe { ..water_pump(), rundown: AngleWindow { min: each(15, 20, 60), max: 1440 } }
+  expect verdicts(:cross_threaded, recipe) == [:cross_threaded]
+}
+
+test "a soft joint gets its own verdict when it's snug late, and the rundown is narrow" {
+  recipe = Recipe { ..water_pump(), snug_torque: 20, rundown: AngleWindow { min: 720, max: 740 } }
+  expect verdicts(:soft, recipe) == [:angle_high]
+}
+
 test "each kind of joint stops the wrench in its own stage, and gets its own verdict" {
   expected: [(Kind, Stage, Verdict)] = [
     (:sound, :final, :good),
