@@ -1,4 +1,5 @@
-// Makes up the joints that the wrench meets. They're sized from the recipe, so any recipe has them.
+// Makes up the joints that the wrench meets. They're sized from the recipe, so any workable recipe
+// has each kind.
 import random { Rng }
 import ./recipes { AngleWindow, Recipe, windup_degrees }
 import ./units { full_scale, NewtonMeters, Torque }
@@ -66,9 +67,19 @@ pub fn Supply.joint(self, number: Size, recipe: Recipe) -> Joint {
     climb: max(climb, 1),
     target: recipe.target_torque,
     strips_at: if kind is :stripped { weak_torque } else { none },
-    chatter: if kind is :cross_threaded { drag } else { drag.div(5, :down) },
+    chatter: chatter(kind, drag, recipe),
     rng,
   }
+}
+
+// A crossed thread is rough. But no joint's friction is so uneven that it hides what the joint is.
+fn chatter(kind: Kind, drag: NewtonMeters, recipe: Recipe) -> NewtonMeters {
+  above_snug = recipe.torque.min - recipe.snug_torque
+  if kind is :cross_threaded { return min(drag, above_snug) }
+
+  // The sensor's rounding takes up 0.01 Nm of the allowed error.
+  limit = min(above_snug.div(20, :down), max(recipe.allowed_error() - 0.01, 0))
+  min(drag.div(5, :down), limit)
 }
 
 // Returns a random part of `whole`, between two percentages.

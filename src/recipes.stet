@@ -1,6 +1,6 @@
 // A recipe says in what order a kind of part's bolts are tightened, and what a good one looks like.
 import json { Json }
-import ./units { Degrees, Name, Torque }
+import ./units { Degrees, Name, NewtonMeters, Torque }
 
 const max_bolts = 200
 
@@ -33,8 +33,33 @@ fn is_pattern(bolts: [Int]) -> Bool {
     and every index in 0..bolts.size { bolts.has(index + 1) }
 }
 
+// A recipe under which the wrench's readings can tell each kind of joint from the others. A stored
+// part holds a plain Recipe, so it can still be read if it was begun with one that isn't workable.
+pub type WorkableRecipe = Recipe
+  where it.rundown.min >= windup_degrees,
+    "rundown.min must be at least 15, or a sound bolt could look already tight",
+    it.target_torque * it.rundown.min >= it.max_drag * 2 * it.angle.max,
+    "rundown.min is too short to measure the drag, so raise it or lower max_drag",
+    (it.torque.min - it.snug_torque) * it.angle.min >= it.target_torque * 4,
+    "the torque could rise too fast to judge, so raise angle.min or lower snug_torque",
+    it.allowed_error() > 0,
+    "the seat can't be found closely enough, so widen angle and rundown, or lower max_drag"
+
+// If each reading is off by less than this, the seat and the angle are off by no more than a fifth
+// of `angle.min` and of each window's width.
+pub fn Recipe.allowed_error(self) -> NewtonMeters {
+  degrees = min(min(@rundown.max - @rundown.min, @angle.max - @angle.min), @angle.min) / 5
+  if degrees == 0 { return 0 }
+
+  // The seat gets half of those degrees, on the gentlest slope that's allowed.
+  rise = ((@target_torque - @max_drag) * degrees).div(2 * @angle.max, :down)
+
+  // That slope is measured from max_drag to snug_torque, and its error grows as it's followed back.
+  NewtonMeters.units(rise.units * (@snug_torque - @max_drag).units / @snug_torque.units)
+}
+
 // What the recipes file holds.
-pub type Recipes = List<Recipe> where has_unique_names(it), "two recipes have the same name"
+pub type Recipes = List<WorkableRecipe> where has_unique_names(it), "two recipes have the same name"
 
 fn has_unique_names(recipes: [Recipe]) -> Bool {
   Set.of(recipes.map(recipe => recipe.name)).size == recipes.size

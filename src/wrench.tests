@@ -1,6 +1,7 @@
+import random { Rng }
 import ./joints { Kind, Supply }
 import ./judge { Verdict }
-import ./recipes { AngleWindow, TorqueWindow }
+import ./recipes { AngleWindow, TorqueWindow, WorkableRecipe }
 import ./samples { all_recipes, water_pump }
 import ./units { NewtonMeters }
 
@@ -94,6 +95,15 @@ test "a random supply is mostly sound, has every fault, and repeats with its see
 // In hundredths of a newton meter. Five of them add up to no more than the sensor's full scale.
 type Gap = Int where 0 <= it <= 199_999
 
+fn recipe_with(gaps: [Gap], rundown: AngleWindow, angle: AngleWindow) -> Recipe {
+  max_drag = NewtonMeters.units(1 + gaps[0])
+  snug_torque = max_drag + NewtonMeters.units(1 + gaps[1])
+  least = snug_torque + NewtonMeters.units(1 + gaps[2])
+  target_torque = least + NewtonMeters.units(gaps[3])
+  torque = TorqueWindow { min: least, max: target_torque + NewtonMeters.units(gaps[4]) }
+  Recipe { name: "any", pattern: [1], rundown, max_drag, snug_torque, target_torque, torque, angle }
+}
+
 test "whatever the recipe, a cross-threaded, stripped or tight joint is never good" (
   gaps: [Gap; 5],
   rundown: AngleWindow,
@@ -101,22 +111,43 @@ test "whatever the recipe, a cross-threaded, stripped or tight joint is never go
   kind: Kind,
   seed: Int,
 ) {
-  max_drag = NewtonMeters.units(1 + gaps[0])
-  snug_torque = max_drag + NewtonMeters.units(1 + gaps[1])
-  least = snug_torque + NewtonMeters.units(1 + gaps[2])
-  target_torque = least + NewtonMeters.units(gaps[3])
-  torque = TorqueWindow { min: least, max: target_torque + NewtonMeters.units(gaps[4]) }
-  recipe = Recipe {
-    name: "any",
-    pattern: [1],
-    rundown,
-    max_drag,
-    snug_torque,
-    target_torque,
-    torque,
-    angle,
-  }
-
+  recipe = recipe_with(gaps, rundown, angle)
   verdict = judge.judge(recipe, run_on(kind, recipe, seed).curve).verdict
   if kind is :cross_threaded | :stripped | :already_tight { expect verdict is not :good }
+}
+
+// A number from 0 to `most` that's as likely to have few digits as many.
+fn any_size(edit rng: Rng, most: Int) -> Int { rng.between(0, most >> rng.between(0, 16)) }
+
+fn any_window(edit rng: Rng) -> AngleWindow {
+  start = any_size(edit rng, 18_000)
+  AngleWindow { min: start, max: start + any_size(edit rng, 18_000) }
+}
+
+// Most recipes that are drawn get refused, so many of the rest are near a limit.
+fn any_workable_recipe(edit rng: Rng) -> Recipe {
+  loop {
+    gaps = List.filled_by(5, _ => Gap(any_size(edit rng, 199_999)))
+    recipe = recipe_with(gaps, any_window(edit rng), any_window(edit rng))
+    if WorkableRecipe.of(recipe) is not none { return recipe }
+  }
+}
+
+table own_verdict(kind: Kind) -> Verdict {
+  :sound          => :good
+  :cross_threaded => :cross_threaded
+  :stripped       => :stripped
+  :already_tight  => :already_tight
+  :hard           => :angle_low
+  :soft           => :angle_high
+}
+
+test "whatever recipe the server accepts, each kind of joint gets its own verdict" (seed: Int) {
+  var rng = random.new(seed)
+  for _ in 0..5 {
+    recipe = any_workable_recipe(edit rng)
+    for kind in Kind.all {
+      expect judge.judge(recipe, run_on(kind, recipe, seed).curve).verdict == own_verdict(kind)
+    }
+  }
 }
