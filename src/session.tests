@@ -1,0 +1,199 @@
+// Compares the real server with a plain model of its stations and parts, reply by reply.
+import server/scenarios { power_loss, start, write_bytes }
+import ./main
+import ./samples
+
+type Station = a | b
+type Serial = p1 | p10
+type Bolt = Int where 0 <= it <= 5
+
+// `advance` and `finish` are there so that parts often get somewhere.
+type Step =
+  | name
+  | select(Serial)
+  | select_unknown_recipe
+  | position(Bolt)
+  | trigger
+  | loosen
+  | release
+  | advance
+  | finish
+  | cut_power
+
+type Steps = List<(Station, Step)> where it.size <= 24
+
+// A water pump's pattern, and the joints that the wrench meets with the verdict that each is due.
+const pattern = [1, 3, 2, 4]
+
+const script: [(Str, Str)] = [
+  ("sound", "good"),
+  ("sound", "good"),
+  ("hard", "angle_low"),
+  ("sound", "good"),
+  ("sound", "good"),
+  ("stripped", "stripped"),
+]
+
+data ModelStation { is_named: Bool = false, serial: Serial? = none, bolt: Int? = none }
+
+data ModelPart {
+  figures: Map<Int, Text> = Map(),  // What the station was told of each bolt that isn't loose.
+  attempts: Map<Int, Int> = Map(),
+  is_released: Bool = false,
+  history: List<Text> = [],
+}
+
+data Model {
+  stations: [ModelStation; 2] = [ModelStation {}; 2],
+  parts: Map<Serial, ModelPart> = Map(),
+  pulls: Int = 0,
+  restarts: Int = 0,  // A station makes a new connection after each.
+}
+
+fn ModelPart.is_good(self, bolt: Int) -> Bool {
+  @figures.get(bolt) is some(told) and told.starts_with("verdict=good ")
+}
+
+fn ModelPart.next(self) -> Int? { pattern.first_where(bolt => not @is_good(bolt)) }
+
+fn ModelPart.progress(self) -> Text {
+  next: Text = if @next() is some(bolt) { "{bolt}" } else { "-" }
+  "done={pattern.count(bolt => @is_good(bolt))}/4 next={next}"
+}
+
+fn ModelPart.log(edit self, station: Station, action: Str) {
+  @history.push("event={@history.size + 1} station={station.name} action={action}")
+}
+
+// Returns the reply without its times.
+fn send(connection: Str, line: Str) -> Text {
+  reply = write_bytes(connection, "{line}\n", 10s).bytes().utf8_lossy()
+  reply.lines()
+    .map(each => each.words().filter(word => not word.starts_with("at=")).join(" "))
+    .join("\n")
+}
+
+// Takes a step on the server and in the model, and compares their replies.
+fn Model.take_step(edit self, station: Station, step: Step) {
+  line: Text = match step {
+    :name => "STATION {station.name}"
+    :select(serial) => "SELECT {serial.name} water-pump"
+    :select_unknown_recipe => "SELECT p2 teapot"
+    :position(bolt) => "POSITION {bolt}"
+    :trigger => "TRIGGER"
+    :loosen => "LOOSEN"
+    :release => "RELEASE"
+    :advance => return @advance(station)
+    :finish => {
+      for _ in 0..6 { @advance(station) }
+      return
+    }
+    :cut_power => {
+      power_loss()
+      start([])
+      @restarts += 1
+      @stations = [ModelStation {}; 2]
+      return
+    }
+  }
+
+  reply = send("{station.name}{@restarts}", line)
+  expect reply == @reply_to(station, step, reply)
+}
+
+// Tightens the next bolt of the station's part, after loosening it if it's bad.
+fn Model.advance(edit self, station: Station) {
+  serial = @stations[Int(station)].serial else return
+  bolt = @parts[serial].next() else return
+  @take_step(station, :position(bolt))
+  if @parts[serial].figures.has(bolt) { @take_step(station, :loosen) }
+  @take_step(station, :trigger)
+}
+
+// Only a tightening's figures are taken from the real reply.
+fn Model.reply_to(edit self, station: Station, step: Step, real_reply: Str) -> Text {
+  edit tool = @stations[Int(station)]
+  if step is :name {
+    tool = ModelStation { is_named: true }
+    return "OK station={station.name}"
+  }
+
+  if step is :select(_) | :select_unknown_recipe {
+    tool = ModelStation { is_named: tool.is_named }
+    if not tool.is_named { return "ERR no_station" }
+    :select(wanted) = step else return "ERR unknown_recipe"
+    edit selected = @parts.get_or_insert(wanted, ModelPart {})
+    if selected.is_released { return "ERR released" }
+    if selected.history.is_empty() { selected.log(station, "begun") }
+    tool.serial = wanted
+    return "OK part={wanted.name} recipe=water-pump {selected.progress()}"
+  }
+
+  serial = tool.serial else return "ERR no_part"
+  edit part = @parts[serial]
+  if step is :position(wanted) {
+    tool.bolt = if pattern.has(wanted) { some(wanted) } else { none }
+    return if tool.bolt is none { "ERR unknown_bolt" } else { "OK bolt={wanted} {part.progress()}" }
+  }
+
+  if step is :release {
+    if part.is_released { return "ERR released" }
+    if part.next() is not none { return "ERR incomplete" }
+    part.is_released = true
+    part.log(station, "released")
+    return "OK released={serial.name}"
+  }
+
+  bolt = tool.bolt else return "ERR no_position"
+  if part.is_released { return "ERR released" }
+  if step is :loosen {
+    if part.figures.swap_remove(bolt) is none { return "ERR not_tightened" }
+    part.log(station, "loosened bolt={bolt}")
+    return "OK loosened={bolt} {part.progress()}"
+  }
+
+  if part.is_good(bolt) { return "ERR already_done" }
+  if part.figures.has(bolt) { return "ERR loosen_first" }
+  if part.next() != some(bolt) { return "ERR out_of_order" }
+  (_, verdict) = script[@pulls % script.size]
+  @pulls += 1
+  part.attempts.increment(bolt)
+  figures = "verdict={verdict} {real_reply.words().list().first_items(8).last_items(4).join(" ")}"
+  part.figures[bolt] = figures
+  told = "bolt={bolt} attempt={part.attempts[bolt]} {figures} stage=final"
+  part.log(station, "tightened {told}")
+  "{if verdict == "good" { "OK" } else { "NOK" }} {told} {part.progress()}"
+}
+
+// An inspector has to find just what the stations did and were told.
+fn ModelPart.inspect(self, serial: Str) {
+  expect send("inspector", "HISTORY {serial}").lines()[1..].join("\n") == @history.join("\n")
+
+  report = send("inspector", "REPORT {serial}")
+  lines = report.lines()
+  expect lines[0].ends_with(" released={if @is_released { "yes" } else { "no" }} {@progress()}")
+  for bolt in 1..=4 {
+    figures: Str = if @figures.get(bolt) is some(told) { told } else { "verdict=-" }
+    expect lines[1 + bolt] == "bolt={bolt} attempts={@attempts.get(bolt) else 0} {figures}"
+  }
+}
+
+test "two stations' replies and two parts' records agree with the model" (
+  first_parts: [Serial; 2],
+  steps: Steps,
+) with scenarios {
+  var arguments: List<Str> = ["--listen", "127.0.0.1:8090", "--seed", "1"]
+  for (kind, _) in script { arguments.extend(["--joint", kind]) }
+  files = [("recipes.json", samples.recipes_file)]
+  scenarios.run(main.main, settings: arguments, files: files, () => {
+    var model = Model {}
+    for station in Station.all {
+      model.take_step(station, :name)
+      model.take_step(station, :select(first_parts[Int(station)]))
+    }
+
+    for (station, step) in steps { model.take_step(station, step) }
+
+    for serial, part in model.parts { part.inspect(serial.name) }
+  })
+}
