@@ -1,5 +1,6 @@
 // These tests run the real main on a simulated network, disk and clock.
 import tasks
+import time
 import server/scenarios { power_loss, send_sigterm, set_disk_fault, start, wait, write_bytes }
 import ./samples
 
@@ -65,6 +66,27 @@ test "a line that isn't a command closes the connection, and the lines after it 
     expect reply.bytes() == "OK station=a\nERR syntax\n"
     expect reply.is_closed()
     expect send("b", "HISTORY P1") == "ERR unknown_part"
+  })
+}
+
+test "a line may have 256 bytes, and a station may be idle for an hour" {
+  with_server(["sound"], () => {
+    expect send("a", "STATION a".pad_end(256)) == "OK station=a"
+    expect send("b", "STATION b".pad_end(257)) == "ERR syntax"
+
+    wait(59m)
+    expect send("a", "TRIGGER") == "ERR no_part"
+    wait(61m)
+    expect write_bytes("a", "", 1s).is_closed()
+  })
+}
+
+test "the server doesn't start with a recipe that it couldn't judge by" {
+  recipes = samples.recipes_file.replace(`"min": 720`, `"min": 0`)
+  scenarios.run(main, autostart: false, files: [("recipes.json", recipes)], () => {
+    outcome = scenarios.run_command("--listen 127.0.0.1:8090")
+    expect outcome.exit_code == 2
+    expect outcome.stderr.contains("rundown.min must be at least 15")
   })
 }
 
@@ -163,6 +185,22 @@ test "a part's history says who did what, and keeps a result that was withdrawn"
   })
 }
 
+test "each event has the time at which it happened" {
+  with_server(["sound"], () => {
+    select("a", "P1")
+    wait(10m)
+    began = Clock.now()
+    tighten_well("a", [1])
+    ended = Clock.now()
+    wait(10m)
+
+    times = send("inspector", "HISTORY P1").words().filter_map(word => word.strip_prefix("at="))
+    expect times.size == 2
+    expect time.parse(times[0]) is some(begun) and begun <= began - 10m
+    expect time.parse(times[1]) is some(tightened) and began <= tightened <= ended
+  })
+}
+
 test "every attempt's curve is kept, and the latest is the default" {
   with_server(["already_tight", "sound"], () => {
     select("a", "P1")
@@ -198,7 +236,7 @@ test "a report has the part's limits, and each bolt's latest result" {
 
     expect at_bolt("a", 1, "LOOSEN").starts_with("OK")
     expect ask("REPORT P1")[2] == "bolt=1 attempts=1 verdict=-"
-    expect ask("REPORT P2") == ["ERR unknown_part"]
+    expect ask("REPORT {each("P2", "p1")}") == ["ERR unknown_part"]
   })
 }
 
