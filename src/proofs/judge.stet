@@ -23,14 +23,14 @@ proof fn finds_straight_seat(
   }
 
   if approach.find_last_where(sample => sample <= max_drag) is some(last) {
-    prove seat <= last
     prove (last - seat) * rise <= seat * rise
-    prove last <= 2 * seat
+
+    // So more than half of the run down is steady, and the usual drag is the true one.
+    prove seat <= last <= 2 * seat
     median_of_steady_start(approach[..last + 1], seat + 1)
 
     spec above_drag = (approach[last] - approach[0]).units
     spec to_snug = (snug - approach[last]).units
-    prove above_drag == (last - seat) * rise
     prove to_snug == (approach.size - last) * rise
     prove above_drag * (approach.size - last) == (last - seat) * to_snug
     prove above_drag.mul_div(approach.size - last, to_snug, :half_even) == some(last - seat)
@@ -47,8 +47,5 @@ proof fn median_of_steady_start(samples: [Torque], steady: Int) {
   claim median(samples) == samples[0]
 
   spec middle = median(samples)
-  if middle > samples[0] {
-    prove samples[..steady].count(sample => sample < middle) == steady
-    prove samples.count(sample => sample < middle) >= steady
-  }
+  if middle > samples[0] { prove samples.count(sample => sample < middle) >= steady }
 }
