@@ -49,19 +49,18 @@ pub State is saved_state.Stored {
     proved require kept_has_same_recipe
 
     is_recorded = after.parts.all_changes(before.parts, (serial, _, _) => {
-      after.history.count_under(serial) > before.history.count_under(serial)
+      after.has_new_event(before, serial, _ => true)
     })
 
     kept_is_recorded = tx.keeps_rule("each change to a part is in its history", is_recorded)
     proved require kept_is_recorded
 
     no_result_is_lost = after.parts.all_changes(before.parts, (serial, old_part, new_part) => {
-      event = after.history.get((serial, before.history.count_under(serial) + 1))
-      old_part is not some(was) or every index, latest in was.results {
-        latest is none
-          or (new_part is some(now) and now.results.get(index) == some(latest))
-          or event?.action == some(:loosened(index + 1))
-      }
+      was = old_part else return true
+      now = new_part else return false
+      keeps_results(was, now, none) or after.has_new_event(before, serial, action => {
+        action is :loosened(bolt) and keeps_results(was, now, bolt)
+      })
     })
 
     kept_no_result_is_lost =
@@ -98,14 +97,29 @@ pub State is saved_state.Stored {
     proved require kept_is_backed
 
     is_accounted_for = after.curves.all_changes(before.curves, ((serial, bolt, attempt), _, _) => {
-      event = after.history.get((serial, before.history.count_under(serial) + 1))
-      event?.action is some(:tightened(done)) and done.bolt == bolt and done.attempt == attempt
+      after.has_new_event(before, serial, action => {
+        action is :tightened(done) and done.bolt == bolt and done.attempt == attempt
+      })
     })
 
     kept_is_accounted_for =
       tx.keeps_rule("each curve has its tightening in the history", is_accounted_for)
     proved require kept_is_accounted_for
   }
+}
+
+// Whether each result that the part had still stands, but for that of the bolt that was loosened.
+fn keeps_results(was: Part, now: Part, loosened: Int?) -> Bool {
+  every index, latest in was.results {
+    latest is none or loosened == some(index + 1) or now.results.get(index) == some(latest)
+  }
+}
+
+// Whether the part has gained such an event since `before`. This reads only that change's events.
+fn State.has_new_event(self, before: State, serial: Name, fits: fn(Action) -> Bool) -> Bool {
+  not @history.all_changes(before.history, ((owner, _), _, added) => {
+    not (owner == serial and added is some(event) and fits(event.action))
+  })
 }
 
 // Whether a tightening is its bolt's next attempt since `before`, with the verdict on a new curve.
