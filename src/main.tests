@@ -3,6 +3,7 @@ import tasks
 import time
 import server/scenarios { power_loss, send_sigterm, set_disk_fault, start, wait, write_bytes }
 import ./samples
+import ./units { NewtonMeters }
 
 with scenarios
 
@@ -215,6 +216,30 @@ test "every attempt's curve is kept, and the latest is the default" {
     expect (latest[0], latest[latest.size - 1]) == ("OK lines=1051 bolt=1 attempt=2", "1050 25.17")
     expect ask("CURVE P1 1 {each(0, 3)}") == ["ERR no_curve"]
     expect ask("CURVE P1 5") == ["ERR unknown_bolt"]
+  })
+}
+
+test "each fault is NOK, and its figures are those of the curve that an inspector gets" {
+  (kind, verdict) = each(
+    ("cross_threaded", "cross_threaded"),
+    ("stripped", "stripped"),
+    ("already_tight", "already_tight"),
+    ("hard", "angle_low"),
+    ("soft", "angle_high"),
+  )
+  with_server(["sound", "sound", kind], () => {
+    select("a", "P1")
+    tighten_well("a", [1])
+    expect send("a", "LOOSEN").starts_with("OK")
+    tighten_well("a", [1])
+    reply = at_bolt("a", 3, "TRIGGER")
+
+    curve = ask("CURVE P1 3")
+    expect curve[0].ends_with(" bolt=3 attempt=1")
+    torques = curve[1..].filter_map(line => NewtonMeters.read(try line.words().last()))
+    (last, peak) = (torques[torques.size - 1], torques.max() else 0)
+    expect reply.starts_with("NOK bolt=3 attempt=1 verdict={verdict} torque={last} peak={peak} ")
+    expect reply.ends_with(" done=1/4 next=3")
   })
 }
 

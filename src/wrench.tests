@@ -142,6 +142,24 @@ table own_verdict(kind: Kind) -> Verdict {
   :soft           => :angle_high
 }
 
+test "a heavy drag's chatter doesn't carry a joint over a limit that's close" {
+  heavy = Recipe { ..water_pump(), max_drag: 10, snug_torque: 10.5 }
+  recipe = each(
+    heavy,
+    Recipe { ..heavy, snug_torque: 15, angle: AngleWindow { min: 200, max: 205 } },
+    Recipe {
+      ..heavy,
+      max_drag: 20,
+      snug_torque: 22.5,
+      target_torque: 23,
+      rundown: AngleWindow { min: 720, max: 920 },
+      angle: AngleWindow { min: 200, max: 400 },
+    },
+  )
+  expect WorkableRecipe.of(recipe) is not none
+  for kind in Kind.all { expect verdicts(kind, recipe) == [own_verdict(kind)] }
+}
+
 test "whatever recipe the server accepts, each kind of joint gets its own verdict" (seed: Int) {
   var rng = random.new(seed)
   for _ in 0..5 {
