@@ -74,6 +74,7 @@ pub fn Supply.joint(self, number: Size, recipe: Recipe) -> Joint {
 
 // A crossed thread is rough. But no joint's friction is so uneven that it hides what the joint is.
 fn chatter(kind: Kind, drag: NewtonMeters, recipe: Recipe) -> NewtonMeters {
+  // A joint that gets well past snug has to read as snug.
   above_snug = recipe.torque.min - recipe.snug_torque
   if kind is :cross_threaded { return min(drag, above_snug) }
 

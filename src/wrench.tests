@@ -155,6 +155,12 @@ test "a heavy drag's chatter doesn't carry a joint over a limit that's close" {
       rundown: AngleWindow { min: 720, max: 920 },
       angle: AngleWindow { min: 200, max: 400 },
     },
+    Recipe {
+      ..heavy,
+      snug_torque: 22.8,
+      angle: AngleWindow { min: 500, max: 1000 },
+      rundown: AngleWindow { min: 900, max: 1440 },
+    },
   )
   expect WorkableRecipe.of(recipe) is not none
   for kind in Kind.all { expect verdicts(kind, recipe) == [own_verdict(kind)] }
