@@ -7,6 +7,9 @@
   result, so the others stay good, and the loosened bolt is done again before any later one.
 - **May a released part be reworked?** Here a release is final. Otherwise a part could stand released
   with a loose bolt.
+- **May a recipe leave a limit open, as with a `rundown.min` or an `angle.min` of 0?** Here it may not,
+  since a cross-threaded or too stiff joint could then look sound. The server won't start with a recipe
+  that its wrench can't judge by, and README.md has the limits.
 - **Who may connect?** The spec has no sign-in, so a station's name is taken on trust.
 
 ## Rules that must always hold
@@ -17,10 +20,13 @@
 5. A part is released only when every bolt's latest result is good.
 6. Loosening a bolt withdraws its result.
 7. A verdict that a station was given stays on record with its curve, whatever happens afterwards.
+8. A part's history tells all that was done to it, and nothing else.
+9. A part keeps its recipe, and a result goes only by a loosening of its bolt.
+10. Under any recipe that the server accepts, a sound joint passes and each fault gets its own verdict.
 
 ## Other rules
-- A part is judged by its recipe as it stood when the part was begun. The recipes file is read at
-  startup, and the server doesn't start if it's invalid.
+- A part is judged by its recipe as it stood when the part was begun, even one that the server would
+  now refuse. The recipes file is read at startup, and the server doesn't start if it's invalid.
 - Serial numbers, names and commands are case-sensitive.
 - Several stations may work on one part. None of them holds it.
 - STATION and a refused SELECT leave the station with no part. Any SELECT, and a refused POSITION,

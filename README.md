@@ -67,10 +67,12 @@ reply, a change may or may not have been saved, and REPORT tells which.
 The wrench runs three stages, and `stage=` is the one in which it stopped. In **engage** it turns
 through `rundown.min` degrees, and gives up if the bolt gets to `snug_torque`. In **rundown** it turns
 until the bolt is snug. In **final** it turns to `target_torque`, and gives up if the joint lets go.
+Its motor stalls halfway from `target_torque` to `torque.max`, so a stiff joint can cut the last
+degree short, and this wrench never causes `torque_high`.
 
-The judge sees only the curve and the recipe. It follows the torque's rise back down to the drag to
-find `seated_at`, and `angle` is how far the bolt turned after that. The first verdict that fits
-applies, and each window includes its ends.
+The judge sees only the curve and the recipe. It follows the torque's rise back down to the usual
+drag, which is the median of the run down, to find `seated_at`. `angle` is how far the bolt turned
+after that. The first verdict that fits applies, and each window includes its ends.
 
 | Verdict | The bolt |
 |-|-|
@@ -83,16 +85,34 @@ applies, and each window includes its ends.
 | `torque_high` | went above `torque.max` |
 | `good` | did none of those |
 
-A recipe may have up to 200 bolts, 10,000 Nm, and 36,000 degrees in each window.
+A recipe may have up to 200 bolts, 10,000 Nm, and 36,000 degrees in each window. The wrench reads to
+0.01 Nm once a degree, and the server refuses a recipe under which that can't tell the joints apart:
+- `rundown.min` must be at least 15, and at least 2 × `angle.max` × `max_drag` / `target_torque`.
+- `angle.min` must be at least 4 × `target_torque` / (`torque.min` − `snug_torque`).
+- `angle` and `rundown` must each be at least 5 degrees wide. They need more if the torque rises very
+  slowly, or `max_drag` is close to `snug_torque` (`allowed_error` in src/recipes.stet).
 
 ## What's proved
-Of the judge (src/judge.stet) and the wrench (src/wrench.stet), for every recipe and curve:
-- A good bolt's torque, seat and angle are inside the recipe's windows, so the target torque at the
-  wrong angle is a failure. The reported torque and peak are the curve's own.
-- Wherever the seat is found, a bolt isn't good if it started out snug, took more than `max_drag`
-  before `rundown.min` or more than `angle.max` degrees from its end, or lost more than a fifth of
-  its torque once it was snug.
-- The wrench never turns a bolt that has reached the target torque.
+The proofs are about calls that return. None says that the server can't panic.
+
+Of the judge (src/judge.stet), for every recipe and curve:
+- Given the seat that it reports, the verdict is the first in the table above that fits. So a bolt
+  with no fault passes, and the target torque at the wrong angle is a failure. The reported torque
+  and peak are the curve's own.
+- Wherever the seat is found, a bolt isn't good if it was snug in less than 15 degrees, took more than
+  `max_drag` before `rundown.min` or more than `angle.max` degrees from its end, or lost more than a
+  fifth of its torque once it was snug.
+- The seat is never put before a degree of the run down that had no more than the usual drag. So a
+  bolt that turned that freely less than `angle.min` degrees from its end isn't good.
+- If the drag is steady and within `max_drag`, and the torque then rises in a straight line to snug or
+  beyond, the seat is found to the degree, and the bolt is good exactly when its true seat, angle and
+  torque are in their windows. The run down has to last 15 degrees, and as long as that line takes to
+  rise by `max_drag`. On any other curve the seat is an estimate, within the limits above.
+
+Of the wrench (src/wrench.stet), for every recipe and joint:
+- It never turns a bolt that has reached the target torque or got snug before `rundown.min`, and no
+  reading is above `torque.max`.
+- It stops short of the target only if the bolt is snug too early, lets go or turns too far.
 
 Of a part (src/parts.stet), whose fields no other module can write:
 - A bolt takes a result exactly when it's loose and all the bolts before it in the pattern are good.
@@ -102,15 +122,31 @@ Of a part (src/parts.stet), whose fields no other module can write:
 - A part can be released exactly when every bolt's latest result is good and it isn't released
   already. In a released part, every bolt is good.
 
-**Checked on every change,** which isn't saved otherwise: no event or curve is changed or removed, a
-released part never changes, each change to a part adds to its history, and a new result is the
-verdict on that bolt's latest stored curve.
+Of every change that the server makes to its records (`rules` in src/state.stet). These are also
+checked as it runs, and a change that broke one wouldn't be saved:
+- No event or curve is changed or removed, no part is removed or changes its recipe, and a released
+  part never changes.
+- Each change to a part adds one event to its history, which tells just what was done: that it was
+  begun or released, which bolt was loosened, or which was tightened and with what result. No event is
+  added without that change, and no curve without its event.
+- A result goes only by a loosening of its bolt, and only the next bolt in the pattern gets one.
+- A new result is the verdict on the curve that's stored with it, as that bolt's next attempt.
 
-**Only tested:** that the seat is found in the right place, that sound joints pass and each fault
-gets its own verdict, that commands reach the right part and bolt, the text of the replies, stations
-that act at once, and that confirmed changes survive a crash or a power failure.
+Beginning, tightening, loosening and releasing are also proved to be accepted whenever the part's
+rules allow, to change no other part, and to be logged with the bolt, station and time that they're
+given. The proofs about records take the store's word for its tables, and say nothing of the disk or
+of what was saved by an earlier version.
+
+## What's only tested
+- That each kind of generated joint, with its noise, gets its own verdict under any recipe that the
+  server accepts, and that a cross-threaded, stripped or tight one is never good under any recipe at
+  all. Both are tried on generated recipes.
+- That a command reaches the right part and bolt with the right station and time, an event's `stage`,
+  and the text of replies and listings. src/session.tests compares the whole server with a model.
+- Stations that act at once, and that confirmed changes survive a crash or a power failure.
 
 ## The code
 In src/, talk.stet reads lines, protocol.stet parses them, and session.stet and queries.stet carry
-them out. state.stet has the stored tables, and joints.stet makes up the joints. test/plant.stet runs
-the built server with 50 stations, and with the largest recipe.
+them out. state.stet has the stored tables and their rules, events.stet says what each event means,
+and joints.stet makes up the joints. test/plant.stet runs the built server with 50 stations, and with
+the largest recipe.
