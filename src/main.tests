@@ -1,7 +1,9 @@
 // These tests run the real main on a simulated network, disk and clock.
 import tasks
 import time
-import server/scenarios { power_loss, send_sigterm, set_disk_fault, start, wait, write_bytes }
+import server/scenarios {
+  power_loss, send_sigterm, set_disk_fault, start, wait, write_bytes, write_bytes_until,
+}
 import ./samples
 import ./units { NewtonMeters }
 
@@ -342,5 +344,21 @@ test "a shutdown waits for a tightening that has begun" {
       },
     )
     expect reply.starts_with("OK bolt=1 attempt=1 verdict=good ")
+  })
+}
+
+test "when commands are sent together, each verdict is given as soon as it's saved" {
+  with_server(["sound"], () => {
+    select("a", "P1")
+    set_disk_fault(:slow(1s))
+    commands = [1, 3, 2, 4].map(bolt => "POSITION {bolt}\nTRIGGER\n").join("")
+    saved = each(1, 2, 3)
+    replies = write_bytes_until("a", commands, 1s * saved + 500ms, _ => false).bytes().utf8_lossy()
+
+    power_loss()
+    set_disk_fault(:ok)
+    start([])
+    expect ask("REPORT P1")[0].contains(" done={saved}/4 ")
+    expect replies.count(" verdict=good ") == saved
   })
 }
