@@ -16,6 +16,11 @@ pub const options: listener.Options = listener.Options {
 }
 
 pub fn handle_connection(edit connection: listener.Connection, setup: Setup) {
+  // No command is carried out while the reply to an earlier one is still held in the server.
+  claim before Session.run(_, _, _) {
+    after listener.Connection.send(_, _) returned _ { listener.Connection.flush returned _ }
+  }
+
   var station = Session()
   loop {
     connection.mark_idle()
