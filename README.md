@@ -59,6 +59,7 @@ means that there's no value. A name or a serial number has 1 to 64 letters, digi
 A reply begins with `OK`, with `NOK` for a bolt that was tightened and failed, or with `ERR` and a
 word that src/refusal.stet explains. A listing begins `OK lines=N`, and N lines follow. PARTS and
 HISTORY give 1,000 at a time, so after `more=yes`, ask again with the last serial or event number.
+Commands may be sent together. They run in order, and each is answered before the next one starts.
 
 The server hangs up after `ERR syntax`, `ERR busy` and `ERR storage`. After `ERR storage` or a lost
 reply, a change may or may not have been saved, and REPORT tells which.

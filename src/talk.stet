@@ -40,6 +40,7 @@ pub fn handle_connection(edit connection: listener.Connection, setup: Setup) {
     }
 
     connection.send("{reply}\n")
+    connection.flush()  // `send` holds a reply back if more commands have arrived.
   }
 }
 
