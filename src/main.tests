@@ -2,7 +2,7 @@
 import tasks
 import time
 import server/scenarios {
-  power_loss, send_sigterm, set_disk_fault, start, wait, write_bytes, write_bytes_until,
+  close, power_loss, send_sigterm, set_disk_fault, start, wait, write_bytes, write_bytes_until,
 }
 import ./samples
 import ./units { NewtonMeters }
@@ -360,5 +360,20 @@ test "when commands are sent together, each verdict is given as soon as it's sav
     start([])
     expect ask("REPORT P1")[0].contains(" done={saved}/4 ")
     expect replies.count(" verdict=good ") == saved
+  })
+}
+
+test "after a lost reply, a report doesn't call a bolt good that's being loosened" {
+  with_server(["sound"], () => {
+    select("a", "P1")
+    tighten_well("a", [1])
+    set_disk_fault(:slow(2s))
+    expect write_bytes("a", "LOOSEN\n", 500ms).bytes().is_empty()
+    close("a")
+
+    report = ask("REPORT P1")
+    wait(10s)
+    expect ask("HISTORY P1").last() == "event=3 station=a action=loosened bolt=1"
+    expect report[2] == "bolt=1 attempts=1 verdict=-"
   })
 }
