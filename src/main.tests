@@ -377,3 +377,23 @@ test "after a lost reply, a report doesn't call a bolt good that's being loosene
     expect report[2] == "bolt=1 attempts=1 verdict=-"
   })
 }
+
+test "whichever reply is lost, each listing shows at once what became of its command" {
+  var work: List<Text> = ["SELECT P1 water-pump", "POSITION 1", "TRIGGER", "LOOSEN", "TRIGGER"]
+  for bolt in [3, 2, 4] { work.extend(["POSITION {bolt}", "TRIGGER"]) }
+  work.push("RELEASE")
+
+  lost = each(0..work.size)
+  query = each("PARTS", "REPORT P1", "HISTORY P1", "CURVE P1 1")
+  with_server(["sound"], () => {
+    name_station("a")
+    for command in work[..lost] { expect send("a", command).starts_with("OK") }
+    set_disk_fault(:slow(2s), optional: work[lost].starts_with("POSITION"))
+    _ = write_bytes("a", "{work[lost]}\n", 500ms)
+    close("a")
+
+    at_once = ask(query)
+    wait(10s)
+    expect at_once == ask(query)
+  })
+}
