@@ -62,7 +62,8 @@ HISTORY give 1,000 at a time, so after `more=yes`, ask again with the last seria
 Commands may be sent together. They run in order, and each is answered before the next one starts.
 
 The server hangs up after `ERR syntax`, `ERR busy` and `ERR storage`. After `ERR storage` or a lost
-reply, a change may or may not have been saved, and REPORT tells which.
+reply, a change may or may not have been saved, and REPORT tells which: a listing waits for every
+change that the server has begun. While the disk is failing, it shows what's known to be saved.
 
 ## How a bolt is judged
 The wrench runs three stages, and `stage=` is the one in which it stopped. In **engage** it turns

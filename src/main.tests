@@ -397,3 +397,20 @@ test "whichever reply is lost, each listing shows at once what became of its com
     expect at_once == ask(query)
   })
 }
+
+test "a listing isn't given if a shutdown ends its wait for a change" {
+  with_server(["sound"], () => {
+    select("a", "P1")
+    expect send("a", "POSITION 1").starts_with("OK")
+    set_disk_fault(:slow(6s))
+    _ = write_bytes("a", "TRIGGER\n", 200ms)
+    (report, _) = tasks.all(
+      () => ask("REPORT P1"),
+      () => {
+        wait(100ms)
+        send_sigterm()
+      },
+    )
+    expect report == ["ERR storage"]
+  })
+}

@@ -31,8 +31,19 @@ pub fn Session.run(edit self, command: Command, setup: Setup) -> Text {
     :trigger => @trigger(setup.supply)
     :loosen => @loosen()
     :release => @release()
-    :query(query) =>
+    :query(query) => {
+      wait_for_changes()
       store.read_state(database.state(), state => queries.run(state, setup.recipes, query))
+    }
+  }
+}
+
+// Waits until each change that has begun is saved or has failed, so that a listing tells what
+// became of one whose reply was lost. An empty change does that, by taking its turn behind them.
+fn wait_for_changes() {
+  database.change(rules.no_caller(), (_, _) => {}) catch e {
+    // A store that's turning changes away, as when its disk is full, can still be inspected.
+    if not e.had_no_effect() { fail e }
   }
 }
 
