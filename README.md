@@ -13,7 +13,8 @@ curve on disk for inspectors.
 It reads its recipes from recipes.json (`--recipes`), and keeps its records in data/ (`--data`).
 Joints are random, and 85% of them are sound. To try out a station, each `--joint` names a kind to
 meet in turn: `sound`, `cross-threaded`, `stripped`, `already-tight`, `hard` (too stiff) or `soft`
-(too yielding). `--seed` makes them repeatable.
+(too yielding). `--seed` makes them repeatable. A restart carries on from the last joint, so use an
+empty data folder to meet the same ones again.
 
 Connect with any line-based client, such as `nc 127.0.0.1 9000`, and type the lines marked `>`:
 
@@ -101,15 +102,18 @@ Of the judge (src/judge.stet), for every recipe and curve:
 - Given the seat that it reports, the verdict is the first in the table above that fits. So a bolt
   with no fault passes, and the target torque at the wrong angle is a failure. The reported torque
   and peak are the curve's own.
-- Wherever the seat is found, a bolt isn't good if it was snug in less than 15 degrees, took more than
-  `max_drag` before `rundown.min` or more than `angle.max` degrees from its end, or lost more than a
-  fifth of its torque once it was snug.
+- Wherever the seat is found, a bolt isn't good if it was snug in less than 15 degrees, or lost more
+  than a fifth of its torque once it was snug. Nor is it good if it went above `max_drag` too soon:
+  before `rundown.min`, or with more than `angle.max` degrees still to turn.
 - The seat is never put before a degree of the run down that had no more than the usual drag. So a
   bolt that turned that freely less than `angle.min` degrees from its end isn't good.
 - If the drag is steady and within `max_drag`, and the torque then rises in a straight line to snug or
   beyond, the seat is found to the degree, and the bolt is good exactly when its true seat, angle and
   torque are in their windows. The run down has to last 15 degrees, and as long as that line takes to
-  rise by `max_drag`. On any other curve the seat is an estimate, within the limits above.
+  rise by `max_drag`, and the line has to add the same number of hundredths at each degree.
+
+On any other curve the seat is an estimate, within the limits above. That includes nearly every curve
+that this server makes, since its joints are noisy.
 
 Of the wrench (src/wrench.stet), for every recipe and joint:
 - It never turns a bolt that has reached the target torque or got snug before `rundown.min`, and no
@@ -139,13 +143,17 @@ rules allow, to change no other part, and to be logged with the bolt, station an
 given. The proofs about records take the store's word for its tables, and say nothing of the disk or
 of what was saved by an earlier version.
 
+Of a connection (src/talk.stet): each reply is sent before the next command is carried out.
+
 ## What's only tested
 - That each kind of generated joint, with its noise, gets its own verdict under any recipe that the
   server accepts, and that a cross-threaded, stripped or tight one is never good under any recipe at
   all. Both are tried on generated recipes.
+- That a stored curve is what the wrench read from its joint, under the part's own recipe.
 - That a command reaches the right part and bolt with the right station and time, an event's `stage`,
   and the text of replies and listings. src/session.tests compares the whole server with a model.
-- Stations that act at once, and that confirmed changes survive a crash or a power failure.
+- Stations that act at once, that confirmed changes survive a crash or a power failure, and that a
+  listing tells what became of a change whose reply was lost.
 
 ## The code
 In src/, talk.stet reads lines, protocol.stet parses them, and session.stet and queries.stet carry
