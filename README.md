@@ -143,7 +143,7 @@ rules allow, to change no other part, and to be logged with the bolt, station an
 given. The proofs about records take the store's word for its tables, and say nothing of the disk or
 of what was saved by an earlier version.
 
-Of a connection (src/talk.stet): each reply is sent before the next command is carried out.
+Of a connection (src/talk.stet): no command is carried out while an earlier reply is held back.
 
 ## What's only tested
 - That each kind of generated joint, with its noise, gets its own verdict under any recipe that the
