@@ -1,26 +1,10 @@
 # Notes
 
 ## Open questions
-- **May a bolt be tightened again without being loosened?** The spec doesn't say. Here it may not:
-  the trigger is refused, whether the bolt's result is good or bad, and that result stands.
-- **Does loosening a bolt spoil the ones after it in the pattern?** The spec withdraws only its own
-  result, so the others stay good, and the loosened bolt is done again before any later one. A part
-  can thus be released with its last bolt tightened before all the others.
-- **May a released part be reworked?** Here a release is final. Otherwise a part could stand released
-  with a loose bolt.
-- **May a recipe leave a limit open, as with a `rundown.min` or an `angle.min` of 0?** Here it may not,
-  since a cross-threaded or too stiff joint could then look sound. The server won't start with a recipe
-  that its wrench can't judge by, and README.md has the limits.
-- **What should become of a part that an earlier version began with such a recipe?** Here it keeps
-  that recipe, with no warning. Under an `angle.min` of 0 a too stiff joint passes, and under some
-  recipes no joint can. Refusing its trigger would be safer, but the part could never be finished.
-- **May a part that was begun with the wrong recipe be corrected?** Here it may not, even before its
-  first bolt. So one mistaken SELECT ties that serial number to the wrong limits for good.
-- **Should the shape of the curve after the seat count?** Here only its ends, its peak and a fall do.
-  A water pump's bolt that gets to 23 Nm in 5 degrees and then yields for 55 more would be good. This
-  server makes no such joint, but a real wrench could meet one.
-- **Who may connect?** The spec has no sign-in, so a station's name is taken on trust. Anyone who can
-  connect may loosen a bolt or release a part under another station's name.
+- **Which value should a refused recipe's message give for `angle.min`?** README.md's second and third
+  limits both bear on it. Here it's the least that meets both, so that following the message is enough.
+  If `angle.max` leaves no room to meet the third, it's the least that meets the second, and the
+  message gives the third as well.
 
 ## Rules that must always hold
 1. Tightening the same bolt twice never counts as two bolts.
@@ -31,16 +15,33 @@
 6. Loosening a bolt withdraws its result.
 7. A verdict that a station was given stays on record with its curve, whatever happens afterwards.
 8. A part's history tells all that was done to it, and nothing else.
-9. A part keeps its recipe, and a result goes only by a loosening of its bolt.
+9. A result goes only by a loosening of its bolt.
 10. Under any recipe that the server accepts, a sound joint passes and each fault gets its own verdict.
+11. Every result that stands on a part was judged by the recipe that the part has now.
+12. A part's recipe changes only by a REASSIGN, and its history shows who did it and the limits that
+    it had before.
 
 ## Other rules
-- A part is judged by its recipe as it stood when the part was begun, even one that the server would
-  now refuse. The recipes file is read at startup, and the server doesn't start if it's invalid.
+- A bolt is loosened before it's tightened again, whether its result is good or bad.
+- Loosening withdraws only that bolt's result, even if later bolts stay tight.
+- A release is final.
+- There's no sign-in, so a station's name is taken on trust.
+- After the seat, only the curve's ends, its peak and a fall count.
+- A part is judged by its recipe as it stood when the part was begun or last reassigned. It keeps a
+  recipe that the server would now refuse, until it's reassigned.
+- A part can be reassigned only while no bolt has a result. Its events and curves stay, and each bolt's
+  attempts go on counting.
+- A station can't work on a part while the recipe's name that it selected the part by isn't the
+  part's. Only the name counts, so it can go on if the part takes up corrected limits, or gets that
+  name back.
+- The recipes file is read at startup, and the server doesn't start if it's invalid. It names each
+  recipe that breaks one of README.md's three limits, with the least `rundown.min` or `angle.min` that
+  would do.
 - Serial numbers, names and commands are case-sensitive.
 - Several stations may work on one part. None of them holds it.
-- STATION and a refused SELECT leave the station with no part. Any SELECT, and a refused POSITION,
-  leave its tool on no bolt. A new connection has no name, part or position.
+- STATION and a refused SELECT leave the station with no part. Any SELECT, an accepted REASSIGN and a
+  refused POSITION leave its tool on no bolt. A refused REASSIGN changes nothing. A new connection has
+  no name, part or position.
 - A released part can't be selected, but can still be inspected.
 - Loosening stands for taking the bolt out and mending the joint, so the next attempt meets a new
   one. There's no limit on attempts.
