@@ -1,6 +1,7 @@
 // What a part's history is made of.
 import ./judge { Judgement }
 import ./parts { Part }
+import ./recipes { Recipe }
 import ./units { Name }
 import ./wrench { Stage }
 
@@ -14,7 +15,13 @@ pub data Tightening {
   judgement: Judgement,
 }
 
-pub type Action = begun | tightened(Tightening) | loosened(bolt: Int) | released
+pub type Action =
+  | begun
+  | tightened(Tightening)
+  | loosened(bolt: Int)
+  | released
+  // The old recipe is kept whole, so that the verdicts before this event can still be checked.
+  | reassigned(to: Name, from: Recipe)
 
 pub data Event { stamp: Stamp, action: Action }
 
@@ -22,8 +29,7 @@ pub data Event { stamp: Stamp, action: Action }
 // has no record.
 pub fn Action.explains(self, before: Part?, after: Part?) -> Bool {
   now = after else return false
-  was = before
-    else return self is :begun and not now.is_released and now.results.all(latest => latest is none)
+  was = before else return self is :begun and not now.is_released and now.is_loose()
 
   match self {
     :begun => false
@@ -33,13 +39,23 @@ pub fn Action.explains(self, before: Part?, after: Part?) -> Bool {
     :loosened(bolt) => changes_only(bolt, was, now)
       and was.results[bolt - 1] is not none
       and now.results[bolt - 1] is none
-    :released => now.is_released and not was.is_released and now.results == was.results
+    :released => now.is_released
+      and not was.is_released
+      and now.recipe == was.recipe
+      and now.results == was.results
+    :reassigned(to, from) => from == was.recipe
+      and to == now.recipe.name
+      and now.recipe != was.recipe
+      and was.is_loose()
+      and now.is_loose()
+      and now.is_released == was.is_released
   }
 }
 
-// Whether the part has this bolt, and its other bolts and its release are as they were.
+// Whether the part has this bolt, and its recipe, its other bolts and its release are as they were.
 fn changes_only(bolt: Int, was: Part, now: Part) -> Bool {
   1 <= bolt <= was.results.size
+    and now.recipe == was.recipe
     and now.results.size == was.results.size
     and now.is_released == was.is_released
     and every index in 0..was.results.size {

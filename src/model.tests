@@ -52,7 +52,7 @@ fn take_step(edit state: State, serial: Str, deed: Deed, kind: Kind, seed: Int) 
 // What an inspector learns from a part's history.
 fn recorded_deeds(state: State, serial: Str) -> List<Deed> {
   state.history.all().under(serial).values().filter_map(event => match event.action {
-    :begun => none
+    :begun | :reassigned(_, _) => none
     :tightened(done) => some(Deed.tightened(done.bolt, done.judgement.verdict is :good))
     :loosened(bolt) => some(Deed.loosened(bolt))
     :released => some(Deed.released)

@@ -39,6 +39,13 @@ fn is_good(latest: Judgement?) -> Bool {
 
 pub fn Part.good_count(self) -> Size { @results.count(is_good) }
 
+// Whether no bolt has a result, good or bad.
+pub fn Part.is_loose(self) -> Bool {
+  claim result == every latest in @results { latest is none }
+
+  @results.all(latest => latest is none)
+}
+
 // The first bolt in the pattern that isn't good yet.
 pub fn Part.next_bolt(self) -> Int? {
   claim (result is none) == every latest in @results { is_good(latest) }
@@ -60,7 +67,7 @@ pub fn Part.check_has_bolt(self, bolt: Int) {
   if not (1 <= bolt <= @results.size) { fail Refusal.unknown_bolt }
 }
 
-fn Part.check_not_released(self) {
+pub fn Part.check_not_released(self) {
   if @is_released { fail Refusal.released }
 }
 
@@ -121,6 +128,17 @@ pub fn Part.release(edit self) {
   @check_not_released()
   if @next_bolt() is not none { fail Refusal.incomplete }
   @is_released = true
+}
+
+pub fn Part.reassign(edit self, recipe: Recipe) {
+  // No result is lost, and none is left standing under limits that didn't judge it.
+  claim succeeds == (not old @is_released and every latest in old @results { latest is none })
+  claim if fails { identical(self, old self) }
+  claim if succeeds { @recipe == recipe and @is_loose() and not @is_released }
+
+  @check_not_released()
+  if not @is_loose() { fail Refusal.loosen_first }
+  self = Part(recipe)
 }
 
 spec fn Part.differs_only_at(self, bolt: Int, other: Part) -> Bool {

@@ -1,4 +1,4 @@
-import ./samples { even_curve, water_pump }
+import ./samples { even_curve, water_pump, wheel_hub }
 
 fn part_with_good(bolts: [Int]) -> Part {
   var part = Part(water_pump())
@@ -58,4 +58,17 @@ test "a released part can't be worked on" {
   expect part.loosen(1) fails :released
   expect part.record(1, even_curve()) fails :released
   expect part.release() fails :released
+  expect part.reassign(wheel_hub()) fails :released
+}
+
+test "a part takes another recipe only while no bolt has a result, good or bad" {
+  var part = part_with_good([1])
+  expect part.record(3, even_curve(angle: 20)).verdict == :angle_low
+  for bolt in each([1, 3], [3, 1]) {
+    expect part.reassign(wheel_hub()) fails :loosen_first
+    part.loosen(bolt)
+  }
+
+  part.reassign(wheel_hub())
+  expect (part.recipe, part.results.size, part.next_bolt()) == (wheel_hub(), 5, some(1))
 }

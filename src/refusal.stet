@@ -8,7 +8,7 @@ pub type Refusal =
   | no_part         // The station hasn't selected a part.
   | no_position     // The station hasn't put the tool on a bolt.
   | already_done    // The bolt has a good result.
-  | loosen_first    // The bolt has a bad result.
+  | loosen_first    // The bolt has a bad result, or a part that's to be reassigned has any result.
   | out_of_order    // A bolt that comes before it in the pattern isn't good yet.
   | not_tightened   // The bolt has no result to withdraw.
   | incomplete      // Some bolt isn't good, so the part can't be released.

@@ -13,9 +13,10 @@ pub fn listing(heading: Str, lines: [Text]) -> Text {
   reply
 }
 
-pub fn recipe(limits: Recipe) -> Text {
+pub fn recipe(limits: Recipe) -> Text { "recipe={limits.name} {limit_fields(limits)}" }
+
+fn limit_fields(limits: Recipe) -> Text {
   [
-    "recipe={limits.name}",
     "pattern={limits.pattern.map(bolt => "{bolt}").join(",")}",
     "rundown={limits.rundown.min}..{limits.rundown.max}",
     "max_drag={limits.max_drag}",
@@ -44,6 +45,7 @@ pub fn event(logged: Event) -> Text {
     :tightened(done) => "tightened {tightening(done)}"
     :loosened(bolt) => "loosened bolt={bolt}"
     :released => "released"
+    :reassigned(to, from) => "reassigned to={to} from={from.name} {limit_fields(from)}"
   }
 
   "at={logged.stamp.at} station={logged.stamp.station} action={action}"

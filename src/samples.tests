@@ -14,6 +14,9 @@ pub fn all_recipes() -> Recipes {
 // 2 Nm, is snug at 6 Nm, and ends at 23 to 27 Nm, 40 to 80 degrees after it seats.
 pub fn water_pump() -> Recipe { all_recipes()[0] }
 
+// It has the pattern 1, 3, 5, 2, 4.
+pub fn wheel_hub() -> Recipe { all_recipes()[1] }
+
 // Draws straight lines from (0, 0) through each (degree, torque).
 pub fn curve_through(corners: [(Int, Torque)]) -> Curve {
   var curve: List<Torque> = [0]

@@ -40,13 +40,27 @@ pub State is saved_state.Stored {
     kept_release_is_final = tx.keeps_rule("a released part never changes", release_is_final)
     proved require kept_release_is_final
 
-    has_same_recipe = after.parts.all_changes(before.parts, (_, old_part, new_part) => {
-      old_part is not some(was) or (new_part is some(now) and now.recipe == was.recipe)
+    keeps_recipe = after.parts.all_changes(before.parts, (serial, old_part, new_part) => {
+      was = old_part else return true
+      now = new_part else return false
+      now.recipe == was.recipe or after.has_new_event(before, serial, action => {
+        action is :reassigned(to, from) and to == now.recipe.name and from == was.recipe
+      })
     })
 
-    kept_has_same_recipe =
-      tx.keeps_rule("a part is never removed, and keeps its recipe", has_same_recipe)
-    proved require kept_has_same_recipe
+    kept_keeps_recipe =
+      tx.keeps_rule("a part is never removed, and keeps its recipe until reassigned", keeps_recipe)
+    proved require kept_keeps_recipe
+
+    // A new result is judged by the part's recipe (below), so with this every standing one was.
+    no_result_is_stale = after.parts.all_changes(before.parts, (_, old_part, new_part) => {
+      was = old_part else return true
+      new_part is some(now) and (now.recipe == was.recipe or now.is_loose())
+    })
+
+    kept_no_result_is_stale =
+      tx.keeps_rule("no result outlasts the recipe that judged it", no_result_is_stale)
+    proved require kept_no_result_is_stale
 
     is_recorded = after.parts.all_changes(before.parts, (serial, _, _) => {
       after.has_new_event(before, serial, _ => true)
@@ -173,9 +187,50 @@ pub fn State.open_part(
     return known
   }
 
-  recipe = recipes.first_where(each => each.name == recipe_name) else fail Refusal.unknown_recipe
-  part = Part(recipe)
+  part = Part(find_recipe(recipes, recipe_name))
   @save(serial, part, stamp, :begun)
+  part
+}
+
+fn find_recipe(recipes: [Recipe], name: Name) -> Recipe {
+  recipes.first_where(each => each.name == name) else fail Refusal.unknown_recipe
+}
+
+// Gives a part the recipe that now has this name. Returns the part as it now stands.
+pub fn State.reassign(
+  edit self,
+  serial: Name,
+  recipe_name: Name,
+  recipes: [Recipe],
+  stamp: Stamp,
+) -> Part {
+  claim succeeds
+    == ((old @parts).row(serial) is some(was)
+      and not was.is_released
+      and was.is_loose()
+      and recipes.any(each => each.name == recipe_name))
+  claim if fails { identical(self, old self) }
+  claim if succeeds {
+    @parts.row(serial) == some(result)
+      and result.recipe.name == recipe_name
+      and recipes.has(result.recipe)
+  }
+
+  // The history gets who did it and the old limits, unless the part had that very recipe.
+  claim if succeeds and (old @parts).row(serial) is some(was) {
+    if result.recipe == was.recipe {
+      identical(self, old self)
+    } else {
+      @has_logged(old self, serial, stamp, :reassigned(recipe_name, was.recipe))
+    }
+  }
+
+  before = @part(serial)
+  before.check_not_released()  // This refusal comes before unknown_recipe.
+  var part = before
+  part.reassign(find_recipe(recipes, recipe_name))
+  if part.recipe == before.recipe { return before }
+  @save(serial, part, stamp, :reassigned(recipe_name, before.recipe))
   part
 }
 

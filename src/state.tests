@@ -1,13 +1,15 @@
+import ./recipes { AngleWindow }
 import ./samples
 
 fn stamp() -> Stamp { Stamp { station: "s1", at: Moment.epoch() } }
 
 const sound_joints = Supply { seed: 1, script: [:sound] }
 
-// Returns the rule that an edit breaks, or "". It starts with P1 released, and one good bolt on P2.
+// Returns the rule that an edit breaks, or "". It starts with P1 released, and one good bolt on P2,
+// and P4 begun.
 fn broken_rule(make_edit: fn(edit State) fails Refusal) -> Text {
   var before = State {}
-  for serial in ["P1", "P2"] {
+  for serial in ["P1", "P2", "P4"] {
     _ = before.open_part(serial, "water-pump", samples.all_recipes(), stamp())
   }
 
@@ -24,6 +26,9 @@ fn broken_rule(make_edit: fn(edit State) fails Refusal) -> Text {
 test "the rules allow ordinary work" {
   expect broken_rule(state => { _ = state.tighten("P2", 3, sound_joints, stamp()) }) == ""
   expect broken_rule(state => { _ = state.loosen("P2", 1, stamp()) }) == ""
+  expect broken_rule(state => {
+    _ = state.reassign("P4", "wheel-hub", samples.all_recipes(), stamp())
+  }) == ""
 }
 
 test "the history can't be rewritten or bypassed" {
@@ -93,11 +98,50 @@ test "a result can't go without a loosening of its own bolt" {
   }).contains("only by a loosening")
 }
 
-test "a part can't be removed, or be given other limits" {
+test "a part can't be removed, or be given other limits without a reassignment" {
   expect broken_rule(state => state.parts.remove("P2")).contains("never removed")
   lenient = Recipe { ..samples.water_pump(), max_drag: 3 }
   expect broken_rule(state => state.save("P2", Part(lenient), stamp(), :loosened(1)))
     .contains("keeps its recipe")
+}
+
+test "a reassignment can't hide the old limits or the new name, or be made up" {
+  (pump, hub) = (samples.water_pump(), samples.wheel_hub())
+  lie = each(
+    Action.begun,
+    :reassigned("oil-pan", pump),
+    :reassigned("wheel-hub", hub),
+    :reassigned("wheel-hub", Recipe { ..pump, max_drag: 3 }),
+  )
+  expect broken_rule(state => state.save("P4", Part(hub), stamp(), lie))
+    .contains("keeps its recipe")
+  expect broken_rule(state => state.save("P4", Part(pump), stamp(), :reassigned(pump.name, pump)))
+    .contains("tells just what was done")
+}
+
+test "a reassignment can neither drop a result nor carry it over" {
+  lenient = Recipe { ..samples.water_pump(), max_drag: 3 }
+  action = Action.reassigned("water-pump", samples.water_pump())
+  expect broken_rule(state => state.save("P2", Part(lenient), stamp(), action))
+    .contains("only by a loosening")
+
+  expect broken_rule(state => {
+    var part = Part(lenient)
+    _ = part.record(1, state.curve("P2", 1, 1))
+    expect part.results == state.part("P2").results
+    state.save("P2", part, stamp(), action)
+  }).contains("no result outlasts")
+}
+
+test "a part keeps a recipe that the server would now refuse, until it's reassigned" {
+  pump = samples.water_pump()
+  open_ended = Recipe { ..pump, angle: AngleWindow { min: 0, max: 80 } }
+  var state = State()
+  _ = state.open_part("P1", "water-pump", [open_ended], stamp())
+  expect state.open_part("P1", "water-pump", [pump], stamp()).recipe == open_ended
+
+  expect state.reassign("P1", "water-pump", [pump], stamp()).recipe == pump
+  expect state.history.get(("P1", 2))?.action == Action.reassigned("water-pump", open_ended)
 }
 
 test "a bolt can't get a result out of turn" {
