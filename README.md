@@ -47,6 +47,7 @@ means that there's no value. A name or a serial number has 1 to 64 letters, digi
 |-|-|
 | `STATION name` | Says who is working. It comes before any change |
 | `SELECT serial recipe` | Begins a part, or goes on with one |
+| `REASSIGN recipe` | Gives the part that recipe as RECIPES now lists it, if no bolt has a result |
 | `POSITION bolt` | Puts the tool on a bolt |
 | `TRIGGER` | Tightens that bolt, if it's loose and next in the pattern |
 | `LOOSEN` | Loosens that bolt, and withdraws its result |
@@ -61,6 +62,13 @@ A reply begins with `OK`, with `NOK` for a bolt that was tightened and failed, o
 word that src/refusal.stet explains. A listing begins `OK lines=N`, and N lines follow. PARTS and
 HISTORY give 1,000 at a time, so after `more=yes`, ask again with the last serial or event number.
 Commands may be sent together. They run in order, and each is answered before the next one starts.
+
+REASSIGN corrects a mistaken SELECT, or takes up a recipe's corrected limits under the same name.
+Loosen every bolt first. Its reply is as SELECT's, and its refusals, in order, are `no_part`,
+`wrong_recipe`, `released`, `unknown_recipe` and `loosen_first`. Unless the part had that very recipe,
+its history gains `action=reassigned to=NEW from=OLD` and the old limits, by which the earlier
+verdicts can be checked. Another station that still has the part by its old recipe's name gets
+`wrong_recipe` from POSITION, TRIGGER, LOOSEN, RELEASE and REASSIGN, and has to SELECT it again.
 
 The server hangs up after `ERR syntax`, `ERR busy` and `ERR storage`. After `ERR storage` or a lost
 reply, a change may or may not have been saved, and REPORT tells which: a listing waits for every

@@ -30,9 +30,9 @@ fn name_station(connection: Str) {
   expect send(connection, "STATION {connection}") == "OK station={connection}"
 }
 
-fn select(connection: Str, serial: Str) {
+fn select(connection: Str, serial: Str, recipe: Str = "water-pump") {
   name_station(connection)
-  expect send(connection, "SELECT {serial} water-pump").starts_with("OK")
+  expect send(connection, "SELECT {serial} {recipe}").starts_with("OK")
 }
 
 // Puts the tool on a bolt, and returns the reply to a command there.
@@ -64,7 +64,16 @@ test "a part keeps the recipe that it was begun with" {
 
 test "a line that isn't a command closes the connection, and the lines after it aren't run" {
   with_server(["sound"], () => {
-    line = each("HELLO", "", "SELECT P1", "SELECT P/1 oil-pan", "SELECT {"9".repeat(300)} oil-pan")
+    line = each(
+      "HELLO",
+      "",
+      "SELECT P1",
+      "SELECT P/1 oil-pan",
+      "SELECT {"9".repeat(300)} oil-pan",
+      "REASSIGN",
+      "REASSIGN oil/pan",
+      "REASSIGN P1 oil-pan",
+    )
     reply = write_bytes("a", "STATION a\n{line}\nSELECT P1 oil-pan\n", 1s)
     expect reply.bytes() == "OK station=a\nERR syntax\n"
     expect reply.is_closed()
@@ -412,5 +421,123 @@ test "a listing isn't given if a shutdown ends its wait for a change" {
       },
     )
     expect report == ["ERR storage"]
+  })
+}
+
+const wheel_hub_limits = "pattern=1,3,5,2,4 rundown=1440..2520 max_drag=8.00 snug_torque=30.00 target_torque=120.00 torque=112.00..128.00 angle=45..90"
+
+test "a mistaken SELECT is corrected, and the history has who did it and the old limits" {
+  with_server(["sound"], () => {
+    name_station("A")
+    expect send("A", "REASSIGN water-pump") == "ERR no_part"
+    select("A", "P1", "wheel-hub")
+    expect at_bolt("A", 1, "REASSIGN nope") == "ERR unknown_recipe"
+
+    // The second time, there's nothing to record.
+    for _ in 0..2 {
+      expect at_bolt("A", 1, "REASSIGN water-pump")
+        == "OK part=P1 recipe=water-pump done=0/4 next=1"
+      expect send("A", "TRIGGER") == "ERR no_position"
+      expect ask("HISTORY P1") == [
+        "OK lines=2 more=no",
+        "event=1 station=A action=begun",
+        "event=2 station=A action=reassigned to=water-pump from=wheel-hub {wheel_hub_limits}",
+      ]
+    }
+
+    expect ask("PARTS")[1] == "part=P1 recipe=water-pump released=no done=0/4 next=1"
+  })
+}
+
+// A tightens three of P2's bolts as a wheel hub's, loosens them, and makes it a water pump. That
+// leaves B on its bolt 1, with the wheel hub's socket.
+fn rework_hub_as_pump() {
+  select("A", "P2", "wheel-hub")
+  tighten_well("A", [1, 3, 5])
+  expect send("A", "REASSIGN water-pump") == "ERR loosen_first"
+  expect send("A", "LOOSEN") == "OK loosened=5 done=2/5 next=5"
+  expect at_bolt("A", 3, "LOOSEN").starts_with("OK")
+  expect send("A", "REASSIGN water-pump") == "ERR loosen_first"
+  expect send("A", "REASSIGN wheel-hub") == "ERR loosen_first"
+  expect send("A", "REASSIGN nope") == "ERR unknown_recipe"
+
+  select("B", "P2", "wheel-hub")
+  expect send("B", "POSITION 1").starts_with("OK")
+  expect at_bolt("A", 1, "LOOSEN").starts_with("OK")
+  expect send("A", "REASSIGN water-pump") == "OK part=P2 recipe=water-pump done=0/4 next=1"
+}
+
+fn expect_wrong_recipe(connection: Str) {
+  for command in [
+    "RELEASE", "REASSIGN oil-pan", "REASSIGN nope", "TRIGGER", "LOOSEN", "POSITION 9",
+  ] {
+    expect send(connection, command) == "ERR wrong_recipe"
+  }
+}
+
+test "a station that has a part by its old recipe can't work on it until it selects it again" {
+  with_server(["sound"], () => {
+    rework_hub_as_pump()
+    expect_wrong_recipe("B")
+    expect send("B", "POSITION 1") == "ERR wrong_recipe"
+    expect send("B", each("TRIGGER", "LOOSEN")) == "ERR no_position"
+    expect ask("HISTORY P2")[0] == "OK lines=8 more=no"
+
+    expect send("B", "SELECT P2 wheel-hub") == "ERR wrong_recipe"
+    expect send("B", "SELECT P2 water-pump") == "OK part=P2 recipe=water-pump done=0/4 next=1"
+    tighten_well("B", [1])
+  })
+}
+
+test "a station can go on once its part has the recipe's name back" {
+  with_server(["sound"], () => {
+    rework_hub_as_pump()
+    expect send("B", "TRIGGER") == "ERR wrong_recipe"
+    expect send("A", "REASSIGN wheel-hub") == "OK part=P2 recipe=wheel-hub done=0/5 next=1"
+    expect send("B", "TRIGGER").starts_with("OK bolt=1 attempt=2 verdict=good ")
+  })
+}
+
+test "a reassigned part is judged by its new recipe, and its attempts go on counting" {
+  with_server(["sound"], () => {
+    rework_hub_as_pump()
+    for (bolt, attempt) in [(1, 2), (3, 2), (2, 1), (4, 1)] {
+      reply = at_bolt("A", bolt, "TRIGGER")
+      expect reply.starts_with("OK bolt={bolt} attempt={attempt} verdict=good ")
+      torques =
+        reply.words().filter_map(word => NewtonMeters.read(try word.strip_prefix("torque=")))
+      expect torques is [torque] and 23 <= torque <= 27
+    }
+
+    expect send("A", "RELEASE") == "OK released=P2"
+    expect send("A", "REASSIGN {each("oil-pan", "water-pump", "nope")}") == "ERR released"
+    expect_wrong_recipe("B")
+    expect ask("REPORT P2")[..2]
+      == ["OK lines=5 part=P2 recipe=water-pump released=yes done=4/4 next=-", water_pump_line]
+  })
+}
+
+test "a part takes up corrected limits only when it's reassigned" {
+  with_server(["sound"], () => {
+    select("A", "P1", "wheel-hub")
+    expect send("A", "REASSIGN water-pump").starts_with("OK")
+    rework_hub_as_pump()
+    tighten_well("A", [1, 3, 2, 4])
+    expect send("A", "RELEASE") == "OK released=P2"
+    queries = ["PARTS", "REPORT P1", "REPORT P2", "HISTORY P1", "HISTORY P2", "CURVE P2 1 1"]
+    listings = queries.map(query => send("earlier", query))
+
+    power_loss()
+    scenarios.write_file("recipes.json", samples.recipes_file.replace(`"max": 80`, `"max": 90`))
+    start([])
+    expect queries.map(query => send("later", query)) == listings
+    select("A2", "P1")
+    expect ask("REPORT P1")[1] == water_pump_line
+
+    expect send("A2", "REASSIGN water-pump") == "OK part=P1 recipe=water-pump done=0/4 next=1"
+    expect ask("REPORT P1")[1].ends_with(" angle=40..90")
+    old_limits = water_pump_line.trim_prefix("recipe=water-pump ")
+    expect ask("HISTORY P1 2")[1..]
+      == ["event=3 station=A2 action=reassigned to=water-pump from=water-pump {old_limits}"]
   })
 }

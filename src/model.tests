@@ -2,7 +2,7 @@
 import ./events { Stamp }
 import ./joints { Kind, Supply }
 import ./refusal { Refusal }
-import ./samples
+import ./samples { as_pump }
 import ./state { State }
 
 // A water pump's pattern.
@@ -43,9 +43,10 @@ type Step = advance | tighten(Bolt, Kind) | loosen(Bolt) | release
 fn take_step(edit state: State, serial: Str, deed: Deed, kind: Kind, seed: Int) {
   stamp = Stamp { station: "s1", at: Moment.epoch() }
   match deed {
-    :tightened(bolt, _) => _ = state.tighten(serial, bolt, Supply { seed, script: [kind] }, stamp)
-    :loosened(bolt) => _ = state.loosen(serial, bolt, stamp)
-    :released => state.release(serial, stamp)
+    :tightened(bolt, _) =>
+      _ = state.tighten(as_pump(serial), bolt, Supply { seed, script: [kind] }, stamp)
+    :loosened(bolt) => _ = state.loosen(as_pump(serial), bolt, stamp)
+    :released => state.release(as_pump(serial), stamp)
   }
 }
 

@@ -4,6 +4,7 @@ import ./units { Name }
 pub type Command =
   | station(name: Name)
   | select(serial: Name, recipe: Name)
+  | reassign(recipe: Name)
   | position(bolt: Int)
   | trigger
   | loosen
@@ -21,6 +22,7 @@ pub fn parse(line: [u8]) -> Command? {
   match (try line.utf8()).words().list() {
     ["STATION", name] => :station(try Name.of(name))
     ["SELECT", serial, recipe] => :select(try Name.of(serial), try Name.of(recipe))
+    ["REASSIGN", recipe] => :reassign(try Name.of(recipe))
     ["POSITION", bolt] => :position(try number(bolt))
     ["TRIGGER"] => :trigger
     ["LOOSEN"] => :loosen

@@ -1,6 +1,6 @@
 import ./events { Stamp }
 import ./joints { Supply }
-import ./samples
+import ./samples { as_pump }
 
 test "a listing has a thousand lines at most, and says when there are more" {
   var state = State()
@@ -21,8 +21,8 @@ test "a long history is read a page at a time, with no event lost or repeated" {
   (recipes, stamp) = (samples.all_recipes(), Stamp { station: "s1", at: Moment.epoch() })
   for serial in ["P1", "P10"] { _ = state.open_part(serial, "water-pump", recipes, stamp) }
   for _ in 0..500 {
-    _ = state.tighten("P1", 1, Supply { seed: 1, script: [:already_tight] }, stamp)
-    _ = state.loosen("P1", 1, stamp)
+    _ = state.tighten(as_pump("P1"), 1, Supply { seed: 1, script: [:already_tight] }, stamp)
+    _ = state.loosen(as_pump("P1"), 1, stamp)
   }
 
   first_page = history(state, "P1", 0).lines()

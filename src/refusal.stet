@@ -1,7 +1,7 @@
 // Why a command was refused. The station gets "ERR" and the case's name.
 pub type Refusal =
   | unknown_recipe  // The recipes file has no such recipe.
-  | wrong_recipe    // The part was begun with another recipe.
+  | wrong_recipe    // The part's recipe isn't the one that the station selected it by.
   | unknown_part    // No part has that serial number.
   | unknown_bolt    // The part has no bolt with that number.
   | no_station      // The station hasn't given its name.

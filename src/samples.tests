@@ -2,7 +2,8 @@
 import json
 import ./judge { Curve }
 import ./recipes { Recipe, Recipes }
-import ./units { NewtonMeters, Torque }
+import ./state { Selection }
+import ./units { Name, NewtonMeters, Torque }
 
 pub const recipes_file: [u8] = embed "../recipes.json"
 
@@ -13,6 +14,8 @@ pub fn all_recipes() -> Recipes {
 // It has the pattern 1, 3, 2, 4. A good bolt seats after 720 to 1440 degrees with a drag of at most
 // 2 Nm, is snug at 6 Nm, and ends at 23 to 27 Nm, 40 to 80 degrees after it seats.
 pub fn water_pump() -> Recipe { all_recipes()[0] }
+
+pub fn as_pump(serial: Name) -> Selection { Selection { serial, recipe: "water-pump" } }
 
 // It has the pattern 1, 3, 5, 2, 4.
 pub fn wheel_hub() -> Recipe { all_recipes()[1] }

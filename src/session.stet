@@ -3,19 +3,20 @@ import server/rules
 import server/store
 import ./events { Stamp }
 import ./joints { Supply }
+import ./parts { Part }
 import ./protocol { Command }
 import ./queries
 import ./recipes { Recipe }
 import ./refusal { Refusal }
 import ./replies
-import ./state { database, State }
+import ./state { database, Selection, State }
 import ./units { Name }
 
 // What the server was started with.
 pub data Setup { recipes: List<Recipe>, supply: Supply }
 
 // A station's name, the part that it has selected, and the bolt that its tool is on.
-pub type Session { station: Name? = none, serial: Name? = none, bolt: Int? = none }
+pub type Session { station: Name? = none, selection: Selection? = none, bolt: Int? = none }
 
 pub fn Session.new() -> Session { Session {} }
 
@@ -27,6 +28,7 @@ pub fn Session.run(edit self, command: Command, setup: Setup) -> Text {
       "OK station={name}"
     }
     :select(serial, recipe) => @select(serial, recipe, setup.recipes)
+    :reassign(recipe) => @reassign(recipe, setup.recipes)
     :position(bolt) => @position(bolt)
     :trigger => @trigger(setup.supply)
     :loosen => @loosen()
@@ -49,44 +51,58 @@ fn wait_for_changes() {
 
 fn Session.select(edit self, serial: Name, recipe: Name, recipes: [Recipe]) -> Text {
   // If this is refused, what the station does next mustn't be put down to the last part.
-  @serial = none
+  @selection = none
   @bolt = none
 
   part = @change((state, stamp) => state.open_part(serial, recipe, recipes, stamp))
-  @serial = serial
-  "OK part={serial} recipe={recipe} {replies.progress(part)}"
+  @take_up(serial, part)
+}
+
+fn Session.reassign(edit self, recipe: Name, recipes: [Recipe]) -> Text {
+  claim if fails { identical(self, old self) }
+
+  selection = @selected()
+  part = @change((state, stamp) => state.reassign(selection, recipe, recipes, stamp))
+  @take_up(selection.serial, part)
+}
+
+// Selects a part by the recipe that it now has, with the tool on no bolt. Returns the reply.
+fn Session.take_up(edit self, serial: Name, part: Part) -> Text {
+  @selection = Selection { serial, recipe: part.recipe.name }
+  @bolt = none
+  "OK part={serial} recipe={part.recipe.name} {replies.progress(part)}"
 }
 
 fn Session.position(edit self, bolt: Int) -> Text {
   @bolt = none  // The tool has left the last bolt, even if this is refused.
 
-  serial = @selected_part()
-  part = store.read_state(database.state(), state => state.part(serial))
+  selection = @selected()
+  part = store.read_state(database.state(), state => state.selected_part(selection))
   part.check_has_bolt(bolt)
   @bolt = bolt
   "OK bolt={bolt} {replies.progress(part)}"
 }
 
 fn Session.trigger(self, supply: Supply) -> Text {
-  (serial, bolt) = (@selected_part(), @bolt_under_tool())
-  (tightening, part) = @change((state, stamp) => state.tighten(serial, bolt, supply, stamp))
+  (selection, bolt) = (@selected(), @bolt_under_tool())
+  (tightening, part) = @change((state, stamp) => state.tighten(selection, bolt, supply, stamp))
   status = if tightening.judgement.verdict is :good { "OK" } else { "NOK" }
   "{status} {replies.tightening(tightening)} {replies.progress(part)}"
 }
 
 fn Session.loosen(self) -> Text {
-  (serial, bolt) = (@selected_part(), @bolt_under_tool())
-  part = @change((state, stamp) => state.loosen(serial, bolt, stamp))
+  (selection, bolt) = (@selected(), @bolt_under_tool())
+  part = @change((state, stamp) => state.loosen(selection, bolt, stamp))
   "OK loosened={bolt} {replies.progress(part)}"
 }
 
 fn Session.release(self) -> Text {
-  serial = @selected_part()
-  @change((state, stamp) => state.release(serial, stamp))
-  "OK released={serial}"
+  selection = @selected()
+  @change((state, stamp) => state.release(selection, stamp))
+  "OK released={selection.serial}"
 }
 
-fn Session.selected_part(self) -> Name { @serial else fail Refusal.no_part }
+fn Session.selected(self) -> Selection { @selection else fail Refusal.no_part }
 fn Session.bolt_under_tool(self) -> Int { @bolt else fail Refusal.no_position }
 
 type Outcome<T: Copy + Owned> = saved(T) | refused(Refusal)

@@ -155,6 +155,20 @@ pub fn State.curve(self, serial: Name, bolt: Int, attempt: Int) -> Curve {
 
 pub fn State.part(self, serial: Name) -> Part { @parts.get(serial) else fail Refusal.unknown_part }
 
+// A part, and the name of the recipe that a station has set its tool up for.
+pub data Selection { serial: Name, recipe: Name }
+
+// Another station may have reassigned the part since it was selected, so each command looks again.
+pub fn State.selected_part(self, selection: Selection) -> Part {
+  claim succeeds
+    == (@parts.row(selection.serial) is some(part) and part.recipe.name == selection.recipe)
+  claim if succeeds { @parts.row(selection.serial) == some(result) }
+
+  part = @part(selection.serial)
+  if part.recipe.name != selection.recipe { fail Refusal.wrong_recipe }
+  part
+}
+
 // Returns the part with this serial number, and begins its record if it's new.
 pub fn State.open_part(
   edit self,
@@ -199,97 +213,104 @@ fn find_recipe(recipes: [Recipe], name: Name) -> Recipe {
 // Gives a part the recipe that now has this name. Returns the part as it now stands.
 pub fn State.reassign(
   edit self,
-  serial: Name,
+  selection: Selection,
   recipe_name: Name,
   recipes: [Recipe],
   stamp: Stamp,
 ) -> Part {
   claim succeeds
-    == ((old @parts).row(serial) is some(was)
+    == ((old @parts).row(selection.serial) is some(was)
+      and was.recipe.name == selection.recipe
       and not was.is_released
       and was.is_loose()
       and recipes.any(each => each.name == recipe_name))
   claim if fails { identical(self, old self) }
   claim if succeeds {
-    @parts.row(serial) == some(result)
+    @parts.row(selection.serial) == some(result)
       and result.recipe.name == recipe_name
       and recipes.has(result.recipe)
   }
 
   // The history gets who did it and the old limits, unless the part had that very recipe.
-  claim if succeeds and (old @parts).row(serial) is some(was) {
+  claim if succeeds and (old @parts).row(selection.serial) is some(was) {
     if result.recipe == was.recipe {
       identical(self, old self)
     } else {
-      @has_logged(old self, serial, stamp, :reassigned(recipe_name, was.recipe))
+      @has_logged(old self, selection.serial, stamp, :reassigned(recipe_name, was.recipe))
     }
   }
 
-  before = @part(serial)
+  before = @selected_part(selection)
   before.check_not_released()  // This refusal comes before unknown_recipe.
   var part = before
   part.reassign(find_recipe(recipes, recipe_name))
   if part.recipe == before.recipe { return before }
-  @save(serial, part, stamp, :reassigned(recipe_name, before.recipe))
+  @save(selection.serial, part, stamp, :reassigned(recipe_name, before.recipe))
   part
 }
 
 // Runs the wrench on the supply's next joint. Returns what happened, and the part as it now stands.
 pub fn State.tighten(
   edit self,
-  serial: Name,
+  selection: Selection,
   bolt: Int,
   supply: Supply,
   stamp: Stamp,
 ) -> (Tightening, Part) {
   // A bolt that's loose and next is never refused, and what's returned is what's on record.
   claim succeeds
-    == ((old @parts).row(serial) is some(was)
+    == ((old @parts).row(selection.serial) is some(was)
+      and was.recipe.name == selection.recipe
       and was.next_bolt() == some(bolt)
       and was.results[bolt - 1] is none)
   claim if succeeds {
     result.0.bolt == bolt
-      and @parts.row(serial) == some(result.1)
-      and @has_logged(old self, serial, stamp, :tightened(result.0))
+      and @parts.row(selection.serial) == some(result.1)
+      and @has_logged(old self, selection.serial, stamp, :tightened(result.0))
   }
 
-  var part = @part(serial)
+  var part = @selected_part(selection)
   part.check_can_tighten(bolt)
   run = wrench.tighten(part.recipe, supply.joint(@joints_used, part.recipe))
   @joints_used += 1
 
   judgement = part.record(bolt, run.curve)
-  attempt = @attempts(serial, bolt) + 1
-  @curves.insert((serial, bolt, attempt), run.curve)
+  attempt = @attempts(selection.serial, bolt) + 1
+  @curves.insert((selection.serial, bolt, attempt), run.curve)
   tightening = Tightening { bolt, attempt, stage: run.stage, judgement }
-  @save(serial, part, stamp, :tightened(tightening))
+  @save(selection.serial, part, stamp, :tightened(tightening))
   (tightening, part)
 }
 
 // Returns the part as it now stands.
-pub fn State.loosen(edit self, serial: Name, bolt: Int, stamp: Stamp) -> Part {
+pub fn State.loosen(edit self, selection: Selection, bolt: Int, stamp: Stamp) -> Part {
   claim succeeds
-    == ((old @parts).row(serial) is some(was)
+    == ((old @parts).row(selection.serial) is some(was)
+      and was.recipe.name == selection.recipe
       and not was.is_released
       and was.results.get(bolt - 1) is some(some(_)))
   claim if succeeds {
-    @parts.row(serial) == some(result) and @has_logged(old self, serial, stamp, :loosened(bolt))
+    @parts.row(selection.serial) == some(result)
+      and @has_logged(old self, selection.serial, stamp, :loosened(bolt))
   }
 
-  var part = @part(serial)
+  var part = @selected_part(selection)
   part.loosen(bolt)
-  @save(serial, part, stamp, :loosened(bolt))
+  @save(selection.serial, part, stamp, :loosened(bolt))
   part
 }
 
-pub fn State.release(edit self, serial: Name, stamp: Stamp) {
+pub fn State.release(edit self, selection: Selection, stamp: Stamp) {
   claim succeeds
-    == ((old @parts).row(serial) is some(was) and not was.is_released and was.next_bolt() is none)
-  claim if succeeds { @has_logged(old self, serial, stamp, :released) }
+    == ((old @parts).row(selection.serial) is some(was)
+      and was.recipe.name == selection.recipe
+      and not was.is_released
+      and was.next_bolt() is none)
+  claim if succeeds { @has_logged(old self, selection.serial, stamp, :released) }
 
-  var part = @part(serial)
+  var part = @selected_part(selection)
   part.release()
-  @save(serial, part, stamp, :released)
+  @save(selection.serial, part, stamp, :released)
 }
 
 fn State.save(edit self, serial: Name, part: Part, stamp: Stamp, action: Action) {

@@ -1,5 +1,5 @@
 import ./recipes { AngleWindow }
-import ./samples
+import ./samples { as_pump }
 
 fn stamp() -> Stamp { Stamp { station: "s1", at: Moment.epoch() } }
 
@@ -13,9 +13,12 @@ fn broken_rule(make_edit: fn(edit State) fails Refusal) -> Text {
     _ = before.open_part(serial, "water-pump", samples.all_recipes(), stamp())
   }
 
-  for bolt in [1, 3, 2, 4] { _ = before.tighten("P1", bolt, sound_joints, stamp()) }
-  before.release("P1", stamp())
-  _ = before.tighten("P2", 1, sound_joints, stamp())
+  for bolt in [1, 3, 2, 4] {
+    _ = before.tighten(as_pump("P1"), bolt, sound_joints, stamp())
+  }
+
+  before.release(as_pump("P1"), stamp())
+  _ = before.tighten(as_pump("P2"), 1, sound_joints, stamp())
 
   var after = copy before, tx = saved_state.fake_tx("", Moment.epoch())
   make_edit(edit after)
@@ -24,10 +27,10 @@ fn broken_rule(make_edit: fn(edit State) fails Refusal) -> Text {
 }
 
 test "the rules allow ordinary work" {
-  expect broken_rule(state => { _ = state.tighten("P2", 3, sound_joints, stamp()) }) == ""
-  expect broken_rule(state => { _ = state.loosen("P2", 1, stamp()) }) == ""
+  expect broken_rule(state => { _ = state.tighten(as_pump("P2"), 3, sound_joints, stamp()) }) == ""
+  expect broken_rule(state => { _ = state.loosen(as_pump("P2"), 1, stamp()) }) == ""
   expect broken_rule(state => {
-    _ = state.reassign("P4", "wheel-hub", samples.all_recipes(), stamp())
+    _ = state.reassign(as_pump("P4"), "wheel-hub", samples.all_recipes(), stamp())
   }) == ""
 }
 
@@ -140,7 +143,7 @@ test "a part keeps a recipe that the server would now refuse, until it's reassig
   _ = state.open_part("P1", "water-pump", [open_ended], stamp())
   expect state.open_part("P1", "water-pump", [pump], stamp()).recipe == open_ended
 
-  expect state.reassign("P1", "water-pump", [pump], stamp()).recipe == pump
+  expect state.reassign(as_pump("P1"), "water-pump", [pump], stamp()).recipe == pump
   expect state.history.get(("P1", 2))?.action == Action.reassigned("water-pump", open_ended)
 }
 
