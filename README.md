@@ -67,8 +67,9 @@ REASSIGN corrects a mistaken SELECT, or takes up a recipe's corrected limits und
 Loosen every bolt first. Its reply is as SELECT's, and its refusals, in order, are `no_part`,
 `wrong_recipe`, `released`, `unknown_recipe` and `loosen_first`. Unless the part had that very recipe,
 its history gains `action=reassigned to=NEW from=OLD` and the old limits, by which the earlier
-verdicts can be checked. Another station that still has the part by its old recipe's name gets
-`wrong_recipe` from POSITION, TRIGGER, LOOSEN, RELEASE and REASSIGN, and has to SELECT it again.
+verdicts can be checked. Attempts go on counting, and CURVE still has the curves of a bolt that the
+new recipe lacks. Another station that has the part by its old recipe's name gets `wrong_recipe` from
+POSITION, TRIGGER, LOOSEN, RELEASE and REASSIGN, and can SELECT it again.
 
 The server hangs up after `ERR syntax`, `ERR busy` and `ERR storage`. After `ERR storage` or a lost
 reply, a change may or may not have been saved, and REPORT tells which: a listing waits for every

@@ -541,3 +541,32 @@ test "a part takes up corrected limits only when it's reassigned" {
       == ["event=3 station=A2 action=reassigned to=water-pump from=water-pump {old_limits}"]
   })
 }
+
+test "a part's earlier curves stay, even those of a bolt that its new recipe doesn't have" {
+  with_server(["sound"], () => {
+    select("A", "P2", "wheel-hub")
+    tighten_well("A", [1, 3, 5])
+    queries = ["CURVE P2 5", "CURVE P2 5 1", "CURVE P2 1 1"]
+    curves = queries.map(query => ask(query))
+    expect curves.all(curve => curve.size > 1440)
+
+    for bolt in [5, 3, 1] { expect at_bolt("A", bolt, "LOOSEN").starts_with("OK") }
+    expect send("A", "REASSIGN water-pump").starts_with("OK")
+    expect send("A", "POSITION 5") == "ERR unknown_bolt"
+    tighten_well("A", [1, 3, 2, 4])
+    expect send("A", "RELEASE") == "OK released=P2"
+
+    expect queries.map(query => ask(query)) == curves
+    expect ask("CURVE P2 5 2") == ["ERR no_curve"]
+    expect ask("CURVE P2 6") == ["ERR unknown_bolt"]
+  })
+}
+
+test "a bolt that only an earlier recipe had is unknown if it was never tightened" {
+  with_server(["sound"], () => {
+    select("A", "P1", "wheel-hub")
+    expect ask("CURVE P1 5") == ["ERR no_curve"]
+    expect send("A", "REASSIGN water-pump").starts_with("OK")
+    expect ask(each("CURVE P1 5", "CURVE P1 5 1")) == ["ERR unknown_bolt"]
+  })
+}

@@ -44,8 +44,11 @@ fn history(state: State, serial: Name, after: Int) -> Text {
 }
 
 fn curve(state: State, serial: Name, bolt: Int, wanted: Int?) -> Text {
-  state.part(serial).check_has_bolt(bolt)
-  attempt = wanted else state.attempts(serial, bolt)
+  (part, attempts) = (state.part(serial), state.attempts(serial, bolt))
+
+  // A bolt that only an earlier recipe had still has its curves.
+  if attempts == 0 { part.check_has_bolt(bolt) }
+  attempt = wanted else attempts
   samples = state.curve(serial, bolt, attempt)
   lines = List.filled_by(samples.size, degree => "{degree} {samples[degree]}")
   replies.listing("bolt={bolt} attempt={attempt}", lines)
