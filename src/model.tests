@@ -1,16 +1,33 @@
 // Compares the stored records with a plain model that's written from the spec's words.
 import ./events { Stamp }
 import ./joints { Kind, Supply }
+import ./judge
 import ./refusal { Refusal }
-import ./samples { as_pump }
-import ./state { State }
+import ./samples
+import ./state { Selection, State }
 
-// A water pump's pattern.
-const pattern = [1, 3, 2, 4]
+table Product | recipe: Str  | pattern: [Int] {
+  pump        | "water-pump" | [1, 3, 2, 4]
+  hub         | "wheel-hub"  | [1, 3, 5, 2, 4]
+}
 
 // The model only keeps a log of what was done, and works out the rest from that.
-type Deed = tightened(bolt: Int, is_good: Bool) | loosened(bolt: Int) | released
+type Deed =
+  | tightened(bolt: Int, is_good: Bool)
+  | loosened(bolt: Int)
+  | released
+  | reassigned(Product)
+
 type Standing = loose | good | bad
+
+// Each part is begun as a water pump.
+fn product(log: [Deed]) -> Product {
+  for _, deed in reverse log {
+    if deed is :reassigned(latest) { return latest }
+  }
+
+  :pump
+}
 
 fn standing(log: [Deed], bolt: Int) -> Standing {
   for _, deed in reverse log {
@@ -23,7 +40,7 @@ fn standing(log: [Deed], bolt: Int) -> Standing {
 }
 
 fn next_bolt(log: [Deed]) -> Int? {
-  pattern.first_where(bolt => standing(log, bolt) is not :good)
+  product(log).pattern.first_where(bolt => standing(log, bolt) is not :good)
 }
 
 fn is_allowed(log: [Deed], deed: Deed) -> Bool {
@@ -31,33 +48,48 @@ fn is_allowed(log: [Deed], deed: Deed) -> Bool {
   match deed {
     :tightened(bolt, _) => next_bolt(log) == some(bolt) and standing(log, bolt) is :loose
     :loosened(bolt) => standing(log, bolt) is not :loose
-    :released => pattern.all(bolt => standing(log, bolt) is :good)
+    :released => product(log).pattern.all(bolt => standing(log, bolt) is :good)
+    :reassigned(_) => product(log).pattern.all(bolt => standing(log, bolt) is :loose)
   }
 }
 
-type Bolt = Int where 0 <= it <= 5
+type Bolt = Int where 0 <= it <= 6
 
 // `advance` is there so that parts often get finished.
-type Step = advance | tighten(Bolt, Kind) | loosen(Bolt) | release
+type Step = advance | tighten(Bolt, Kind) | loosen(Bolt) | release | reassign(Product)
 
-fn take_step(edit state: State, serial: Str, deed: Deed, kind: Kind, seed: Int) {
+fn take_step(edit state: State, selection: Selection, deed: Deed, kind: Kind, seed: Int) {
   stamp = Stamp { station: "s1", at: Moment.epoch() }
   match deed {
     :tightened(bolt, _) =>
-      _ = state.tighten(as_pump(serial), bolt, Supply { seed, script: [kind] }, stamp)
-    :loosened(bolt) => _ = state.loosen(as_pump(serial), bolt, stamp)
-    :released => state.release(as_pump(serial), stamp)
+      _ = state.tighten(selection, bolt, Supply { seed, script: [kind] }, stamp)
+    :loosened(bolt) => _ = state.loosen(selection, bolt, stamp)
+    :released => state.release(selection, stamp)
+    :reassigned(to) => _ = state.reassign(selection, to.recipe, samples.all_recipes(), stamp)
   }
 }
 
 // What an inspector learns from a part's history.
 fn recorded_deeds(state: State, serial: Str) -> List<Deed> {
   state.history.all().under(serial).values().filter_map(event => match event.action {
-    :begun | :reassigned(_, _) => none
+    :begun => none
     :tightened(done) => some(Deed.tightened(done.bolt, done.judgement.verdict is :good))
     :loosened(bolt) => some(Deed.loosened(bolt))
     :released => some(Deed.released)
+    :reassigned(to, _) =>
+      Product.all.first_where(each => each.recipe == to).map(each => Deed.reassigned(each))
   })
+}
+
+// An inspector reads back through the history, and judges each curve by the limits of its time.
+fn check_verdicts(state: State, serial: Str) {
+  var recipe = state.part(serial).recipe
+  for event in state.history.all().under(serial).values().reversed() {
+    if event.action is :reassigned(_, from) { recipe = from }
+    if event.action is :tightened(done) {
+      expect done.judgement == judge.judge(recipe, state.curve(serial, done.bolt, done.attempt))
+    }
+  }
 }
 
 test "two parts' records agree with the model, whatever is done to them" (
@@ -80,21 +112,26 @@ test "two parts' records agree with the model, whatever is done to them" (
       :tighten(bolt, joint) => (:tightened(bolt, joint is :sound), joint)
       :loosen(bolt) => (:loosened(bolt), :sound)
       :release => (:released, :sound)
+      :reassign(to) => (:reassigned(to), :sound)
     }
 
+    selection = Selection { serial: serials[which], recipe: product(logs[which]).recipe }
     if is_allowed(logs[which], deed) {
-      take_step(edit state, serials[which], deed, kind, seed)
-      logs[which].push(deed)
+      take_step(edit state, selection, deed, kind, seed)
+      if deed != :reassigned(product(logs[which])) { logs[which].push(deed) }
     } else {
-      expect take_step(edit state, serials[which], deed, kind, seed) fails Refusal(_)
+      expect take_step(edit state, selection, deed, kind, seed) fails Refusal(_)
     }
 
     for index, log in logs {
       part = state.part(serials[index])
-      expect part.good_count() == pattern.count(bolt => standing(log, bolt) is :good)
+      expect part.recipe.name == product(log).recipe
+      expect part.good_count() == product(log).pattern.count(bolt => standing(log, bolt) is :good)
       expect (part.next_bolt(), part.is_released) == (next_bolt(log), log.has(:released))
       expect state.history.count_under(serials[index]) == 1 + log.size
       expect recorded_deeds(state, serials[index]) == log
     }
   }
+
+  for serial in serials { check_verdicts(state, serial) }
 }

@@ -5,26 +5,33 @@ import ./samples
 
 type Station = a | b
 type Serial = p1 | p10
-type Bolt = Int where 0 <= it <= 5
+type Bolt = Int where 0 <= it <= 6
 
-// `advance` and `finish` are there so that parts often get somewhere.
+table Product | recipe: Str  | pattern: [Int] {
+  pump        | "water-pump" | [1, 3, 2, 4]
+  hub         | "wheel-hub"  | [1, 3, 5, 2, 4]
+}
+
+// `advance`, `finish` and `loosen_all` are there so that parts often get somewhere.
 type Step =
   | name
-  | select(Serial)
+  | select(Serial, Product)
   | select_unknown_recipe
+  | reassign(Product)
+  | reassign_unknown_recipe
   | position(Bolt)
   | trigger
   | loosen
   | release
   | advance
   | finish
+  | loosen_all
   | cut_power
+  | correct_pump
 
 type Steps = List<(Station, Step)> where it.size <= 24
 
-// A water pump's pattern, and the joints that the wrench meets with the verdict that each is due.
-const pattern = [1, 3, 2, 4]
-
+// The joints that the wrench meets, with the verdict that each is due.
 const script: [(Str, Str)] = [
   ("sound", "good"),
   ("sound", "good"),
@@ -34,9 +41,15 @@ const script: [(Str, Str)] = [
   ("stripped", "stripped"),
 ]
 
-data ModelStation { is_named: Bool = false, serial: Serial? = none, bolt: Int? = none }
+data ModelStation {
+  is_named: Bool = false,
+  selection: (Serial, Product)? = none,
+  bolt: Int? = none,
+}
 
 data ModelPart {
+  product: Product,
+  limits: Text,
   figures: Map<Int, Text> = Map(),  // What the station was told of each bolt that isn't loose.
   attempts: Map<Int, Int> = Map(),
   is_released: Bool = false,
@@ -47,18 +60,27 @@ data Model {
   stations: [ModelStation; 2] = [ModelStation {}; 2],
   parts: Map<Serial, ModelPart> = Map(),
   pulls: Int = 0,
+  pump_angle_max: Int = 80,
   restarts: Int = 0,  // A station makes a new connection after each.
+}
+
+// What the recipes file now says.
+fn Model.limits(self, product: Product) -> Text {
+  match product {
+    :pump => "pattern=1,3,2,4 rundown=720..1440 max_drag=2.00 snug_torque=6.00 target_torque=25.00 torque=23.00..27.00 angle=40..{@pump_angle_max}"
+    :hub => "pattern=1,3,5,2,4 rundown=1440..2520 max_drag=8.00 snug_torque=30.00 target_torque=120.00 torque=112.00..128.00 angle=45..90"
+  }
 }
 
 fn ModelPart.is_good(self, bolt: Int) -> Bool {
   @figures.get(bolt) is some(told) and told.starts_with("verdict=good ")
 }
 
-fn ModelPart.next(self) -> Int? { pattern.first_where(bolt => not @is_good(bolt)) }
+fn ModelPart.next(self) -> Int? { @product.pattern.first_where(bolt => not @is_good(bolt)) }
 
 fn ModelPart.progress(self) -> Text {
   next: Text = if @next() is some(bolt) { "{bolt}" } else { "-" }
-  "done={pattern.count(bolt => @is_good(bolt))}/4 next={next}"
+  "done={@product.pattern.count(bolt => @is_good(bolt))}/{@product.pattern.size} next={next}"
 }
 
 fn ModelPart.log(edit self, station: Station, action: Str) {
@@ -77,16 +99,33 @@ fn send(connection: Str, line: Str) -> Text {
 fn Model.take_step(edit self, station: Station, step: Step) {
   line: Text = match step {
     :name => "STATION {station.name}"
-    :select(serial) => "SELECT {serial.name} water-pump"
+    :select(serial, product) => "SELECT {serial.name} {product.recipe}"
     :select_unknown_recipe => "SELECT p2 teapot"
+    :reassign(product) => "REASSIGN {product.recipe}"
+    :reassign_unknown_recipe => "REASSIGN teapot"
     :position(bolt) => "POSITION {bolt}"
     :trigger => "TRIGGER"
     :loosen => "LOOSEN"
     :release => "RELEASE"
     :advance => return @advance(station)
     :finish => {
-      for _ in 0..6 { @advance(station) }
+      for _ in 0..8 { @advance(station) }
       return
+    }
+    :loosen_all => {
+      for bolt in 1..=5 {
+        @take_step(station, :position(bolt))
+        @take_step(station, :loosen)
+      }
+
+      return
+    }
+    :correct_pump => {
+      @pump_angle_max += 1
+      corrected = samples.recipes_file.replace(`"max": 80`, "\"max\": {@pump_angle_max}")
+      scenarios.write_file("recipes.json", corrected)
+      @take_step(station, :cut_power)
+      return @take_step(station, :name)
     }
     :cut_power => {
       power_loss()
@@ -103,7 +142,7 @@ fn Model.take_step(edit self, station: Station, step: Step) {
 
 // Tightens the next bolt of the station's part, after loosening it if it's bad.
 fn Model.advance(edit self, station: Station) {
-  serial = @stations[Int(station)].serial else return
+  (serial, _) = @stations[Int(station)].selection else return
   bolt = @parts[serial].next() else return
   @take_step(station, :position(bolt))
   if @parts[serial].figures.has(bolt) { @take_step(station, :loosen) }
@@ -112,28 +151,50 @@ fn Model.advance(edit self, station: Station) {
 
 // Only a tightening's figures are taken from the real reply.
 fn Model.reply_to(edit self, station: Station, step: Step, real_reply: Str) -> Text {
+  listed = Product.all.map(product => @limits(product))
   edit tool = @stations[Int(station)]
   if step is :name {
     tool = ModelStation { is_named: true }
     return "OK station={station.name}"
   }
 
-  if step is :select(_) | :select_unknown_recipe {
+  if step is :select(_, _) | :select_unknown_recipe {
     tool = ModelStation { is_named: tool.is_named }
     if not tool.is_named { return "ERR no_station" }
-    :select(wanted) = step else return "ERR unknown_recipe"
-    edit selected = @parts.get_or_insert(wanted, ModelPart {})
+    :select(wanted, product) = step else return "ERR unknown_recipe"
+    edit selected =
+      @parts.get_or_insert(wanted, ModelPart { product, limits: listed[Int(product)] })
     if selected.is_released { return "ERR released" }
+    if selected.product != product { return "ERR wrong_recipe" }
     if selected.history.is_empty() { selected.log(station, "begun") }
-    tool.serial = wanted
-    return "OK part={wanted.name} recipe=water-pump {selected.progress()}"
+    tool.selection = (wanted, product)
+    return "OK part={wanted.name} recipe={product.recipe} {selected.progress()}"
   }
 
-  serial = tool.serial else return "ERR no_part"
+  (serial, selected_as) = tool.selection else return "ERR no_part"
   edit part = @parts[serial]
+  if step is :trigger | :loosen and tool.bolt is none { return "ERR no_position" }
+  if step is :position(_) { tool.bolt = none }
+  if selected_as != part.product { return "ERR wrong_recipe" }
+
   if step is :position(wanted) {
-    tool.bolt = if pattern.has(wanted) { some(wanted) } else { none }
+    tool.bolt = if part.product.pattern.has(wanted) { some(wanted) } else { none }
     return if tool.bolt is none { "ERR unknown_bolt" } else { "OK bolt={wanted} {part.progress()}" }
+  }
+
+  if step is :reassign(_) | :reassign_unknown_recipe {
+    if part.is_released { return "ERR released" }
+    :reassign(product) = step else return "ERR unknown_recipe"
+    if not part.figures.is_empty() { return "ERR loosen_first" }
+    limits = listed[Int(product)]
+    if product != part.product or limits != part.limits {
+      part.log(station, "reassigned to={product.recipe} from={part.product.recipe} {part.limits}")
+    }
+
+    part.product = product
+    part.limits = limits
+    tool = ModelStation { is_named: true, selection: (serial, product) }
+    return "OK part={serial.name} recipe={product.recipe} {part.progress()}"
   }
 
   if step is :release {
@@ -144,7 +205,7 @@ fn Model.reply_to(edit self, station: Station, step: Step, real_reply: Str) -> T
     return "OK released={serial.name}"
   }
 
-  bolt = tool.bolt else return "ERR no_position"
+  bolt = tool.bolt else panic("that was refused above")
   if part.is_released { return "ERR released" }
   if step is :loosen {
     if part.figures.swap_remove(bolt) is none { return "ERR not_tightened" }
@@ -172,14 +233,25 @@ fn ModelPart.inspect(self, serial: Str) {
   report = send("inspector", "REPORT {serial}")
   lines = report.lines()
   expect lines[0].ends_with(" released={if @is_released { "yes" } else { "no" }} {@progress()}")
-  for bolt in 1..=4 {
+  expect lines[1] == "recipe={@product.recipe} {@limits}"
+  expect lines.size == 2 + @product.pattern.size
+  for bolt in @product.pattern {
     figures: Str = if @figures.get(bolt) is some(told) { told } else { "verdict=-" }
     expect lines[1 + bolt] == "bolt={bolt} attempts={@attempts.get(bolt) else 0} {figures}"
+  }
+
+  // Only a wheel hub has a fifth bolt.
+  heading = send("inspector", "CURVE {serial} 5").cut('\n').0
+  if @attempts.get(5) is some(attempt) {
+    expect heading.ends_with(" bolt=5 attempt={attempt}")
+  } else {
+    expect heading == if @product is :hub { "ERR no_curve" } else { "ERR unknown_bolt" }
   }
 }
 
 test "two stations' replies and two parts' records agree with the model" (
   first_parts: [Serial; 2],
+  first_product: Product,
   steps: Steps,
 ) with scenarios {
   var arguments: List<Str> = ["--listen", "127.0.0.1:8090", "--seed", "1"]
@@ -189,7 +261,7 @@ test "two stations' replies and two parts' records agree with the model" (
     var model = Model {}
     for station in Station.all {
       model.take_step(station, :name)
-      model.take_step(station, :select(first_parts[Int(station)]))
+      model.take_step(station, :select(first_parts[Int(station)], first_product))
     }
 
     for (station, step) in steps { model.take_step(station, step) }
