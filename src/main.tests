@@ -388,7 +388,8 @@ test "after a lost reply, a report doesn't call a bolt good that's being loosene
 }
 
 test "whichever reply is lost, each listing shows at once what became of its command" {
-  var work: List<Text> = ["SELECT P1 water-pump", "POSITION 1", "TRIGGER", "LOOSEN", "TRIGGER"]
+  var work: List<Text> = ["SELECT P1 wheel-hub", "REASSIGN water-pump"]
+  work.extend(["POSITION 1", "TRIGGER", "LOOSEN", "TRIGGER"])
   for bolt in [3, 2, 4] { work.extend(["POSITION {bolt}", "TRIGGER"]) }
   work.push("RELEASE")
 
@@ -568,5 +569,60 @@ test "a bolt that only an earlier recipe had is unknown if it was never tightene
     expect ask("CURVE P1 5") == ["ERR no_curve"]
     expect send("A", "REASSIGN water-pump").starts_with("OK")
     expect ask(each("CURVE P1 5", "CURVE P1 5 1")) == ["ERR unknown_bolt"]
+  })
+}
+
+test "when one station pulls the trigger as another reassigns the part, only one succeeds" {
+  with_server(["sound"], () => {
+    for station in ["a", "b"] { select(station, "P1", "wheel-hub") }
+    expect send("b", "POSITION 1").starts_with("OK")
+
+    (reassigned, pulled) = simulate(only: [], () => {
+      tasks.all(() => send("a", "REASSIGN water-pump"), () => send("b", "TRIGGER"))
+    })
+
+    if reassigned.starts_with("OK") {
+      expect pulled == "ERR wrong_recipe"
+      expect ask("PARTS")[1] == "part=P1 recipe=water-pump released=no done=0/4 next=1"
+    } else {
+      expect reassigned == "ERR loosen_first" and pulled.starts_with("OK bolt=1 attempt=1 ")
+      expect ask("PARTS")[1] == "part=P1 recipe=wheel-hub released=no done=1/5 next=3"
+    }
+  })
+}
+
+test "when several stations reassign one part at once, only one succeeds" {
+  with_server(["sound"], () => {
+    wishes: [(Str, Str)] = [("a", "water-pump"), ("b", "oil-pan"), ("c", "water-pump")]
+    for (station, _) in wishes { select(station, "P1", "wheel-hub") }
+
+    replies = simulate(only: [], () => {
+      tasks.map(wishes, ((station, recipe)) => send(station, "REASSIGN {recipe}"))
+    })
+
+    expect replies.count(reply => reply == "ERR wrong_recipe") == 2
+    winner = replies.find_where(reply => reply.starts_with("OK")) else panic("none succeeded")
+    (station, recipe) = wishes[winner]
+    expect ask("HISTORY P1")[2..] == [
+      "event=2 station={station} action=reassigned to={recipe} from=wheel-hub {wheel_hub_limits}",
+    ]
+  })
+}
+
+test "whatever fails, a confirmed reassignment is kept with its event, and a retry counts once" {
+  with_server(["sound"], () => {
+    select("before", "P1", "wheel-hub")
+    reply = simulate(() => send("before", "REASSIGN water-pump"))
+
+    was_saved = ask("REPORT P1")[1] == water_pump_line
+    if reply.starts_with("OK") { expect was_saved }
+    expect ask("HISTORY P1")[0] == "OK lines={if was_saved { 2 } else { 1 }} more=no"
+
+    select("after", "P1", if was_saved { "water-pump" } else { "wheel-hub" })
+    expect send("after", "REASSIGN water-pump").starts_with("OK")
+    power_loss()
+    start([])
+    history = send("later", "HISTORY P1")
+    expect history.starts_with("OK lines=2 ") and history.ends_with(wheel_hub_limits)
   })
 }
