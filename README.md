@@ -101,8 +101,18 @@ A recipe may have up to 200 bolts, 10,000 Nm, and 36,000 degrees in each window.
 0.01 Nm once a degree, and the server refuses a recipe under which that can't tell the joints apart:
 - `rundown.min` must be at least 15, and at least 2 × `angle.max` × `max_drag` / `target_torque`.
 - `angle.min` must be at least 4 × `target_torque` / (`torque.min` − `snug_torque`).
-- `angle` and `rundown` must each be at least 5 degrees wide. They need more if the torque rises very
-  slowly, or `max_drag` is close to `snug_torque` (`allowed_error` in src/recipes.stet).
+- `angle.min`, `angle.max` − `angle.min` and `rundown.max` − `rundown.min` must each be at least 5 × N.
+  With torques in newton meters, and each result rounded up to a whole number:
+  - R is `snug_torque` / (`snug_torque` − `max_drag`).
+  - N is R × `angle.max` / (50 × (`target_torque` − `max_drag`)), and at least 1.
+
+  For the water pump, R is 6 / 4, so 2, and N is 2 × 80 / (50 × 23), so 1: each needs 5 degrees. With
+  a `max_drag` of 5.9, R is 60 and N is 60 × 80 / (50 × 19.1), so 6: each needs 30.
+
+The server then exits with 2. Its message names the recipe, and gives the least `rundown.min` or
+`angle.min` that would do with the other fields as they are:
+
+    error: recipes: the wrench couldn't tell the joints apart. In bracket, angle.min must be at least 7 to follow the torque's rise.
 
 ## What's proved
 The proofs are about calls that return. None says that the server can't panic.

@@ -8,7 +8,7 @@ import server/listener
 import server/saved_state
 import server/saved_state_disk
 import ./joints { Kind, Supply }
-import ./recipes { Recipes }
+import ./recipes { check_workable, Recipes }
 import ./session { Setup }
 import ./state { database }
 import ./talk
@@ -39,6 +39,7 @@ fn main() {
   system.private_file_modes()
   options = cli.read<Options>("bolt-controller")
   recipes = settings.json_file<Recipes>(options.recipes?.path() else "recipes.json")
+  check_workable(recipes)
   seed = options.seed else Random.below(Int.max_value())
   setup = Setup { recipes, supply: Supply { seed, script: options.script } }
   with saved_state.Store = saved_state_disk.open_in(database, options.data?.path() else "data") {

@@ -102,6 +102,51 @@ test "the server doesn't start with a recipe that it couldn't judge by" {
   })
 }
 
+// The shipped recipes and one more, with these fields besides its name and pattern.
+fn with_fourth_recipe(name: Str, fields: Str) -> Text {
+  shipped = samples.recipes_file.utf8_lossy().trim_end().trim_suffix("]")
+  "{shipped}, \{\"name\": \"{name}\", \"pattern\": [1, 2], {fields}}]"
+}
+
+fn bracket(angle_min: Int) -> Text {
+  with_fourth_recipe(
+    "bracket",
+    """
+      "rundown": \{"min": 720, "max": 1440}, "max_drag": 4, "snug_torque": 15, "target_torque": 50,
+      "torque": \{"min": 47.5, "max": 52.5}, "angle": \{"min": {angle_min}, "max": 30}
+      """,
+  )
+}
+
+fn lock_nut(rundown_min: Int) -> Text {
+  with_fourth_recipe(
+    "lock-nut",
+    """
+      "rundown": \{"min": {rundown_min}, "max": 720}, "max_drag": 14, "snug_torque": 20,
+      "target_torque": 45, "torque": \{"min": 42, "max": 48}, "angle": \{"min": 60, "max": 180}
+      """,
+  )
+}
+
+test "a refused recipe is named, with the least value that the server starts with" {
+  (refused, remedy, mended) = each(
+    (bracket(each(5, 6)), "In bracket, angle.min must be at least 7 ", bracket(7)),
+    (lock_nut(each(0, 111)), "In lock-nut, rundown.min must be at least 112 ", lock_nut(112)),
+  )
+  scenarios.run(main, autostart: false, files: [("recipes.json", refused)], () => {
+    outcome = scenarios.run_command("--listen 127.0.0.1:8090")
+    expect outcome.exit_code == 2
+    expect outcome.stderr.contains(remedy) and not outcome.stderr.contains("15")
+  })
+
+  scenarios.run(
+    main,
+    settings: ["--listen", "127.0.0.1:8090"],
+    files: [("recipes.json", mended)],
+    () => { expect send("a", "RECIPES").starts_with("OK lines=4\n") },
+  )
+}
+
 test "a pull of the trigger gets a verdict and the next bolt" {
   with_server(["sound", "hard"], () => {
     select("a", "P1")

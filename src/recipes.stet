@@ -1,5 +1,6 @@
 // A recipe says in what order a kind of part's bolts are tightened, and what a good one looks like.
 import json { Json }
+import settings
 import ./units { Degrees, Name, NewtonMeters, Torque }
 
 const max_bolts = 200
@@ -33,17 +34,71 @@ fn is_pattern(bolts: [Int]) -> Bool {
     and every index in 0..bolts.size { bolts.has(index + 1) }
 }
 
-// A recipe under which the wrench's readings can tell each kind of joint from the others. A stored
-// part holds a plain Recipe, so it can still be read if it was begun with one that isn't workable.
-pub type WorkableRecipe = Recipe
-  where it.rundown.min >= windup_degrees,
-    "rundown.min must be at least 15, or a sound bolt could look already tight",
-    it.target_torque * it.rundown.min >= it.max_drag * 2 * it.angle.max,
-    "rundown.min is too short to measure the drag, so raise it or lower max_drag",
-    (it.torque.min - it.snug_torque) * it.angle.min >= it.target_torque * 4,
-    "the torque could rise too fast to judge, so raise angle.min or lower snug_torque",
-    it.allowed_error() > 0,
-    "the seat can't be found closely enough, so widen angle and rundown, or lower max_drag"
+// Why the wrench's readings couldn't tell each kind of joint from the others under a recipe.
+pub type Flaw =
+  | short_rundown(least: Int)  // `rundown.min` has to be this.
+  | small_angle(least: Int)    // `angle.min` has to be this.
+  | vague_seat(span: Int)      // `angle.min` and each window's width have to be this.
+
+// A workable recipe has none. That isn't a rule of the type, so that a stored part can still be
+// read if it was begun with a recipe that has some.
+pub fn Recipe.flaws(self) -> List<Flaw> {
+  claim result.is_empty()
+    == (@allows_rundown_min(@rundown.min)
+      and @allows_angle_min(@angle.min)
+      and @allowed_error() > 0)
+
+  var flaws = List<Flaw>()
+  least_rundown = @least_rundown_min()
+  if @rundown.min < least_rundown { flaws.push(:short_rundown(least_rundown)) }
+
+  // Two limits bear on angle.min. It's given a value that meets both, if angle.max has room for
+  // one.
+  span = @least_span()
+  has_room = 2 * span <= @angle.max
+  least_angle = if has_room { max(@least_angle_min(), span) } else { @least_angle_min() }
+  if @angle.min < least_angle { flaws.push(:small_angle(least_angle)) }
+
+  is_narrow = min(@rundown.max - @rundown.min, @angle.max - @angle.min) < span
+  if is_narrow or not has_room { flaws.push(:vague_seat(span)) }
+  flaws
+}
+
+// A sound bolt mustn't look already tight, and has to run down long enough to show its drag.
+fn Recipe.least_rundown_min(self) -> Int {
+  claim every degrees: Degrees { @allows_rundown_min(degrees) == (degrees >= result) }
+
+  max(windup_degrees, (2 * @angle.max * @max_drag.units).ceil_div(@target_torque.units))
+}
+
+// The torque mustn't rise from snug into its window faster than the readings can follow.
+fn Recipe.least_angle_min(self) -> Int {
+  claim every degrees: Degrees { @allows_angle_min(degrees) == (degrees >= result) }
+
+  (4 * @target_torque.units).ceil_div((@torque.min - @snug_torque).units)
+}
+
+// The degrees that `angle.min` and each window's width need, for any error to be allowed. This
+// works back through the steps of `allowed_error`, from 0.01 Nm.
+fn Recipe.least_span(self) -> Int {
+  claim (@allowed_error() > 0)
+    == (@angle.min >= result
+      and @angle.max - @angle.min >= result
+      and @rundown.max - @rundown.min >= result)
+
+  rise = @snug_torque.units.ceil_div((@snug_torque - @max_drag).units)
+  degrees = (rise * 2 * @angle.max).ceil_div((@target_torque - @max_drag).units)
+  5 * max(degrees, 1)
+}
+
+// README.md's first two limits.
+spec fn Recipe.allows_rundown_min(self, degrees: Int) -> Bool {
+  degrees >= 15 and @target_torque.units * degrees >= 2 * @angle.max * @max_drag.units
+}
+
+spec fn Recipe.allows_angle_min(self, degrees: Int) -> Bool {
+  (@torque.min.units - @snug_torque.units) * degrees >= 4 * @target_torque.units
+}
 
 // If each reading is off by less than this, the seat and the angle are off by no more than a fifth
 // of `angle.min` and of each window's width.
@@ -59,8 +114,31 @@ pub fn Recipe.allowed_error(self) -> NewtonMeters {
 }
 
 // What the recipes file holds.
-pub type Recipes = List<WorkableRecipe> where has_unique_names(it), "two recipes have the same name"
+pub type Recipes = List<Recipe> where has_unique_names(it), "two recipes have the same name"
 
 fn has_unique_names(recipes: [Recipe]) -> Bool {
   Set.of(recipes.map(recipe => recipe.name)).size == recipes.size
+}
+
+// Fails with a message that names every flaw of every recipe, so that all can be mended at once.
+pub fn check_workable(recipes: [Recipe]) {
+  claim succeeds == every recipe in recipes { recipe.flaws().is_empty() }
+
+  var message: LogLine = "the wrench couldn't tell the joints apart.", is_refused = false
+  for recipe in recipes {
+    for flaw in recipe.flaws() {
+      message.add(" In {recipe.name}, {flaw.remedy()}.")
+      is_refused = true
+    }
+  }
+
+  if is_refused { fail settings.invalid("recipes", message) }
+}
+
+fn Flaw.remedy(self) -> LogLine {
+  match self {
+    :short_rundown(least) => "rundown.min must be at least {least} to measure the drag"
+    :small_angle(least) => "angle.min must be at least {least} to follow the torque's rise"
+    :vague_seat(span) => "the seat can't be found closely enough unless angle.min and the widths of angle and rundown are each at least {span}, and a lower max_drag can lessen that"
+  }
 }

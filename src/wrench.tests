@@ -1,7 +1,7 @@
 import random { Rng }
 import ./joints { Kind, Supply }
 import ./judge { Verdict }
-import ./recipes { AngleWindow, TorqueWindow, WorkableRecipe }
+import ./recipes { AngleWindow, TorqueWindow }
 import ./samples { all_recipes, water_pump }
 import ./units { NewtonMeters }
 
@@ -129,7 +129,7 @@ fn any_workable_recipe(edit rng: Rng) -> Recipe {
   loop {
     gaps = List.filled_by(5, _ => Gap(any_size(edit rng, 199_999)))
     recipe = recipe_with(gaps, any_window(edit rng), any_window(edit rng))
-    if WorkableRecipe.of(recipe) is not none { return recipe }
+    if recipe.flaws().is_empty() { return recipe }
   }
 }
 
@@ -162,7 +162,7 @@ test "a heavy drag's chatter doesn't carry a joint over a limit that's close" {
       rundown: AngleWindow { min: 900, max: 1440 },
     },
   )
-  expect WorkableRecipe.of(recipe) is not none
+  expect recipe.flaws().is_empty()
   for kind in Kind.all { expect verdicts(kind, recipe) == [own_verdict(kind)] }
 }
 
