@@ -52,8 +52,7 @@ pub fn Recipe.flaws(self) -> List<Flaw> {
   least_rundown = @least_rundown_min()
   if @rundown.min < least_rundown { flaws.push(:short_rundown(least_rundown)) }
 
-  // Two limits bear on angle.min. It's given a value that meets both, if angle.max has room for
-  // one.
+  // Two limits bear on angle.min. Its value meets both, if angle.max has room for that.
   span = @least_span()
   has_room = 2 * span <= @angle.max
   least_angle = if has_room { max(@least_angle_min(), span) } else { @least_angle_min() }
@@ -88,7 +87,27 @@ fn Recipe.least_span(self) -> Int {
 
   rise = @snug_torque.units.ceil_div((@snug_torque - @max_drag).units)
   degrees = (rise * 2 * @angle.max).ceil_div((@target_torque - @max_drag).units)
+
+  spec fifth = min(min(@rundown.max - @rundown.min, @angle.max - @angle.min), @angle.min) / 5
+  spec climb = (@target_torque - @max_drag).units
+  spec gap = (@snug_torque - @max_drag).units
+  prove if fifth > 0 { (@allowed_error() > 0) == (fifth >= degrees) } by {
+    spec gained = climb * fifth / (2 * @angle.max)
+    prove ((@target_torque - @max_drag) * fifth).div(2 * @angle.max, :down).units == gained
+    prove @allowed_error().units == gained * gap / @snug_torque.units
+    undo_scaling(gained, gap, @snug_torque.units, 1)
+    prove (@allowed_error() > 0) == (gained >= rise)
+    undo_scaling(fifth, climb, 2 * @angle.max, rise)
+    prove (gained >= rise) == (fifth >= degrees)
+  }
+
   5 * max(degrees, 1)
+}
+
+// The least number that reaches `goal` when it's scaled and rounded down.
+proof fn undo_scaling(number: Int, times: Int, over: Int, goal: Int) {
+  require number >= 0, times > 0, over > 0, goal >= 0
+  claim (number * times / over >= goal) == (number >= (goal * over).ceil_div(times))
 }
 
 // README.md's first two limits.
