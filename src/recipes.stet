@@ -93,11 +93,10 @@ fn Recipe.least_span(self) -> Int {
   spec gap = (@snug_torque - @max_drag).units
   prove if fifth > 0 { (@allowed_error() > 0) == (fifth >= degrees) } by {
     spec gained = climb * fifth / (2 * @angle.max)
-    prove ((@target_torque - @max_drag) * fifth).div(2 * @angle.max, :down).units == gained
     prove @allowed_error().units == gained * gap / @snug_torque.units
     undo_scaling(gained, gap, @snug_torque.units, 1)
     prove (@allowed_error() > 0) == (gained >= rise)
-    undo_scaling(fifth, climb, 2 * @angle.max, rise)
+    undo_scaling(fifth, climb, 2 * @angle.max, rise)  // The same again, for the step before.
     prove (gained >= rise) == (fifth >= degrees)
   }
 
