@@ -1,5 +1,5 @@
 // Runs the built server over real sockets: a plant's worth of stations on random joints, the
-// largest recipe, and a restart with different recipes.
+// largest recipe, the largest page of reassignments, and a restart with different recipes.
 import exec
 import io
 import net
@@ -82,7 +82,9 @@ fn main() {
   port = settings.port("PORT") else panic("PORT isn't set")
   usual = recipe_json("usual", 8, (720, 1440), (40, 80), 100)
   largest = recipe_json("largest", 200, (30_000, 36_000), (30_000, 36_000), 10_000)
-  with_server(port, [usual, largest], () => {
+  long_names = ["a".repeat(64), "b".repeat(64)]
+  twins = long_names.map(name => recipe_json(name, 200, (30_000, 36_000), (30_000, 36_000), 10_000))
+  with_server(port, [usual, largest] + twins, () => {
     _ = tasks.map_index(50, station => as_station(port, "s{station}", connection => {
       for number in 0..4 { build_part(edit connection, "P{station}-{number}", "usual") }
     }))
@@ -90,6 +92,14 @@ fn main() {
     as_station(port, "big", connection => {
       build_part(edit connection, "BIG", "largest")
       ensure(ask(edit connection, "CURVE BIG 200").size > 60_000, "the longest curve")
+    })
+
+    as_station(port, "unsure", connection => {
+      _ = ask(edit connection, "SELECT SWAP largest")
+      for turn in 0..1000 { _ = ask(edit connection, "REASSIGN {long_names[turn % 2]}") }
+      page = ask(edit connection, "HISTORY SWAP 1")
+      ensure(page.count(line => line.ends_with(" angle=30000..36000")) == 1000, "the largest page")
+      _ = ask(edit connection, "SELECT STUCK usual")
     })
   })
 
@@ -102,6 +112,12 @@ fn main() {
       ensure(big.count(line => line.contains(" verdict=good ")) == 200, "the largest report")
       ensure(ask(edit connection, "HISTORY BIG").size > 202, "the largest part's history")
       ensure(ask(edit connection, "REPORT P0-0")[1].ends_with(" angle=40..80"), "the old limits")
+
+      resumed = ask(edit connection, "SELECT STUCK usual")
+      ensure(resumed == ["OK part=STUCK recipe=usual done=0/8 next=8"], "the old pattern")
+      corrected = ask(edit connection, "REASSIGN usual")
+      ensure(corrected == ["OK part=STUCK recipe=usual done=0/2 next=2"], "the new pattern")
+      build_part(edit connection, "STUCK", "usual")
     })
   })
 }
