@@ -97,6 +97,9 @@ after that. The first verdict that fits applies, and each window includes its en
 | `torque_high` | went above `torque.max` |
 | `good` | did none of those |
 
+After the seat, only the curve's ends, its peak and a fall count. So a bolt that yields can pass: a
+water pump's bolt that gets to 23 Nm in 5 degrees, and then stretches for 55 more, is good.
+
 A recipe may have up to 200 bolts, 10,000 Nm, and 36,000 degrees in each window. The wrench reads to
 0.01 Nm once a degree, and the server refuses a recipe under which that can't tell the joints apart:
 - `rundown.min` must be at least 15, and at least 2 × `angle.max` × `max_drag` / `target_torque`.

@@ -27,6 +27,10 @@ test "a stiff joint isn't credited with degrees in which it still turned freely"
   }
 }
 
+test "a bolt that yields passes, since only the ends, the peak and a fall count after the seat" {
+  expect verdict(curve_through([(1, 1), (1000, 1), (1005, 23), (1060, 25)])) == :good
+}
+
 test "the torque window includes its ends" {
   expect verdict(even_curve(torque: 22.99)) == :torque_low
   expect verdict(even_curve(torque: 23)) == :good
