@@ -16,6 +16,8 @@ meet in turn: `sound`, `cross-threaded`, `stripped`, `already-tight`, `hard` (to
 (too yielding). `--seed` makes them repeatable. A restart carries on from the last joint, so use an
 empty data folder to meet the same ones again.
 
+Records from the version before REASSIGN still open, but that version can't read a reassignment.
+
 Connect with any line-based client, such as `nc 127.0.0.1 9000`, and type the lines marked `>`:
 
     > STATION line-1
@@ -142,6 +144,10 @@ Of the wrench (src/wrench.stet), for every recipe and joint:
   reading is above `torque.max`.
 - It stops short of the target only if the bolt is snug too early, lets go or turns too far.
 
+Of a recipe (src/recipes.stet): the check at startup passes exactly when each recipe meets the first
+two limits above and leaves the readings some room for error (`allowed_error`). It leaves that room
+exactly when it meets the third limit, as `least_span` works that out.
+
 Of a part (src/parts.stet), whose fields no other module can write:
 - A bolt takes a result exactly when it's loose and all the bolts before it in the pattern are good.
   That changes no other bolt, and adds one to the count only if it's good. So no bolt counts twice.
@@ -149,21 +155,28 @@ Of a part (src/parts.stet), whose fields no other module can write:
 - Loosening withdraws that bolt's result and no other.
 - A part can be released exactly when every bolt's latest result is good and it isn't released
   already. In a released part, every bolt is good.
+- A part can take another recipe exactly when no bolt has a result and it isn't released.
 
 Of every change that the server makes to its records (`rules` in src/state.stet). These are also
 checked as it runs, and a change that broke one wouldn't be saved:
-- No event or curve is changed or removed, no part is removed or changes its recipe, and a released
-  part never changes.
+- No event or curve is changed or removed, no part is removed, and a released part never changes.
+- A part's recipe changes only with a `reassigned` event, which has the new name and all of the old
+  limits.
 - Each change to a part adds one event to its history, which tells just what was done: that it was
-  begun or released, which bolt was loosened, or which was tightened and with what result. No event is
-  added without that change, and no curve without its event.
+  begun, reassigned or released, which bolt was loosened, or which was tightened and with what result.
+  No event is added without that change, and no curve without its event.
 - A result goes only by a loosening of its bolt, and only the next bolt in the pattern gets one.
-- A new result is the verdict on the curve that's stored with it, as that bolt's next attempt.
+- A new result is the verdict, by the part's recipe, on the curve that's stored with it as that bolt's
+  next attempt. No result stands when the recipe changes, so each one that stands was judged by the
+  recipe that the part has now.
 
-Beginning, tightening, loosening and releasing are also proved to be accepted whenever the part's
-rules allow, to change no other part, and to be logged with the bolt, station and time that they're
-given. The proofs about records take the store's word for its tables, and say nothing of the disk or
-of what was saved by an earlier version.
+Beginning, reassigning, tightening, loosening and releasing are also proved to be accepted exactly when
+the part's rules allow and the recipe's name that they're given for it is the part's, to change no
+other part, and to be logged with the bolt, station and time that they're given. A reassignment takes
+the listed recipe of the name that was asked for, and records nothing if the part has that very recipe.
+A refused one changes neither the records nor the station's part or position. The proofs about records
+take the store's word for its tables, and say nothing of the disk or of what was saved by an earlier
+version.
 
 Of a connection (src/talk.stet): no command is carried out while an earlier reply is held back.
 
@@ -171,6 +184,9 @@ Of a connection (src/talk.stet): no command is carried out while an earlier repl
 - That each kind of generated joint, with its noise, gets its own verdict under any recipe that the
   server accepts, and that a cross-threaded, stripped or tight one is never good under any recipe at
   all. Both are tried on generated recipes.
+- The message for a refused recipe, and the values in it.
+- The order of refusals, that a station remembers the name that it selected its part by, and that
+  POSITION refuses an old one.
 - That a stored curve is what the wrench read from its joint, under the part's own recipe.
 - That a command reaches the right part and bolt with the right station and time, an event's `stage`,
   and the text of replies and listings. src/session.tests compares the whole server with a model.
