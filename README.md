@@ -170,13 +170,13 @@ checked as it runs, and a change that broke one wouldn't be saved:
   next attempt. No result stands when the recipe changes, so each one that stands was judged by the
   recipe that the part has now.
 
-Beginning, reassigning, tightening, loosening and releasing are also proved to be accepted exactly when
-the part's rules allow and the recipe's name that they're given for it is the part's, to change no
-other part, and to be logged with the bolt, station and time that they're given. A reassignment takes
-the listed recipe of the name that was asked for, and records nothing if the part has that very recipe.
-A refused one changes neither the records nor the station's part or position. The proofs about records
-take the store's word for its tables, and say nothing of the disk or of what was saved by an earlier
-version.
+Beginning, reassigning, tightening, loosening and releasing are also proved to be accepted whenever
+the part's rules allow and any recipe that's asked for is listed, unless the part was selected by a
+name that isn't its recipe's, when they're refused. They change no other part, and are logged with the
+bolt, station and time that they're given. A reassignment takes the listed recipe of the name that was
+asked for, and records nothing if the part has that very recipe. A refused one changes neither the
+records nor the station's part or position. The proofs about records take the store's word for its
+tables, and say nothing of the disk or of what was saved by an earlier version.
 
 Of a connection (src/talk.stet): no command is carried out while an earlier reply is held back.
 
@@ -184,7 +184,7 @@ Of a connection (src/talk.stet): no command is carried out while an earlier repl
 - That each kind of generated joint, with its noise, gets its own verdict under any recipe that the
   server accepts, and that a cross-threaded, stripped or tight one is never good under any recipe at
   all. Both are tried on generated recipes.
-- The message for a refused recipe, and the values in it.
+- That the server exits when a recipe fails the check at startup, and the message with its values.
 - The order of refusals, that a station remembers the name that it selected its part by, and that
   POSITION refuses an old one.
 - That a stored curve is what the wrench read from its joint, under the part's own recipe.
