@@ -1,10 +1,9 @@
 # Notes
 
 ## Open questions
-- **Which value should a refused recipe's message give for `angle.min`?** README.md's second and third
-  limits both bear on it. Here it's the least that meets both, so that following the message is enough.
-  If `angle.max` leaves no room to meet the third, it's the least that meets the second, and the
-  message gives the third as well.
+- **Should a REASSIGN be able to take a part out from under `max_failures`?** A station that's one
+  failure short of a hold can loosen every bolt, and reassign the part to a recipe with no such limit.
+  Here that's allowed, since only the part's own recipe counts. The history shows it.
 
 ## Rules that must always hold
 1. Tightening the same bolt twice never counts as two bolts.
@@ -20,6 +19,11 @@
 11. Every result that stands on a part was judged by the recipe that the part has now.
 12. A part's recipe changes only by a REASSIGN, and its history shows who did it and the limits that
     it had before.
+13. While a part is held, its results and recipe don't change, and it isn't released.
+14. A scrapped part never changes.
+15. No verdict that calls for a hold is recorded without that hold.
+16. A hold ends only by a SCRAP, or by a RESUME from a station that has never tightened a bolt of that
+    part, and the history shows who and why.
 
 ## Other rules
 - A bolt is loosened before it's tightened again, whether its result is good or bad.
@@ -37,14 +41,24 @@
 - The recipes file is read at startup, and the server doesn't start if it's invalid. It names each
   recipe that breaks one of README.md's three limits, with the least `rundown.min` or `angle.min` that
   would do.
+- In that message, the least `angle.min` meets both the second and the third limit. If `angle.max`
+  leaves no room to meet the third, it's the least that meets the second, and the message gives the
+  third as well.
+- A recipe that doesn't want `hold_on` or `max_failures` leaves it out. A `null` is refused.
+- Those two fields are limits like the others, so a part that's been begun takes them up, or drops
+  them, only by a REASSIGN. A different order in `hold_on` makes a different recipe.
+- Only a bad verdict or a HOLD holds a part. A good verdict, a RESUME or a REASSIGN doesn't, even if a
+  bolt is already past `max_failures`.
+- Any named station may hold or scrap a part, even its own work. It may resume a part that it held,
+  began, loosened or reassigned, and may tighten a part after resuming it.
 - Serial numbers, names and commands are case-sensitive.
-- Several stations may work on one part. None of them holds it.
+- Several stations may work on one part. None of them has it to itself.
 - STATION and a refused SELECT leave the station with no part. Any SELECT, an accepted REASSIGN and a
   refused POSITION leave its tool on no bolt. A refused REASSIGN changes nothing. A new connection has
   no name, part or position.
 - A released part can't be selected, but can still be inspected.
 - Loosening stands for taking the bolt out and mending the joint, so the next attempt meets a new
-  one. There's no limit on attempts.
+  one. There's no limit on attempts, so long as each hold is resumed.
 - A listing is as slow as the disk while a change is being saved, and gets `ERR storage` if that wait
   is cut short.
 - A refused command isn't in the part's history.
