@@ -11,14 +11,13 @@ with scenarios
 
 // The wrench meets the kinds of joint in `script`, in turn.
 fn with_server(script: [Str], scenario: fn()) {
+  with_recipes(samples.recipes_file, script, scenario)
+}
+
+fn with_recipes(recipes: [u8], script: [Str], scenario: fn()) {
   var arguments: List<Str> = ["--listen", "127.0.0.1:8090", "--seed", "1"]
   for kind in script { arguments.extend(["--joint", kind]) }
-  scenarios.run(
-    main,
-    settings: arguments,
-    files: [("recipes.json", samples.recipes_file)],
-    scenario,
-  )
+  scenarios.run(main, settings: arguments, files: [("recipes.json", recipes)], scenario)
 }
 
 // Sends a line on the named connection, which stays open. Returns the reply, or "" if there's none.
@@ -669,5 +668,56 @@ test "whatever fails, a confirmed reassignment is kept with its event, and a ret
     start([])
     history = send("later", "HISTORY P1")
     expect history.starts_with("OK lines=2 ") and history.ends_with(wheel_hub_limits)
+  })
+}
+
+test "the server doesn't start with any other hold_on or max_failures" {
+  verdicts = [
+    `[]`,
+    `["good"]`,
+    `["bent"]`,
+    `["stripped", "stripped"]`,
+    `["stripped", "good"]`,
+    `["stripped", "angle_low", "stripped"]`,
+    `["cross-threaded"]`,
+    `["Stripped"]`,
+    `"stripped"`,
+    `[4]`,
+    `[{"stripped": []}]`,
+    `[{"stripped": null}]`,
+    `[{"stripped": {}}]`,
+    `[null]`,
+    `null`,
+  ]
+  limits = [`0`, `100`, `-1`, `1.5`, `"2"`, `true`, `[2]`, `null`]
+  holds = each(
+    verdicts.map(value => "\"hold_on\": {value}") + limits.map(value => "\"max_failures\": {value}")
+  )
+  recipes = samples.file_with_clamp(holds)
+  scenarios.run(main, autostart: false, files: [("recipes.json", recipes)], () => {
+    outcome = scenarios.run_command("--listen 127.0.0.1:8090")
+    expect outcome.exit_code == 2
+    expect outcome.stderr.contains(
+      if holds.contains("hold_on") { "hold_on" } else { "max_failures" }
+    )
+  })
+}
+
+test "a recipe's limits end with the hold_on and max_failures that it has" {
+  (holds, shown) = each(
+    (samples.clamp_holds, " hold_on=stripped,cross_threaded max_failures=2"),
+    (`"max_failures": 1`, " max_failures=1"),
+    (`"max_failures": 99`, " max_failures=99"),
+    (`"hold_on": ["cross_threaded", "stripped"]`, " hold_on=cross_threaded,stripped"),
+    ("", ""),
+  )
+  with_recipes(samples.file_with_clamp(holds), ["sound"], () => {
+    ending = " angle=40..80{shown}"
+    expect ask("RECIPES")[1] == water_pump_line
+    expect ask("RECIPES")[4].ends_with(ending)
+    select("A", "P1", "clamp")
+    expect ask("REPORT P1")[1].ends_with(ending)
+    expect send("A", "REASSIGN water-pump").starts_with("OK")
+    expect ask("HISTORY P1")[2].ends_with(ending)
   })
 }

@@ -14,8 +14,8 @@ pub type Part {
   // Each bolt has one place for a result, so it can't be counted twice.
   claim @results.size == @recipe.pattern.size
   // A bolt only stands as good with figures that are inside the recipe's windows.
-  claim every result in @results {
-    if result is some(judgement) and judgement.verdict is :good { judgement.meets(@recipe) }
+  claim every latest in @results {
+    if latest is some(judgement) and judgement.verdict is :good { judgement.meets(@recipe) }
   }
   // A part is released only when every bolt's latest result is good.
   claim if @is_released {

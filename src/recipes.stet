@@ -1,6 +1,7 @@
 // A recipe says in what order a kind of part's bolts are tightened, and what a good one looks like.
 import json { Json }
 import settings
+import ./judge { Verdict }
 import ./units { Degrees, Name, NewtonMeters, Torque }
 
 const max_bolts = 200
@@ -12,22 +13,36 @@ pub const windup_degrees = 15
 pub data TorqueWindow { min: Torque, max: Torque } where min <= max, "min can't be above max"
 pub data AngleWindow { min: Degrees, max: Degrees } where min <= max, "min can't be above max"
 
+pub type BadVerdicts = List<Verdict>
+  where are_bad_verdicts(it), "must be one or more different bad verdicts"
+
+pub type FailureLimit = Int where 1 <= it <= 99
+
 pub data Recipe {
   name: Name,
-  pattern: List<Int>,     // The bolts' numbers, in the order that they're tightened.
-  rundown: AngleWindow,   // How far a bolt turns before it seats.
-  max_drag: Torque,       // The most that it may take to turn a bolt before it seats.
-  snug_torque: Torque,    // A bolt has surely seated by this torque.
-  target_torque: Torque,  // The wrench stops here.
-  torque: TorqueWindow,   // Where the torque has to end.
-  angle: AngleWindow,     // How far a bolt turns after it seats.
+  pattern: List<Int>,                  // The bolts' numbers, in the order that they're tightened.
+  rundown: AngleWindow,                // How far a bolt turns before it seats.
+  max_drag: Torque,                    // The most that it may take to turn a bolt before it seats.
+  snug_torque: Torque,                 // A bolt has surely seated by this torque.
+  target_torque: Torque,               // The wrench stops here.
+  torque: TorqueWindow,                // Where the torque has to end.
+  angle: AngleWindow,                  // How far a bolt turns after it seats.
+  hold_on: BadVerdicts? = none,        // Any of these holds the part.
+  max_failures: FailureLimit? = none,  // So does a bolt that has failed this often.
 }
   where 1 <= pattern.size <= max_bolts, "the pattern must have 1 to 200 bolts",
     is_pattern(pattern), "the pattern must have each number from 1 to its length",
     0 < max_drag < snug_torque < torque.min, "0, max_drag, snug_torque and torque.min must rise",
     torque.min <= target_torque <= torque.max, "target_torque must be inside the torque window"
 
-pub Recipe is Json
+pub Recipe is Json { null_is_none = false }
+
+fn are_bad_verdicts(verdicts: [Verdict]) -> Bool {
+  not verdicts.is_empty()
+    and verdicts.all(
+      verdict => verdict is not :good and verdicts.count(each => each == verdict) == 1
+    )
+}
 
 fn is_pattern(bolts: [Int]) -> Bool {
   bolts.all(bolt => 1 <= bolt <= bolts.size)

@@ -16,7 +16,7 @@ pub fn listing(heading: Str, lines: [Text]) -> Text {
 pub fn recipe(limits: Recipe) -> Text { "recipe={limits.name} {limit_fields(limits)}" }
 
 fn limit_fields(limits: Recipe) -> Text {
-  [
+  var fields: List<Text> = [
     "pattern={limits.pattern.map(bolt => "{bolt}").join(",")}",
     "rundown={limits.rundown.min}..{limits.rundown.max}",
     "max_drag={limits.max_drag}",
@@ -24,7 +24,13 @@ fn limit_fields(limits: Recipe) -> Text {
     "target_torque={limits.target_torque}",
     "torque={limits.torque.min}..{limits.torque.max}",
     "angle={limits.angle.min}..{limits.angle.max}",
-  ].join(" ")
+  ]
+  if limits.hold_on is some(verdicts) {
+    fields.push("hold_on={verdicts.map(verdict => verdict.name).join(",")}")
+  }
+
+  if limits.max_failures is some(limit) { fields.push("max_failures={limit}") }
+  fields.join(" ")
 }
 
 pub fn summary(serial: Name, part: Part) -> Text {
