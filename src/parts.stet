@@ -1,8 +1,16 @@
 // One part on the line, and the rules for working on it. Other modules can't write its fields.
 import server/store
-import ./judge { Curve, Judgement }
+import ./judge { Curve, Judgement, Verdict }
 import ./recipes { Recipe }
 import ./refusal { Refusal }
+import ./units { Name }
+
+pub type HoldReason =
+  | verdict(Verdict)  // The recipe's `hold_on` has this verdict.
+  | max_failures      // A bolt has failed as often as the recipe allows.
+  | stated(Name)      // A station asked for the hold.
+
+pub type Status = clear | held(HoldReason) | scrapped(reason: Name)
 
 pub type Part {
   // A part has its own copy, so that a change to the recipes file doesn't rewrite its record.
@@ -10,6 +18,7 @@ pub type Part {
   // Each bolt's latest result, starting with bolt 1. A loose bolt has none.
   pub readonly results: List<Judgement?>,
   pub readonly is_released: Bool = false,
+  pub readonly status: Status = :clear,
 }
   // Each bolt has one place for a result, so it can't be counted twice.
   claim @results.size == @recipe.pattern.size
@@ -21,11 +30,13 @@ pub type Part {
   claim if @is_released {
     every latest in @results { is_good(latest) }
   }
+  // A held or scrapped part isn't a released one.
+  claim if @is_released { @status is :clear }
 
 pub Part is store.Row
 
 pub fn Part.new(recipe: Recipe) -> Part {
-  claim result.recipe == recipe and not result.is_released
+  claim result.recipe == recipe and result.is_open()
   claim every latest in result.results { latest is none }
 
   Part { recipe, results: List<Judgement?>.filled(recipe.pattern.size, none) }
@@ -67,13 +78,30 @@ pub fn Part.check_has_bolt(self, bolt: Int) {
   if not (1 <= bolt <= @results.size) { fail Refusal.unknown_bolt }
 }
 
-pub fn Part.check_not_released(self) {
+// Whether stations may work on it.
+pub spec fn Part.is_open(self) -> Bool { not @is_released and @status is :clear }
+
+pub fn Part.check_is_open(self) {
   if @is_released { fail Refusal.released }
+  match @status {
+    :clear => {}
+    :held(_) => fail Refusal.held
+    :scrapped(_) => fail Refusal.scrapped
+  }
+}
+
+fn Part.check_is_held(self) {
+  if @is_released { fail Refusal.released }
+  match @status {
+    :clear => fail Refusal.not_held
+    :held(_) => {}
+    :scrapped(_) => fail Refusal.scrapped
+  }
 }
 
 // Fails if the tool has to stay locked on this bolt.
 pub fn Part.check_can_tighten(self, bolt: Int) {
-  @check_not_released()
+  @check_is_open()
   @check_has_bolt(bolt)
   if @results[bolt - 1] is some(latest) {
     fail if latest.verdict is :good { Refusal.already_done } else { Refusal.loosen_first }
@@ -84,8 +112,9 @@ pub fn Part.check_can_tighten(self, bolt: Int) {
 
 // Judges a bolt's curve, and makes that its latest result.
 pub fn Part.record(edit self, bolt: Int, curve: Curve) -> Judgement {
-  // A bolt can be tightened exactly when it's loose and its turn in the pattern has come.
-  claim succeeds == ((old self).has_turn(bolt) and (old @results)[bolt - 1] is none)
+  // An open part's bolt can be tightened exactly when it's loose and its turn has come.
+  claim succeeds
+    == ((old self).is_open() and (old self).has_turn(bolt) and (old @results)[bolt - 1] is none)
   claim if fails { identical(self, old self) }
 
   // Only that bolt changes, and it's counted only if it's good.
@@ -103,10 +132,10 @@ pub fn Part.record(edit self, bolt: Int, curve: Curve) -> Judgement {
 }
 
 pub fn Part.loosen(edit self, bolt: Int) {
-  // Any bolt that has a result can be loosened, in any order, until the part is released.
+  // Any bolt that has a result can be loosened, in any order, while the part is open.
   spec has_result = 1 <= bolt <= (old @results).size and (old @results)[bolt - 1] is not none
 
-  claim succeeds == (has_result and not old @is_released)
+  claim succeeds == (has_result and (old self).is_open())
   claim if fails { identical(self, old self) }
 
   // That withdraws its result, and no other.
@@ -114,36 +143,69 @@ pub fn Part.loosen(edit self, bolt: Int) {
     @results[bolt - 1] is none and @differs_only_at(bolt, old self)
   }
 
-  @check_not_released()
+  @check_is_open()
   @check_has_bolt(bolt)
   if @results[bolt - 1] is none { fail Refusal.not_tightened }
   @results[bolt - 1] = none
 }
 
 pub fn Part.release(edit self) {
-  claim succeeds == (not old @is_released and every latest in old @results { is_good(latest) })
+  claim succeeds == ((old self).is_open() and every latest in old @results { is_good(latest) })
   claim @is_released == (succeeds or old @is_released)
-  claim @recipe == old @recipe and @results == old @results
+  claim @recipe == old @recipe and @results == old @results and @status == old @status
 
-  @check_not_released()
+  @check_is_open()
   if @next_bolt() is not none { fail Refusal.incomplete }
   @is_released = true
 }
 
 pub fn Part.reassign(edit self, recipe: Recipe) {
   // No result is lost, and none is left standing under limits that didn't judge it.
-  claim succeeds == (not old @is_released and every latest in old @results { latest is none })
+  claim succeeds == ((old self).is_open() and every latest in old @results { latest is none })
   claim if fails { identical(self, old self) }
-  claim if succeeds { @recipe == recipe and @is_loose() and not @is_released }
+  claim if succeeds { @recipe == recipe and @is_loose() and @is_open() }
 
-  @check_not_released()
+  @check_is_open()
   if not @is_loose() { fail Refusal.loosen_first }
   self = Part(recipe)
+}
+
+pub fn Part.hold(edit self, reason: HoldReason) {
+  claim succeeds == (old self).is_open()
+  claim @status == if succeeds { Status.held(reason) } else { old @status }
+  claim @has_same_work(old self)
+
+  @check_is_open()
+  @status = :held(reason)
+}
+
+pub fn Part.resume(edit self) {
+  claim succeeds == ((old @status) is :held(_))
+  claim @status == if succeeds { Status.clear } else { old @status }
+  claim @has_same_work(old self)
+
+  @check_is_held()
+  @status = :clear
+}
+
+pub fn Part.scrap(edit self, reason: Name) {
+  claim succeeds == ((old @status) is :held(_))
+  claim @status == if succeeds { Status.scrapped(reason) } else { old @status }
+  claim @has_same_work(old self)
+
+  @check_is_held()
+  @status = :scrapped(reason)
+}
+
+// Whether the two are alike in all but their status.
+pub fn Part.has_same_work(self, other: Part) -> Bool {
+  @recipe == other.recipe and @results == other.results and @is_released == other.is_released
 }
 
 spec fn Part.differs_only_at(self, bolt: Int, other: Part) -> Bool {
   @recipe == other.recipe
     and @is_released == other.is_released
+    and @status == other.status
     and every index in 0..@results.size {
       index == bolt - 1 or @results[index] == other.results[index]
     }

@@ -59,6 +59,9 @@ test "a released part can't be worked on" {
   expect part.record(1, even_curve()) fails :released
   expect part.release() fails :released
   expect part.reassign(wheel_hub()) fails :released
+  expect part.hold(:stated("late")) fails :released
+  expect part.resume() fails :released
+  expect part.scrap("late") fails :released
 }
 
 test "a part takes another recipe only while no bolt has a result, good or bad" {
@@ -71,4 +74,36 @@ test "a part takes another recipe only while no bolt has a result, good or bad" 
 
   part.reassign(wheel_hub())
   expect (part.recipe, part.results.size, part.next_bolt()) == (wheel_hub(), 5, some(1))
+}
+
+fn expect_no_work(edit part: Part, refusal: Refusal) {
+  before = copy part
+  expect part.record(1, even_curve()) fails refusal
+  expect part.loosen(1) fails refusal
+  expect part.release() fails refusal
+  expect part.reassign(wheel_hub()) fails refusal
+  expect part.hold(:stated("again")) fails refusal
+  expect part == before
+}
+
+test "a held part can't be worked on, and is as it was once it's resumed" {
+  good_bolts = [1, 3, 2, 4].first_items(each(0, 2, 4))
+  var part = part_with_good(good_bolts)
+  part.hold(:stated("audit"))
+  expect_no_work(edit part, :held)
+
+  part.resume()
+  expect part == part_with_good(good_bolts)
+}
+
+test "only a held part is resumed or scrapped, and scrapping is for good" {
+  var part = part_with_good([1, 3, 2, 4].first_items(each(0, 2, 4)))
+  expect part.resume() fails :not_held
+  expect part.scrap("cracked") fails :not_held
+
+  part.hold(:max_failures)
+  part.scrap("cracked")
+  expect_no_work(edit part, :scrapped)
+  expect part.resume() fails :scrapped
+  expect part.scrap("again") fails :scrapped
 }

@@ -177,10 +177,9 @@ pub fn State.open_part(
   recipes: [Recipe],
   stamp: Stamp,
 ) -> Part {
-  // A part that's been begun can be taken up again with its own recipe, until it's released.
+  // A part that's been begun can be taken up again with its own recipe, while it's open.
   claim if (old @parts).row(serial) is some(known) {
-    identical(self, old self)
-      and succeeds == (not known.is_released and known.recipe.name == recipe_name)
+    identical(self, old self) and succeeds == (known.is_open() and known.recipe.name == recipe_name)
   }
 
   // A new one gets the recipe that was asked for.
@@ -196,7 +195,7 @@ pub fn State.open_part(
   }
 
   if @parts.get(serial) is some(known) {
-    if known.is_released { fail Refusal.released }
+    known.check_is_open()
     if known.recipe.name != recipe_name { fail Refusal.wrong_recipe }
     return known
   }
@@ -221,7 +220,7 @@ pub fn State.reassign(
   claim succeeds
     == ((old @parts).row(selection.serial) is some(was)
       and was.recipe.name == selection.recipe
-      and not was.is_released
+      and was.is_open()
       and was.is_loose()
       and recipes.any(each => each.name == recipe_name))
   claim if fails { identical(self, old self) }
@@ -241,7 +240,7 @@ pub fn State.reassign(
   }
 
   before = @selected_part(selection)
-  before.check_not_released()  // This refusal comes before unknown_recipe.
+  before.check_is_open()  // These refusals come before unknown_recipe.
   var part = before
   part.reassign(find_recipe(recipes, recipe_name))
   if part.recipe == before.recipe { return before }
@@ -257,10 +256,11 @@ pub fn State.tighten(
   supply: Supply,
   stamp: Stamp,
 ) -> (Tightening, Part) {
-  // A bolt that's loose and next is never refused, and what's returned is what's on record.
+  // An open part's next bolt is never refused if it's loose, and what's returned is on record.
   claim succeeds
     == ((old @parts).row(selection.serial) is some(was)
       and was.recipe.name == selection.recipe
+      and was.is_open()
       and was.next_bolt() == some(bolt)
       and was.results[bolt - 1] is none)
   claim if succeeds {
@@ -287,7 +287,7 @@ pub fn State.loosen(edit self, selection: Selection, bolt: Int, stamp: Stamp) ->
   claim succeeds
     == ((old @parts).row(selection.serial) is some(was)
       and was.recipe.name == selection.recipe
-      and not was.is_released
+      and was.is_open()
       and was.results.get(bolt - 1) is some(some(_)))
   claim if succeeds {
     @parts.row(selection.serial) == some(result)
@@ -304,7 +304,7 @@ pub fn State.release(edit self, selection: Selection, stamp: Stamp) {
   claim succeeds
     == ((old @parts).row(selection.serial) is some(was)
       and was.recipe.name == selection.recipe
-      and not was.is_released
+      and was.is_open()
       and was.next_bolt() is none)
   claim if succeeds { @has_logged(old self, selection.serial, stamp, :released) }
 
