@@ -22,6 +22,9 @@ pub type Action =
   | released
   // The old recipe is kept whole, so that the verdicts before this event can still be checked.
   | reassigned(to: Name, from: Recipe)
+  | held(reason: Name)
+  | resumed(reason: Name)
+  | scrapped(reason: Name)
 
 pub data Event { stamp: Stamp, action: Action }
 
@@ -29,26 +32,35 @@ pub data Event { stamp: Stamp, action: Action }
 // has no record.
 pub fn Action.explains(self, before: Part?, after: Part?) -> Bool {
   now = after else return false
-  was = before else return self is :begun and not now.is_released and now.is_loose()
+  was = before else return self is :begun and now.is_open() and now.is_loose()
 
   match self {
     :begun => false
     :tightened(Tightening { bolt, judgement, .. }) => changes_only(bolt, was, now)
       and was.results[bolt - 1] is none
       and now.results[bolt - 1] == some(judgement)
+      and now.status == was.status
     :loosened(bolt) => changes_only(bolt, was, now)
       and was.results[bolt - 1] is not none
       and now.results[bolt - 1] is none
+      and now.status == was.status
     :released => now.is_released
       and not was.is_released
       and now.recipe == was.recipe
       and now.results == was.results
+      and now.status == was.status
     :reassigned(to, from) => from == was.recipe
       and to == now.recipe.name
       and now.recipe != was.recipe
       and was.is_loose()
       and now.is_loose()
       and now.is_released == was.is_released
+      and now.status == was.status
+    :held(reason) =>
+      was.is_open() and now.status == :held(:stated(reason)) and now.has_same_work(was)
+    :resumed(_) => was.status is :held(_) and now.status is :clear and now.has_same_work(was)
+    :scrapped(reason) =>
+      was.status is :held(_) and now.status == :scrapped(reason) and now.has_same_work(was)
   }
 }
 

@@ -72,6 +72,12 @@ test "a line that isn't a command closes the connection, and the lines after it 
       "REASSIGN",
       "REASSIGN oil/pan",
       "REASSIGN P1 oil-pan",
+      "HOLD P1",
+      "HOLD P1 two words",
+      "RESUME P1",
+      "RESUME P1 ok?",
+      "SCRAP P1",
+      "SCRAP P1 {"x".repeat(65)}",
     )
     reply = write_bytes("a", "STATION a\n{line}\nSELECT P1 oil-pan\n", 1s)
     expect reply.bytes() == "OK station=a\nERR syntax\n"
@@ -719,5 +725,75 @@ test "a recipe's limits end with the hold_on and max_failures that it has" {
     expect ask("REPORT P1")[1].ends_with(ending)
     expect send("A", "REASSIGN water-pump").starts_with("OK")
     expect ask("HISTORY P1")[2].ends_with(ending)
+  })
+}
+
+// The station has the part selected, with its tool on a bolt.
+fn expect_no_work(connection: Str, refusal: Str) {
+  for command in ["TRIGGER", "LOOSEN", "RELEASE", "REASSIGN nope"] {
+    expect send(connection, command) == "ERR {refusal}"
+  }
+}
+
+test "a held part stops its station, which carries on once another resumes it" {
+  with_server(["sound"], () => {
+    select("A", "P1")
+    tighten_well("A", [1])
+    select("Q", "P10")
+    tighten_well("Q", [1])
+
+    expect send("Q", "HOLD P1 audit") == "OK held=P1"
+    expect_no_work("A", "held")
+    expect ask("PARTS")[1] == "part=P1 recipe=water-pump released=no done=1/4 next=3 hold=audit"
+    expect ask("REPORT P1")[0].ends_with(" next=3 hold=audit")
+    expect send("A", "POSITION 3") == "OK bolt=3 done=1/4 next=3"
+    expect send("A", "RESUME P1 fine") == "ERR own_work"
+
+    expect send("Q", "RESUME P1 passed") == "OK resumed=P1"
+    expect ask("HISTORY P1 2")[1..] == [
+      "event=3 station=Q action=held reason=audit",
+      "event=4 station=Q action=resumed reason=passed",
+    ]
+    expect send("A", "TRIGGER").ends_with(" done=2/4 next=2")
+    expect send("Q", "LOOSEN") == "OK loosened=1 done=0/4 next=1"
+  })
+}
+
+test "a tightening is a station's own work even after it's loosened and the recipe is changed" {
+  with_server([each("sound", "hard")], () => {
+    select("A", "P1", "wheel-hub")
+    expect at_bolt("A", 1, "TRIGGER").contains(" attempt=1 ")
+    select("B", "P1", "wheel-hub")
+    expect at_bolt("B", 1, "LOOSEN").starts_with("OK")
+    expect send("B", "REASSIGN oil-pan").starts_with("OK")
+    expect send("A", "HOLD P1 audit") == "OK held=P1"
+
+    expect send("another", "STATION A") == "OK station=A"
+    expect send("another", "RESUME P1 fine") == "ERR own_work"
+    expect send("B", "RESUME P1 fine") == "OK resumed=P1"
+  })
+}
+
+test "an inspector's commands are refused in order, and then change nothing" {
+  command = each("HOLD", "RESUME", "SCRAP")
+  with_server(["sound"], () => {
+    expect send("A", "{command} P1 x") == "ERR no_station"
+    select("A", "P1")
+    expect send("A", "{command} P2 x") == "ERR unknown_part"
+    tighten_well("A", [1, 3, 2, 4])
+    if command != "HOLD" { expect send("A", "{command} P1 x") == "ERR not_held" }
+    expect send("A", "RELEASE") == "OK released=P1"
+    expect send("A", "{command} P1 x") == "ERR released"
+    expect ask("HISTORY P1")[0] == "OK lines=6 more=no"
+
+    select("A", "P2")
+    tighten_well("A", [1])
+    expect send("A", "HOLD P2 audit") == "OK held=P2"
+    expect send("A", "HOLD P2 x") == "ERR held"
+    expect send("A", "SCRAP P2 cracked") == "OK scrapped=P2"
+    expect send("A", "{command} P2 x") == "ERR scrapped"
+    expect_no_work("A", "scrapped")
+    expect ask("HISTORY P2 3")[1..] == ["event=4 station=A action=scrapped reason=cracked"]
+    expect ask("REPORT P2")[0].ends_with(" released=no done=1/4 next=3 scrap=cracked")
   })
 }

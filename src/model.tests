@@ -11,12 +11,17 @@ table Product | recipe: Str  | pattern: [Int] {
   hub         | "wheel-hub"  | [1, 3, 5, 2, 4]
 }
 
+type Station = a | b | c
+
 // The model only keeps a log of what was done, and works out the rest from that.
 type Deed =
-  | tightened(bolt: Int, is_good: Bool)
+  | tightened(bolt: Int, is_good: Bool, station: Station)
   | loosened(bolt: Int)
   | released
   | reassigned(Product)
+  | held
+  | resumed(Station)
+  | scrapped
 
 type Standing = loose | good | bad
 
@@ -31,8 +36,10 @@ fn product(log: [Deed]) -> Product {
 
 fn standing(log: [Deed], bolt: Int) -> Standing {
   for _, deed in reverse log {
-    if deed == :tightened(bolt, true) { return :good }
-    if deed == :tightened(bolt, false) { return :bad }
+    if deed is :tightened(which, is_good, _) and which == bolt {
+      return if is_good { :good } else { :bad }
+    }
+
     if deed == :loosened(bolt) { return :loose }
   }
 
@@ -43,10 +50,15 @@ fn next_bolt(log: [Deed]) -> Int? {
   product(log).pattern.first_where(bolt => standing(log, bolt) is not :good)
 }
 
+fn is_held(log: [Deed]) -> Bool { log.last() is some(:held) }
+
 fn is_allowed(log: [Deed], deed: Deed) -> Bool {
-  if log.has(:released) { return false }
+  if log.has(:released) or log.has(:scrapped) { return false }
+  if is_held(log) != (deed is :resumed(_) | :scrapped) { return false }
   match deed {
-    :tightened(bolt, _) => next_bolt(log) == some(bolt) and standing(log, bolt) is :loose
+    :held | :scrapped => true
+    :resumed(station) => not log.any(done => done is :tightened(_, _, who) and who == station)
+    :tightened(bolt, _, _) => next_bolt(log) == some(bolt) and standing(log, bolt) is :loose
     :loosened(bolt) => standing(log, bolt) is not :loose
     :released => product(log).pattern.all(bolt => standing(log, bolt) is :good)
     :reassigned(_) => product(log).pattern.all(bolt => standing(log, bolt) is :loose)
@@ -56,28 +68,54 @@ fn is_allowed(log: [Deed], deed: Deed) -> Bool {
 type Bolt = Int where 0 <= it <= 6
 
 // `advance` is there so that parts often get finished.
-type Step = advance | tighten(Bolt, Kind) | loosen(Bolt) | release | reassign(Product)
+type Step =
+  | advance
+  | tighten(Bolt, Kind)
+  | loosen(Bolt)
+  | release
+  | reassign(Product)
+  | inspect(Ruling)
 
-fn take_step(edit state: State, selection: Selection, deed: Deed, kind: Kind, seed: Int) {
-  stamp = Stamp { station: "s1", at: Moment.epoch() }
+type Ruling = hold | resume | scrap
+
+fn take_step(
+  edit state: State,
+  selection: Selection,
+  station: Station,
+  deed: Deed,
+  kind: Kind,
+  seed: Int,
+) {
+  stamp = Stamp { station: station.name, at: Moment.epoch() }
   match deed {
-    :tightened(bolt, _) =>
+    :tightened(bolt, _, _) =>
       _ = state.tighten(selection, bolt, Supply { seed, script: [kind] }, stamp)
     :loosened(bolt) => _ = state.loosen(selection, bolt, stamp)
     :released => state.release(selection, stamp)
     :reassigned(to) => _ = state.reassign(selection, to.recipe, samples.all_recipes(), stamp)
+    :held => state.hold(selection.serial, "audit", stamp)
+    :resumed(_) => state.resume(selection.serial, "passed", stamp)
+    :scrapped => state.scrap(selection.serial, "cracked", stamp)
   }
+}
+
+fn station_of(stamp: Stamp) -> Station {
+  Station.from_name(stamp.station) else panic("no such station")
 }
 
 // What an inspector learns from a part's history.
 fn recorded_deeds(state: State, serial: Str) -> List<Deed> {
   state.history.all().under(serial).values().filter_map(event => match event.action {
     :begun => none
-    :tightened(done) => some(Deed.tightened(done.bolt, done.judgement.verdict is :good))
+    :tightened(done) =>
+      some(Deed.tightened(done.bolt, done.judgement.verdict is :good, station_of(event.stamp)))
     :loosened(bolt) => some(Deed.loosened(bolt))
     :released => some(Deed.released)
     :reassigned(to, _) =>
       Product.all.first_where(each => each.recipe == to).map(each => Deed.reassigned(each))
+    :held(_) => some(Deed.held)
+    :resumed(_) => some(Deed.resumed(station_of(event.stamp)))
+    :scrapped(_) => some(Deed.scrapped)
   })
 }
 
@@ -94,33 +132,39 @@ fn check_verdicts(state: State, serial: Str) {
 
 test "two parts' records agree with the model, whatever is done to them" (
   head_starts: [Bolt; 2],
-  steps: List<(Bool, Step)>,
+  steps: List<(Bool, Station, Step)>,
   seed: Int,
 ) {
   serials = ["P1", "P10"]
-  var state = State(), logs = [List<Deed>(), List<Deed>()], all_steps = List<(Bool, Step)>()
+  var state = State()
+  var logs = [List<Deed>(), List<Deed>()]
+  var all_steps = List<(Bool, Station, Step)>()
   for which, serial in serials {
     stamp = Stamp { station: "s1", at: Moment.epoch() }
     _ = state.open_part(serial, "water-pump", samples.all_recipes(), stamp)
-    all_steps.grow_by(head_starts[which], (which == 0, :advance))
+    all_steps.grow_by(head_starts[which], (which == 0, :a, :advance))
   }
 
-  for (is_first, step) in all_steps + steps {
+  for (is_first, station, step) in all_steps + steps {
     which = if is_first { 0 } else { 1 }
     (deed, kind): (Deed, Kind) = match step {
-      :advance => (:tightened(next_bolt(logs[which]) else 1, true), :sound)
-      :tighten(bolt, joint) => (:tightened(bolt, joint is :sound), joint)
+      :advance if is_held(logs[which]) => (:resumed(station), :sound)
+      :advance => (:tightened(next_bolt(logs[which]) else 1, true, station), :sound)
+      :tighten(bolt, joint) => (:tightened(bolt, joint is :sound, station), joint)
       :loosen(bolt) => (:loosened(bolt), :sound)
       :release => (:released, :sound)
       :reassign(to) => (:reassigned(to), :sound)
+      :inspect(:hold) => (:held, :sound)
+      :inspect(:resume) => (:resumed(station), :sound)
+      :inspect(:scrap) => (:scrapped, :sound)
     }
 
     selection = Selection { serial: serials[which], recipe: product(logs[which]).recipe }
     if is_allowed(logs[which], deed) {
-      take_step(edit state, selection, deed, kind, seed)
+      take_step(edit state, selection, station, deed, kind, seed)
       if deed != :reassigned(product(logs[which])) { logs[which].push(deed) }
     } else {
-      expect take_step(edit state, selection, deed, kind, seed) fails Refusal(_)
+      expect take_step(edit state, selection, station, deed, kind, seed) fails Refusal(_)
     }
 
     for index, log in logs {
@@ -128,6 +172,8 @@ test "two parts' records agree with the model, whatever is done to them" (
       expect part.recipe.name == product(log).recipe
       expect part.good_count() == product(log).pattern.count(bolt => standing(log, bolt) is :good)
       expect (part.next_bolt(), part.is_released) == (next_bolt(log), log.has(:released))
+      expect (part.status is :held(_), part.status is :scrapped(_))
+        == (is_held(log), log.has(:scrapped))
       expect state.history.count_under(serials[index]) == 1 + log.size
       expect recorded_deeds(state, serials[index]) == log
     }

@@ -79,7 +79,7 @@ pub fn Part.check_has_bolt(self, bolt: Int) {
 }
 
 // Whether stations may work on it.
-pub spec fn Part.is_open(self) -> Bool { not @is_released and @status is :clear }
+pub fn Part.is_open(self) -> Bool { not @is_released and @status is :clear }
 
 pub fn Part.check_is_open(self) {
   if @is_released { fail Refusal.released }

@@ -9,6 +9,9 @@ pub type Command =
   | trigger
   | loosen
   | release
+  | hold(serial: Name, reason: Name)
+  | resume(serial: Name, reason: Name)
+  | scrap(serial: Name, reason: Name)
   | query(Query)
 
 pub type Query =
@@ -27,6 +30,9 @@ pub fn parse(line: [u8]) -> Command? {
     ["TRIGGER"] => :trigger
     ["LOOSEN"] => :loosen
     ["RELEASE"] => :release
+    ["HOLD", serial, reason] => :hold(try Name.of(serial), try Name.of(reason))
+    ["RESUME", serial, reason] => :resume(try Name.of(serial), try Name.of(reason))
+    ["SCRAP", serial, reason] => :scrap(try Name.of(serial), try Name.of(reason))
     ["RECIPES"] => :query(:recipes)
     ["PARTS"] => :query(:parts(none))
     ["PARTS", after] => :query(:parts(try Name.of(after)))

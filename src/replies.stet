@@ -1,7 +1,7 @@
 // Writes the fields of replies, as `name=value` words. A value that's absent is written as a dash.
 import ./events { Event, Tightening }
 import ./judge { Judgement }
-import ./parts { Part }
+import ./parts { HoldReason, Part }
 import ./recipes { Recipe }
 import ./units { Name }
 
@@ -34,7 +34,22 @@ fn limit_fields(limits: Recipe) -> Text {
 }
 
 pub fn summary(serial: Name, part: Part) -> Text {
-  "part={serial} recipe={part.recipe.name} released={yes_or_no(part.is_released)} {progress(part)}"
+  status: Text = match part.status {
+    :clear => ""
+    :held(reason) => hold_suffix(reason)
+    :scrapped(reason) => " scrap={reason}"
+  }
+
+  released = yes_or_no(part.is_released)
+  "part={serial} recipe={part.recipe.name} released={released} {progress(part)}{status}"
+}
+
+fn hold_suffix(reason: HoldReason) -> Text {
+  match reason {
+    :verdict(verdict) => " hold={verdict.name}"
+    :max_failures => " hold=max_failures"
+    :stated(word) => " hold={word}"
+  }
 }
 
 pub fn progress(part: Part) -> Text {
@@ -52,6 +67,9 @@ pub fn event(logged: Event) -> Text {
     :loosened(bolt) => "loosened bolt={bolt}"
     :released => "released"
     :reassigned(to, from) => "reassigned to={to} from={from.name} {limit_fields(from)}"
+    :held(reason) => "held reason={reason}"
+    :resumed(reason) => "resumed reason={reason}"
+    :scrapped(reason) => "scrapped reason={reason}"
   }
 
   "at={logged.stamp.at} station={logged.stamp.station} action={action}"

@@ -33,6 +33,18 @@ pub fn Session.run(edit self, command: Command, setup: Setup) -> Text {
     :trigger => @trigger(setup.supply)
     :loosen => @loosen()
     :release => @release()
+    :hold(serial, reason) => {
+      @change((state, stamp) => state.hold(serial, reason, stamp))
+      "OK held={serial}"
+    }
+    :resume(serial, reason) => {
+      @change((state, stamp) => state.resume(serial, reason, stamp))
+      "OK resumed={serial}"
+    }
+    :scrap(serial, reason) => {
+      @change((state, stamp) => state.scrap(serial, reason, stamp))
+      "OK scrapped={serial}"
+    }
     :query(query) => {
       wait_for_changes()
       store.read_state(database.state(), state => queries.run(state, setup.recipes, query))

@@ -313,6 +313,60 @@ pub fn State.release(edit self, selection: Selection, stamp: Stamp) {
   @save(selection.serial, part, stamp, :released)
 }
 
+pub fn State.hold(edit self, serial: Name, reason: Name, stamp: Stamp) {
+  claim succeeds == ((old @parts).row(serial) is some(was) and was.is_open())
+  claim if fails { identical(self, old self) }
+  claim if succeeds { @has_logged(old self, serial, stamp, :held(reason)) }
+
+  var part = @part(serial)
+  part.hold(:stated(reason))
+  @save(serial, part, stamp, :held(reason))
+}
+
+pub fn State.resume(edit self, serial: Name, reason: Name, stamp: Stamp) {
+  claim succeeds
+    == ((old @parts).row(serial)?.status is some(:held(_))
+      and not (old self).is_own_work(serial, stamp.station))
+  claim if fails { identical(self, old self) }
+  claim if succeeds { @has_logged(old self, serial, stamp, :resumed(reason)) }
+
+  var part = @part(serial)
+  part.resume()
+  if @has_tightened(serial, stamp.station) { fail Refusal.own_work }
+  @save(serial, part, stamp, :resumed(reason))
+}
+
+pub fn State.scrap(edit self, serial: Name, reason: Name, stamp: Stamp) {
+  claim succeeds == ((old @parts).row(serial)?.status is some(:held(_)))
+  claim if fails { identical(self, old self) }
+  claim if succeeds { @has_logged(old self, serial, stamp, :scrapped(reason)) }
+
+  var part = @part(serial)
+  part.scrap(reason)
+  @save(serial, part, stamp, :scrapped(reason))
+}
+
+// This reads an event at a time, since a history has no limit.
+fn State.has_tightened(self, serial: Name, station: Name) -> Bool {
+  claim result == @is_own_work(serial, station)
+
+  for row in @history.all().under(serial) {
+    event = row.value()
+    if event.action is :tightened(_) and event.stamp.station == station { return true }
+  }
+
+  false
+}
+
+// Whether the station's name is on any tightening in the part's history.
+spec fn State.is_own_work(self, serial: Name, station: Name) -> Bool {
+  any number: Int {
+    @history.row((serial, number)) is some(event)
+      and event.action is :tightened(_)
+      and event.stamp.station == station
+  }
+}
+
 fn State.save(edit self, serial: Name, part: Part, stamp: Stamp, action: Action) {
   @parts.put(serial, part)
   @history.insert((serial, @history.count_under(serial) + 1), Event { stamp, action })
