@@ -1,6 +1,6 @@
 // What a part's history is made of.
 import ./judge { Judgement }
-import ./parts { Part }
+import ./parts { HoldReason, Part }
 import ./recipes { Recipe }
 import ./units { Name }
 import ./wrench { Stage }
@@ -13,6 +13,7 @@ pub data Tightening {
   attempt: Int,  // Each bolt's tightenings are numbered from 1.
   stage: Stage,
   judgement: Judgement,
+  hold: HoldReason? = none,  // Why it held the part, if it did.
 }
 
 pub type Action =
@@ -36,10 +37,10 @@ pub fn Action.explains(self, before: Part?, after: Part?) -> Bool {
 
   match self {
     :begun => false
-    :tightened(Tightening { bolt, judgement, .. }) => changes_only(bolt, was, now)
+    :tightened(Tightening { bolt, judgement, hold, .. }) => changes_only(bolt, was, now)
       and was.results[bolt - 1] is none
       and now.results[bolt - 1] == some(judgement)
-      and now.status == was.status
+      and if hold is some(reason) { now.status == :held(reason) } else { now.status == was.status }
     :loosened(bolt) => changes_only(bolt, was, now)
       and was.results[bolt - 1] is not none
       and now.results[bolt - 1] is none

@@ -797,3 +797,125 @@ test "an inspector's commands are refused in order, and then change nothing" {
     expect ask("REPORT P2")[0].ends_with(" released=no done=1/4 next=3 scrap=cracked")
   })
 }
+
+// Stations A and Q have given their names. The joints are for the three parts below, in turn.
+fn with_clamps(scenario: fn()) {
+  script: [Str] = [
+    "sound", "stripped", "sound", "hard", "sound", "soft", "soft", "hard", "stripped",
+    "cross-threaded",
+  ]
+  with_recipes(samples.file_with_clamp(), script, () => {
+    for station in ["A", "Q"] { name_station(station) }
+    scenario()
+  })
+}
+
+fn expect_pull(bolt: Int, beginning: Str, ending: Str) {
+  reply = at_bolt("A", bolt, "TRIGGER")
+  expect reply.starts_with(beginning) and reply.ends_with(ending)
+}
+
+fn strip_and_release_p1() {
+  select("A", "P1", "clamp")
+  tighten_well("A", [1])
+  expect_pull(2, "NOK bolt=2 attempt=1 verdict=stripped ", " done=1/2 next=2 hold=stripped")
+  expect_no_work("A", "held")
+  expect ask("HISTORY P1") is [_, _, _, last] and last.ends_with(" stage=final hold=stripped")
+
+  expect send("A", "RESUME P1 fine") == "ERR own_work"
+  expect send("Q", "HOLD P1 audit") == "ERR held"
+  expect send("Q", "RESUME P1 insert-fitted") == "OK resumed=P1"
+  expect send("A", "TRIGGER") == "ERR loosen_first"
+  expect send("A", "LOOSEN") == "OK loosened=2 done=1/2 next=2"
+  reply = send("A", "TRIGGER")
+  expect reply.starts_with("OK ") and reply.ends_with(" done=2/2 next=-")
+
+  expect send("Q", "HOLD P1 audit") == "OK held=P1"
+  expect send("A", "RELEASE") == "ERR held"
+  expect send("Q", "RESUME P1 passed") == "OK resumed=P1"
+  expect send("A", "RELEASE") == "OK released=P1"
+  expect send("Q", "HOLD P1 late") == "ERR released"
+  history = ask("HISTORY P1")
+  expect history[0] == "OK lines=9 more=no"
+  expect history[4] == "event=4 station=Q action=resumed reason=insert-fitted"
+  expect history[7] == "event=7 station=Q action=held reason=audit"
+}
+
+fn fail_and_scrap_p2() {
+  select("A", "P2", "clamp")
+  expect_pull(1, "NOK bolt=1 attempt=1 verdict=angle_low ", " done=0/2 next=1")
+  curve = ask("CURVE P2 1 1")
+  expect send("A", "LOOSEN").starts_with("OK")
+  tighten_well("A", [1])
+  expect_pull(2, "NOK bolt=2 attempt=1 verdict=angle_high ", " done=1/2 next=2")
+
+  for bolt in [1, 2] { expect at_bolt("A", bolt, "LOOSEN").starts_with("OK") }
+  expect send("A", "REASSIGN water-pump").starts_with("OK")
+  expect ask("HISTORY P2")[8].ends_with(" max_failures=2")
+  expect send("A", "REASSIGN clamp").starts_with("OK")
+  expect_pull(1, "NOK bolt=1 attempt=3 verdict=angle_high ", " done=0/2 next=1 hold=max_failures")
+  expect send("Q", "RESUME P2 retry") == "OK resumed=P2"
+  expect send("A", "LOOSEN").starts_with("OK")
+  expect_pull(1, "NOK bolt=1 attempt=4 verdict=angle_low ", " hold=max_failures")
+
+  expect send("A", "SCRAP P2 bad-casting") == "OK scrapped=P2"
+  for command in ["LOOSEN", "SELECT P2 oil-pan"] { expect send("A", command) == "ERR scrapped" }
+  for command in ["RESUME", "HOLD", "SCRAP"] {
+    expect send("Q", "{command} P2 x") == "ERR scrapped"
+  }
+
+  expect ask("PARTS")[1..] == [
+    "part=P1 recipe=clamp released=yes done=2/2 next=-",
+    "part=P2 recipe=clamp released=no done=0/2 next=1 scrap=bad-casting",
+  ]
+  expect ask("CURVE P2 1 1") == curve
+}
+
+fn reassign_and_hold_p3() {
+  select("A", "P3")
+  expect_pull(1, "NOK bolt=1 attempt=1 verdict=stripped ", " done=0/4 next=1")
+  expect send("Q", "SCRAP P3 x") == "ERR not_held"
+  expect send("A", "RESUME P3 x") == "ERR not_held"
+  expect send("Q", "HOLD P9 x") == "ERR unknown_part"
+  expect send("new", "HOLD P9 x") == "ERR no_station"
+  expect send("new", "HOLD P3") == "ERR syntax"
+
+  expect send("A", "LOOSEN").starts_with("OK")
+  expect send("A", "REASSIGN clamp") == "OK part=P3 recipe=clamp done=0/2 next=1"
+  expect_pull(1, "NOK bolt=1 attempt=2 verdict=cross_threaded ", " hold=cross_threaded")
+}
+
+test "parts are held for a verdict or for failures under any recipe, and stay so after a restart" {
+  with_clamps(() => {
+    strip_and_release_p1()
+    fail_and_scrap_p2()
+    reassign_and_hold_p3()
+    var queries: List<Text> = ["PARTS"]
+    for serial in ["P1", "P2", "P3"] { queries.extend(["REPORT {serial}", "HISTORY {serial}"]) }
+    listings = queries.map(query => send("earlier", query))
+
+    power_loss()
+    scenarios.write_file("recipes.json", samples.file_with_clamp(""))
+    start([])
+    expect queries.map(query => send("later", query)) == listings
+    expect send("later", "STATION A") == "OK station=A"
+    expect send("later", "SELECT P3 clamp") == "ERR held"
+    expect send("later", "RESUME P3 x") == "ERR own_work"
+    expect send("later", "SELECT P2 clamp") == "ERR scrapped"
+  })
+}
+
+test "a bolt's failures hold its part at just the limit, and another part's don't count" {
+  limit = each(1, 3, 99)
+  with_recipes(samples.file_with_clamp("\"max_failures\": {limit}"), ["already-tight"], () => {
+    for serial in ["P10", "P1"] {
+      select("A", serial, "clamp")
+      for _ in 1..limit {
+        expect_pull(1, "NOK ", " next=1")
+        expect send("A", "LOOSEN").starts_with("OK")
+      }
+
+      expect_pull(1, "NOK bolt=1 attempt={limit} ", " next=1 hold=max_failures")
+    }
+  })
+}

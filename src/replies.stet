@@ -44,7 +44,9 @@ pub fn summary(serial: Name, part: Part) -> Text {
   "part={serial} recipe={part.recipe.name} released={released} {progress(part)}{status}"
 }
 
-fn hold_suffix(reason: HoldReason) -> Text {
+// What a line ends with. Unlike other fields, it's left out if there's none.
+pub fn hold_suffix(hold: HoldReason?) -> Text {
+  reason = hold else return ""
   match reason {
     :verdict(verdict) => " hold={verdict.name}"
     :max_failures => " hold=max_failures"
@@ -63,7 +65,7 @@ pub fn tightening(done: Tightening) -> Text {
 pub fn event(logged: Event) -> Text {
   action: Text = match logged.action {
     :begun => "begun"
-    :tightened(done) => "tightened {tightening(done)}"
+    :tightened(done) => "tightened {tightening(done)}{hold_suffix(done.hold)}"
     :loosened(bolt) => "loosened bolt={bolt}"
     :released => "released"
     :reassigned(to, from) => "reassigned to={to} from={from.name} {limit_fields(from)}"

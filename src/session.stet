@@ -99,7 +99,8 @@ fn Session.trigger(self, supply: Supply) -> Text {
   (selection, bolt) = (@selected(), @bolt_under_tool())
   (tightening, part) = @change((state, stamp) => state.tighten(selection, bolt, supply, stamp))
   status = if tightening.judgement.verdict is :good { "OK" } else { "NOK" }
-  "{status} {replies.tightening(tightening)} {replies.progress(part)}"
+  hold = replies.hold_suffix(tightening.hold)
+  "{status} {replies.tightening(tightening)} {replies.progress(part)}{hold}"
 }
 
 fn Session.loosen(self) -> Text {

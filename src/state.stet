@@ -3,8 +3,8 @@ import server/saved_state
 import server/store
 import ./events { Action, Event, Stamp, Tightening }
 import ./joints { Supply }
-import ./judge { Curve }
-import ./parts { Part }
+import ./judge { Curve, Verdict }
+import ./parts { HoldReason, Part }
 import ./recipes { Recipe }
 import ./refusal { Refusal }
 import ./units { Name }
@@ -275,11 +275,36 @@ pub fn State.tighten(
   @joints_used += 1
 
   judgement = part.record(bolt, run.curve)
+  hold = @due_hold(selection.serial, part.recipe, bolt, judgement.verdict)
+  if hold is some(reason) { part.hold(reason) }
+
   attempt = @attempts(selection.serial, bolt) + 1
   @curves.insert((selection.serial, bolt, attempt), run.curve)
-  tightening = Tightening { bolt, attempt, stage: run.stage, judgement }
+  tightening = Tightening { bolt, attempt, stage: run.stage, judgement, hold }
   @save(selection.serial, part, stamp, :tightened(tightening))
   (tightening, part)
+}
+
+// The hold that a new verdict calls for. That verdict isn't in the history yet.
+fn State.due_hold(self, serial: Name, recipe: Recipe, bolt: Int, verdict: Verdict) -> HoldReason? {
+  if verdict is :good { return none }
+  if recipe.hold_on is some(verdicts) and verdicts.has(verdict) { return :verdict(verdict) }
+  limit = try recipe.max_failures
+  if @failures(serial, bolt) + 1 >= limit { :max_failures } else { none }
+}
+
+// These are counted from the history, since that has the ones that earlier versions recorded.
+fn State.failures(self, serial: Name, bolt: Int) -> Int {
+  var count = 0
+  for row in @history.all().under(serial) {
+    if row.value().action is :tightened(done)
+        and done.bolt == bolt
+        and done.judgement.verdict is not :good {
+      count += 1
+    }
+  }
+
+  count
 }
 
 // Returns the part as it now stands.
