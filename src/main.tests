@@ -72,6 +72,7 @@ test "a line that isn't a command closes the connection, and the lines after it 
       "REASSIGN",
       "REASSIGN oil/pan",
       "REASSIGN P1 oil-pan",
+      "HOLDS P/1",
       "HOLD P1",
       "HOLD P1 two words",
       "RESUME P1",
@@ -821,6 +822,11 @@ fn strip_and_release_p1() {
   expect_pull(2, "NOK bolt=2 attempt=1 verdict=stripped ", " done=1/2 next=2 hold=stripped")
   expect_no_work("A", "held")
   expect ask("HISTORY P1") is [_, _, _, last] and last.ends_with(" stage=final hold=stripped")
+  at = send("Q", "HISTORY P1 2").words().filter(word => word.starts_with("at=")).join(" ")
+  wait(1m)
+  expect send("Q", "HOLDS")
+    == "OK lines=1 more=no\npart=P1 recipe=clamp released=no done=1/2 next=2 hold=stripped station=A {at}"
+  expect ask("HOLDS P1") == ["OK lines=0 more=no"]
 
   expect send("A", "RESUME P1 fine") == "ERR own_work"
   expect send("Q", "HOLD P1 audit") == "ERR held"
@@ -831,6 +837,7 @@ fn strip_and_release_p1() {
   expect reply.starts_with("OK ") and reply.ends_with(" done=2/2 next=-")
 
   expect send("Q", "HOLD P1 audit") == "OK held=P1"
+  expect ask("HOLDS")[1].ends_with(" done=2/2 next=- hold=audit station=Q")
   expect send("A", "RELEASE") == "ERR held"
   expect send("Q", "RESUME P1 passed") == "OK resumed=P1"
   expect send("A", "RELEASE") == "OK released=P1"
@@ -868,6 +875,7 @@ fn fail_and_scrap_p2() {
     "part=P1 recipe=clamp released=yes done=2/2 next=-",
     "part=P2 recipe=clamp released=no done=0/2 next=1 scrap=bad-casting",
   ]
+  expect ask("HOLDS") == ["OK lines=0 more=no"]
   expect ask("CURVE P2 1 1") == curve
 }
 
@@ -890,7 +898,7 @@ test "parts are held for a verdict or for failures under any recipe, and stay so
     strip_and_release_p1()
     fail_and_scrap_p2()
     reassign_and_hold_p3()
-    var queries: List<Text> = ["PARTS"]
+    var queries: List<Text> = ["PARTS", "HOLDS"]
     for serial in ["P1", "P2", "P3"] { queries.extend(["REPORT {serial}", "HISTORY {serial}"]) }
     listings = queries.map(query => send("earlier", query))
 

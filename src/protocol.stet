@@ -17,6 +17,7 @@ pub type Command =
 pub type Query =
   | recipes
   | parts(after: Name?)
+  | holds(after: Name?)
   | report(serial: Name)
   | history(serial: Name, after: Int)
   | curve(serial: Name, bolt: Int, attempt: Int?)
@@ -36,6 +37,8 @@ pub fn parse(line: [u8]) -> Command? {
     ["RECIPES"] => :query(:recipes)
     ["PARTS"] => :query(:parts(none))
     ["PARTS", after] => :query(:parts(try Name.of(after)))
+    ["HOLDS"] => :query(:holds(none))
+    ["HOLDS", after] => :query(:holds(try Name.of(after)))
     ["REPORT", serial] => :query(:report(try Name.of(serial)))
     ["HISTORY", serial] => :query(:history(try Name.of(serial), 0))
     ["HISTORY", serial, after] => :query(:history(try Name.of(serial), try number(after)))

@@ -12,6 +12,7 @@ pub fn run(state: State, recipes: [Recipe], query: Query) -> Text {
   match query {
     :recipes => replies.listing("", recipes.map(replies.recipe))
     :parts(after) => parts(state, after)
+    :holds(after) => holds(state, after)
     :report(serial) => report(state, serial)
     :history(serial, after) => history(state, serial, after)
     :curve(serial, bolt, attempt) => curve(state, serial, bolt, attempt)
@@ -22,6 +23,15 @@ fn parts(state: State, after: Name?) -> Text {
   start: Str = if after is some(serial) { serial } else { "" }
   rows = state.parts.all().after(start).limit(page_size + 1).to_list()
   page(rows.map(((serial, part)) => replies.summary(serial, part)))
+}
+
+fn holds(state: State, after: Name?) -> Text {
+  start: Str = if after is some(serial) { serial } else { "" }
+  rows = state.holds.all().after(start).limit(page_size + 1).to_list()
+  page(rows.map(((serial, began)) => {
+    part = state.parts.get(serial) else panic("a held part has a record")
+    "{replies.summary(serial, part)} station={began.station} at={began.at}"
+  }))
 }
 
 // Has the limits that the part was judged by, and then each bolt's latest result.

@@ -31,3 +31,29 @@ test "a long history is read a page at a time, with no event lost or repeated" {
   expect history(state, "P1", 1).starts_with("OK lines=1000 more=no\n")
   expect history(state, "P1", 1000).starts_with("OK lines=1 more=no\nevent=1001 ")
 }
+
+test "holds are read a page at a time, and parts that aren't held take no place on one" {
+  var state = State()
+  (recipes, stamp) = (samples.all_recipes(), Stamp { station: "s1", at: Moment.epoch() })
+  for number in reverse 1000..=2000 {
+    for serial in ["P{number}", "P{number}x"] {
+      _ = state.open_part(serial, "water-pump", recipes, stamp)
+      state.hold(serial, "audit", stamp)
+    }
+
+    if number % 2 == 0 {
+      state.resume("P{number}x", "passed", stamp)
+    } else {
+      state.scrap("P{number}x", "cracked", stamp)
+    }
+  }
+
+  first_page = holds(state, none).lines()
+  expect (first_page[0], first_page.size) == ("OK lines=1000 more=yes", 1001)
+  for index in 0..1000 {
+    expect first_page[index + 1].starts_with("part=P{1000 + index} ")
+  }
+
+  expect holds(state, "P1000").starts_with("OK lines=1000 more=no\n")
+  expect holds(state, "P1999a").starts_with("OK lines=1 more=no\npart=P2000 ")
+}

@@ -10,13 +10,16 @@ import ./refusal { Refusal }
 import ./units { Name }
 import ./wrench
 
-// The tables are on disk, since a plant never stops making parts.
+// The records are on disk, since a plant never stops making parts.
 pub type State {
   pub readonly parts: store.Table<Name, Part, store.OnDisk> = store.Table(),
   // Each part's events are numbered from 1.
   pub readonly history: store.Table<(Name, Int), Event, store.OnDisk> = store.Table(),
   // The curve of every tightening, by serial number, bolt and attempt.
   curves: store.Table<(Name, Int, Int), Curve, store.OnDisk> = store.Table(),
+  // Who began each hold that's in force, and when. It's in memory, where a hold that has ended
+  // leaves nothing for a listing to skip over.
+  pub readonly holds: store.Table<Name, Stamp> = store.Table(),
   joints_used: Size = 0,
 }
 
@@ -395,6 +398,9 @@ spec fn State.is_own_work(self, serial: Name, station: Name) -> Bool {
 fn State.save(edit self, serial: Name, part: Part, stamp: Stamp, action: Action) {
   @parts.put(serial, part)
   @history.insert((serial, @history.count_under(serial) + 1), Event { stamp, action })
+
+  // A held part takes no event but the one that ends its hold, so this one began it.
+  if part.status is :held(_) { @holds.put(serial, stamp) } else { @holds.remove(serial) }
 }
 
 // Whether this is the part's next event since `before`, and no other part has changed.
