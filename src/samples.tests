@@ -33,6 +33,14 @@ pub fn file_with_clamp(holds: Str = clamp_holds) -> Text {
   "{recipes_file.utf8_lossy().trim_end().trim_suffix("]")}, \{{fields.join(", ")}}]"
 }
 
+pub fn clamp() -> Recipe {
+  recipes = json.decode_strict<Recipes>(file_with_clamp()) catch e {
+    panic("clamp is invalid: {e}")
+  }
+
+  recipes[3]
+}
+
 // Draws straight lines from (0, 0) through each (degree, torque).
 pub fn curve_through(corners: [(Int, Torque)]) -> Curve {
   var curve: List<Torque> = [0]

@@ -122,6 +122,58 @@ pub State is saved_state.Stored {
     kept_is_accounted_for =
       tx.keeps_rule("each curve has its tightening in the history", is_accounted_for)
     proved require kept_is_accounted_for
+
+    hold_stops_work = after.parts.all_changes(before.parts, (_, old_part, new_part) => {
+      was = old_part else return true
+      was.status is not :held(_) or (new_part is some(now) and now.has_same_work(was))
+    })
+
+    kept_hold_stops_work = tx.keeps_rule("a held part isn't worked on or released", hold_stops_work)
+    proved require kept_hold_stops_work
+
+    scrap_is_final = after.parts.all_old_rows(before.parts, part => part.status is not :scrapped(_))
+    kept_scrap_is_final = tx.keeps_rule("a scrapped part never changes", scrap_is_final)
+    proved require kept_scrap_is_final
+
+    is_held_when_due = after.history.all_changes(before.history, ((serial, _), _, added) => {
+      some(:tightened(done)) = added?.action else return true
+      part = after.parts.get(serial) else return false
+      done.hold == before.due_hold(serial, part.recipe, done.bolt, done.judgement.verdict)
+    })
+
+    kept_is_held_when_due =
+      tx.keeps_rule("a verdict has just the hold that it calls for", is_held_when_due)
+    proved require kept_is_held_when_due
+
+    hold_lasts = after.parts.all_changes(before.parts, (serial, old_part, new_part) => {
+      old_part?.status is not some(:held(_))
+        or new_part?.status == old_part?.status
+        or after.has_new_event(before, serial, action => action is :resumed(_) | :scrapped(_))
+    })
+
+    kept_hold_lasts =
+      tx.keeps_rule("a hold lasts until its part is resumed or scrapped", hold_lasts)
+    proved require kept_hold_lasts
+
+    is_impartial = after.history.all_changes(before.history, ((serial, _), _, added) => {
+      event = added else return true
+      event.action is not :resumed(_) or not before.has_tightened(serial, event.stamp.station)
+    })
+
+    kept_is_impartial = tx.keeps_rule("no station resumes its own work", is_impartial)
+    proved require kept_is_impartial
+
+    is_listed = after.history.all_changes(before.history, ((serial, _), _, added) => {
+      is_held = after.parts.get(serial)?.status is some(:held(_))
+      after.holds.get(serial) == if is_held { added?.stamp } else { none }
+    })
+      and after.holds.all_changes(before.holds, (serial, _, _) => {
+        after.has_new_event(before, serial, _ => true)
+      })
+
+    kept_is_listed =
+      tx.keeps_rule("a hold is listed, with its event's stamp, just while it lasts", is_listed)
+    proved require kept_is_listed
   }
 }
 
@@ -290,6 +342,14 @@ pub fn State.tighten(
 
 // The hold that a new verdict calls for. That verdict isn't in the history yet.
 fn State.due_hold(self, serial: Name, recipe: Recipe, bolt: Int, verdict: Verdict) -> HoldReason? {
+  spec is_listed = recipe.hold_on is some(listed) and listed.has(verdict)
+  spec is_too_often = recipe.max_failures is some(most) and @bad_verdicts(serial, bolt) + 1 >= most
+
+  claim (result is not none) == (verdict is not :good and (is_listed or is_too_often))
+  claim if result is some(reason) {
+    reason == if is_listed { HoldReason.verdict(verdict) } else { HoldReason.max_failures }
+  }
+
   if verdict is :good { return none }
   if recipe.hold_on is some(verdicts) and verdicts.has(verdict) { return :verdict(verdict) }
   limit = try recipe.max_failures
@@ -298,8 +358,15 @@ fn State.due_hold(self, serial: Name, recipe: Recipe, bolt: Int, verdict: Verdic
 
 // These are counted from the history, since that has the ones that earlier versions recorded.
 fn State.failures(self, serial: Name, bolt: Int) -> Int {
+  claim result == @bad_verdicts(serial, bolt)
+
+  spec var uncounted = failures_among(@history.contents(), serial, bolt)
   var count = 0
   for row in @history.all().under(serial) {
+    invariant uncounted == failures_among(_rest.rows_left(), serial, bolt)
+    invariant count + uncounted.size() == @bad_verdicts(serial, bolt)
+
+    spec uncounted = uncounted.without(row.key())
     if row.value().action is :tightened(done)
         and done.bolt == bolt
         and done.judgement.verdict is not :good {
@@ -308,6 +375,23 @@ fn State.failures(self, serial: Name, bolt: Int) -> Int {
   }
 
   count
+}
+
+spec fn State.bad_verdicts(self, serial: Name, bolt: Int) -> Int {
+  failures_among(@history.contents(), serial, bolt).size()
+}
+
+spec fn failures_among(
+  rows: SpecMap<(Name, Int), Event>,
+  serial: Name,
+  bolt: Int,
+) -> SpecMap<(Name, Int), Event> {
+  rows.filter((key, event) => {
+    key.0 == serial
+      and event.action is :tightened(done)
+      and done.bolt == bolt
+      and done.judgement.verdict is not :good
+  })
 }
 
 // Returns the part as it now stands.
@@ -380,6 +464,7 @@ fn State.has_tightened(self, serial: Name, station: Name) -> Bool {
 
   for row in @history.all().under(serial) {
     event = row.value()
+    prove @history.row((serial, row.key().1)) == some(event)
     if event.action is :tightened(_) and event.stamp.station == station { return true }
   }
 

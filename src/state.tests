@@ -3,19 +3,32 @@ import ./samples { as_pump }
 
 fn stamp() -> Stamp { Stamp { station: "s1", at: Moment.epoch() } }
 
+fn inspector() -> Stamp { Stamp { station: "q", at: Moment.epoch() } }
+
 const sound_joints = Supply { seed: 1, script: [:sound] }
 
 // Returns the rule that an edit breaks, or "". It starts with P1 released, and one good bolt on P2,
-// and P4 begun.
+// and P4 begun. HELD and SCRAP have four good bolts, and CLAMP has a loose one that has failed
+// once.
 fn broken_rule(make_edit: fn(edit State) fails Refusal) -> Text {
   var before = State {}
-  for serial in ["P1", "P2", "P4"] {
+  for serial in ["P1", "P2", "P4", "HELD", "SCRAP"] {
     _ = before.open_part(serial, "water-pump", samples.all_recipes(), stamp())
   }
 
-  for bolt in [1, 3, 2, 4] {
-    _ = before.tighten(as_pump("P1"), bolt, sound_joints, stamp())
+  for serial in ["P1", "HELD", "SCRAP"] {
+    for bolt in [1, 3, 2, 4] {
+      _ = before.tighten(as_pump(serial), bolt, sound_joints, stamp())
+    }
   }
+
+  for serial in ["HELD", "SCRAP"] { before.hold(serial, "audit", stamp()) }
+  before.scrap("SCRAP", "cracked", stamp())
+
+  clamp = Selection { serial: "CLAMP", recipe: "clamp" }
+  _ = before.open_part("CLAMP", "clamp", [samples.clamp()], stamp())
+  _ = before.tighten(clamp, 1, Supply { seed: 1, script: [:hard] }, stamp())
+  _ = before.loosen(clamp, 1, stamp())
 
   before.release(as_pump("P1"), stamp())
   _ = before.tighten(as_pump("P2"), 1, sound_joints, stamp())
@@ -32,6 +45,10 @@ test "the rules allow ordinary work" {
   expect broken_rule(state => {
     _ = state.reassign(as_pump("P4"), "wheel-hub", samples.all_recipes(), stamp())
   }) == ""
+
+  expect broken_rule(state => state.hold("P2", "audit", stamp())) == ""
+  expect broken_rule(state => state.resume("HELD", "passed", inspector())) == ""
+  expect broken_rule(state => state.scrap("HELD", "cracked", stamp())) == ""
 }
 
 test "the history can't be rewritten or bypassed" {
@@ -184,4 +201,79 @@ test "a part's events can't skip a number" {
     state.parts.put("P3", Part(samples.water_pump()))
     state.history.insert(("P3", 2), Event { stamp: stamp(), action: :begun })
   }).contains("its part's next")
+}
+
+// The held part with its hold ended.
+fn resumed_part(state: State) -> Part {
+  var part = state.part("HELD")
+  part.resume()
+  part
+}
+
+test "a held part can't be worked on, even if it's held again in the same change" {
+  expect broken_rule(state => {
+    var part = resumed_part(state)
+    part.loosen(1)
+    part.hold(:stated("audit"))
+    state.save("HELD", part, stamp(), :loosened(1))
+  }).contains("a held part isn't worked on")
+}
+
+test "a scrapped part can't be worked on, even if it's scrapped again in the same change" {
+  expect broken_rule(state => {
+    var part = Part(samples.water_pump())
+    for bolt in [1, 3, 2] { _ = part.record(bolt, state.curve("SCRAP", bolt, 1)) }
+    part.hold(:stated("audit"))
+    part.scrap("cracked")
+    state.save("SCRAP", part, stamp(), :loosened(4))
+  }).contains("a scrapped part")
+}
+
+test "a hold can't end without its event, or be resumed by a station that did the work" {
+  lie = each(Action.released, :held("audit"), :scrapped("cracked"))
+  expect broken_rule(state => state.save("HELD", resumed_part(state), inspector(), lie))
+    .contains("tells just what was done")
+  expect broken_rule(state => state.save("HELD", resumed_part(state), stamp(), :resumed("fine")))
+    .contains("its own work")
+}
+
+// Returns the rule that's broken if the clamp's second attempt is saved with these holds.
+fn tighten_clamp(curve: Curve, in_event: HoldReason?, on_part: HoldReason?) -> Text {
+  broken_rule(state => {
+    var part = state.part("CLAMP")
+    judgement = part.record(1, curve)
+    if on_part is some(reason) { part.hold(reason) }
+    state.curves.insert(("CLAMP", 1, 2), curve)
+    done = Tightening { bolt: 1, attempt: 2, stage: :final, judgement, hold: in_event }
+    state.save("CLAMP", part, stamp(), :tightened(done))
+  })
+}
+
+test "a verdict can be saved only with the hold that it calls for" {
+  (curve, due) = each<(Curve, HoldReason?)>(
+    (samples.even_curve(seat: 100), some(HoldReason.verdict(:cross_threaded))),
+    (samples.even_curve(angle: 20), some(HoldReason.max_failures)),
+    (samples.even_curve(), none),
+  )
+  expect tighten_clamp(curve, due, due) == ""
+
+  holds: [HoldReason?] = [none, some(:max_failures), some(:verdict(:cross_threaded))]
+  for wrong in holds.filter(hold => hold != due) {
+    expect tighten_clamp(curve, wrong, wrong).contains("the hold that it calls for")
+    expect tighten_clamp(curve, due, wrong).contains("tells just what was done")
+  }
+}
+
+test "the list of holds can't miss one, keep one or make one up" {
+  expect broken_rule(state => state.holds.remove("HELD")).contains("a hold is listed")
+  expect broken_rule(state => state.holds.put("P2", stamp())).contains("a hold is listed")
+  expect broken_rule(state => {
+    state.hold("P2", "audit", inspector())
+    state.holds.put("P2", stamp())
+  }).contains("a hold is listed")
+
+  expect broken_rule(state => {
+    state.scrap("HELD", "cracked", stamp())
+    state.holds.put("HELD", stamp())
+  }).contains("a hold is listed")
 }
