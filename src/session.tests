@@ -10,6 +10,13 @@ type Bolt = Int where 0 <= it <= 6
 table Product | recipe: Str  | pattern: [Int] {
   pump        | "water-pump" | [1, 3, 2, 4]
   hub         | "wheel-hub"  | [1, 3, 5, 2, 4]
+  clamp       | "clamp"      | [1, 2]
+}
+
+table Ruling | command: Str | action: Str {
+  hold       | "HOLD"       | "held"
+  resume     | "RESUME"     | "resumed"
+  scrap      | "SCRAP"      | "scrapped"
 }
 
 // `advance`, `finish` and `loosen_all` are there so that parts often get somewhere.
@@ -23,6 +30,7 @@ type Step =
   | trigger
   | loosen
   | release
+  | rule(Ruling, Serial)
   | advance
   | finish
   | loosen_all
@@ -31,15 +39,11 @@ type Step =
 
 type Steps = List<(Station, Step)> where it.size <= 24
 
-// The joints that the wrench meets, with the verdict that each is due.
-const script: [(Str, Str)] = [
-  ("sound", "good"),
-  ("sound", "good"),
-  ("hard", "angle_low"),
-  ("sound", "good"),
-  ("sound", "good"),
-  ("stripped", "stripped"),
-]
+table Joint | verdict: Str {
+  sound     | "good"
+  hard      | "angle_low"
+  stripped  | "stripped"
+}
 
 data ModelStation {
   is_named: Bool = false,
@@ -53,10 +57,13 @@ data ModelPart {
   figures: Map<Int, Text> = Map(),  // What the station was told of each bolt that isn't loose.
   attempts: Map<Int, Int> = Map(),
   is_released: Bool = false,
+  hold: (Text, Station)? = none,  // Why it's held, and by whom.
+  scrap: Text? = none,
   history: List<Text> = [],
 }
 
 data Model {
+  script: List<Joint>,  // The wrench meets these in turn.
   stations: [ModelStation; 2] = [ModelStation {}; 2],
   parts: Map<Serial, ModelPart> = Map(),
   pulls: Int = 0,
@@ -69,6 +76,7 @@ fn Model.limits(self, product: Product) -> Text {
   match product {
     :pump => "pattern=1,3,2,4 rundown=720..1440 max_drag=2.00 snug_torque=6.00 target_torque=25.00 torque=23.00..27.00 angle=40..{@pump_angle_max}"
     :hub => "pattern=1,3,5,2,4 rundown=1440..2520 max_drag=8.00 snug_torque=30.00 target_torque=120.00 torque=112.00..128.00 angle=45..90"
+    :clamp => "pattern=1,2 rundown=720..1440 max_drag=2.00 snug_torque=6.00 target_torque=25.00 torque=23.00..27.00 angle=40..{@pump_angle_max} hold_on=stripped,cross_threaded max_failures=2"
   }
 }
 
@@ -81,6 +89,35 @@ fn ModelPart.next(self) -> Int? { @product.pattern.first_where(bolt => not @is_g
 fn ModelPart.progress(self) -> Text {
   next: Text = if @next() is some(bolt) { "{bolt}" } else { "-" }
   "done={@product.pattern.count(bolt => @is_good(bolt))}/{@product.pattern.size} next={next}"
+}
+
+fn ModelPart.summary(self, serial: Str) -> Text {
+  released = if @is_released { "yes" } else { "no" }
+  var line = "part={serial} recipe={@product.recipe} released={released} {@progress()}"
+  if @hold is some((reason, _)) { line.add(" hold={reason}") }
+  if @scrap is some(reason) { line.add(" scrap={reason}") }
+  line
+}
+
+// The reply to any work on the part, if it can take none.
+fn ModelPart.refusal(self) -> Text? {
+  if @is_released { return "ERR released" }
+  if @scrap is not none { return "ERR scrapped" }
+  if @hold is not none { return "ERR held" }
+  none
+}
+
+fn ModelPart.rule(edit self, station: Station, ruling: Ruling, serial: Serial) -> Text {
+  if @refusal() is some(refusal) and (@hold is none or ruling is :hold) { return refusal }
+  if @hold is none and ruling is not :hold { return "ERR not_held" }
+  is_own_work = @history.any(line => line.contains(" station={station.name} action=tightened "))
+  if ruling is :resume and is_own_work { return "ERR own_work" }
+
+  reason = "{station.name}-says-{ruling.name}"
+  @hold = if ruling is :hold { some((reason, station)) } else { none }
+  if ruling is :scrap { @scrap = reason }
+  @log(station, "{ruling.action} reason={reason}")
+  "OK {ruling.action}={serial.name}"
 }
 
 fn ModelPart.log(edit self, station: Station, action: Str) {
@@ -107,6 +144,7 @@ fn Model.take_step(edit self, station: Station, step: Step) {
     :trigger => "TRIGGER"
     :loosen => "LOOSEN"
     :release => "RELEASE"
+    :rule(ruling, serial) => "{ruling.command} {serial.name} {station.name}-says-{ruling.name}"
     :advance => return @advance(station)
     :finish => {
       for _ in 0..8 { @advance(station) }
@@ -122,7 +160,7 @@ fn Model.take_step(edit self, station: Station, step: Step) {
     }
     :correct_pump => {
       @pump_angle_max += 1
-      corrected = samples.recipes_file.replace(`"max": 80`, "\"max\": {@pump_angle_max}")
+      corrected = samples.file_with_clamp().replace(`"max": 80`, "\"max\": {@pump_angle_max}")
       scenarios.write_file("recipes.json", corrected)
       @take_step(station, :cut_power)
       return @take_step(station, :name)
@@ -140,10 +178,15 @@ fn Model.take_step(edit self, station: Station, step: Step) {
   expect reply == @reply_to(station, step, reply)
 }
 
-// Tightens the next bolt of the station's part, after loosening it if it's bad.
+// Tightens the next bolt of the station's part, after loosening it if it's bad. If the part is
+// held, the other station tries to resume it.
 fn Model.advance(edit self, station: Station) {
   (serial, _) = @stations[Int(station)].selection else return
   bolt = @parts[serial].next() else return
+  if @parts[serial].hold is not none {
+    @take_step(if station is :a { :b } else { :a }, :rule(:resume, serial))
+  }
+
   @take_step(station, :position(bolt))
   if @parts[serial].figures.has(bolt) { @take_step(station, :loosen) }
   @take_step(station, :trigger)
@@ -158,13 +201,19 @@ fn Model.reply_to(edit self, station: Station, step: Step, real_reply: Str) -> T
     return "OK station={station.name}"
   }
 
+  if step is :rule(ruling, which) {
+    if not tool.is_named { return "ERR no_station" }
+    edit inspected = @parts.get(which) else return "ERR unknown_part"
+    return inspected.rule(station, ruling, which)
+  }
+
   if step is :select(_, _) | :select_unknown_recipe {
     tool = ModelStation { is_named: tool.is_named }
     if not tool.is_named { return "ERR no_station" }
     :select(wanted, product) = step else return "ERR unknown_recipe"
     edit selected =
       @parts.get_or_insert(wanted, ModelPart { product, limits: listed[Int(product)] })
-    if selected.is_released { return "ERR released" }
+    if selected.refusal() is some(refusal) { return refusal }
     if selected.product != product { return "ERR wrong_recipe" }
     if selected.history.is_empty() { selected.log(station, "begun") }
     tool.selection = (wanted, product)
@@ -183,7 +232,7 @@ fn Model.reply_to(edit self, station: Station, step: Step, real_reply: Str) -> T
   }
 
   if step is :reassign(_) | :reassign_unknown_recipe {
-    if part.is_released { return "ERR released" }
+    if part.refusal() is some(refusal) { return refusal }
     :reassign(product) = step else return "ERR unknown_recipe"
     if not part.figures.is_empty() { return "ERR loosen_first" }
     limits = listed[Int(product)]
@@ -198,7 +247,7 @@ fn Model.reply_to(edit self, station: Station, step: Step, real_reply: Str) -> T
   }
 
   if step is :release {
-    if part.is_released { return "ERR released" }
+    if part.refusal() is some(refusal) { return refusal }
     if part.next() is not none { return "ERR incomplete" }
     part.is_released = true
     part.log(station, "released")
@@ -206,7 +255,7 @@ fn Model.reply_to(edit self, station: Station, step: Step, real_reply: Str) -> T
   }
 
   bolt = tool.bolt else panic("that was refused above")
-  if part.is_released { return "ERR released" }
+  if part.refusal() is some(refusal) { return refusal }
   if step is :loosen {
     if part.figures.swap_remove(bolt) is none { return "ERR not_tightened" }
     part.log(station, "loosened bolt={bolt}")
@@ -216,14 +265,25 @@ fn Model.reply_to(edit self, station: Station, step: Step, real_reply: Str) -> T
   if part.is_good(bolt) { return "ERR already_done" }
   if part.figures.has(bolt) { return "ERR loosen_first" }
   if part.next() != some(bolt) { return "ERR out_of_order" }
-  (_, verdict) = script[@pulls % script.size]
+  verdict = @script[@pulls % @script.size].verdict
   @pulls += 1
   part.attempts.increment(bolt)
   figures = "verdict={verdict} {real_reply.words().list().first_items(8).last_items(4).join(" ")}"
   part.figures[bolt] = figures
   told = "bolt={bolt} attempt={part.attempts[bolt]} {figures} stage=final"
-  part.log(station, "tightened {told}")
-  "{if verdict == "good" { "OK" } else { "NOK" }} {told} {part.progress()}"
+  earlier_failures = part.history.count(line => {
+    line.contains(" action=tightened bolt={bolt} ") and not line.contains(" verdict=good ")
+  })
+
+  if part.product is :clamp and verdict == "stripped" {
+    part.hold = ("stripped", station)
+  } else if part.product is :clamp and verdict != "good" and earlier_failures > 0 {
+    part.hold = ("max_failures", station)
+  }
+
+  hold: Text = if part.hold is some((reason, _)) { " hold={reason}" } else { "" }
+  part.log(station, "tightened {told}{hold}")
+  "{if verdict == "good" { "OK" } else { "NOK" }} {told} {part.progress()}{hold}"
 }
 
 // An inspector has to find just what the stations did and were told.
@@ -232,7 +292,7 @@ fn ModelPart.inspect(self, serial: Str) {
 
   report = send("inspector", "REPORT {serial}")
   lines = report.lines()
-  expect lines[0].ends_with(" released={if @is_released { "yes" } else { "no" }} {@progress()}")
+  expect lines[0].ends_with(" {@summary(serial)}")
   expect lines[1] == "recipe={@product.recipe} {@limits}"
   expect lines.size == 2 + @product.pattern.size
   for bolt in @product.pattern {
@@ -249,23 +309,56 @@ fn ModelPart.inspect(self, serial: Str) {
   }
 }
 
-test "two stations' replies and two parts' records agree with the model" (
+fn Model.inspect_holds(self) {
+  held = Serial.all.filter_map(serial => {
+    part = try @parts.get(serial)
+    (_, station) = try part.hold
+    some("\n{part.summary(serial.name)} station={station.name}")
+  })
+
+  expect send("poller{@restarts}", "HOLDS") == "OK lines={held.size} more=no{held.join("")}"
+}
+
+fn compare(
+  script: [Joint],
   first_parts: [Serial; 2],
   first_product: Product,
-  steps: Steps,
-) with scenarios {
+  steps: [(Station, Step)],
+) {
   var arguments: List<Str> = ["--listen", "127.0.0.1:8090", "--seed", "1"]
-  for (kind, _) in script { arguments.extend(["--joint", kind]) }
-  files = [("recipes.json", samples.recipes_file)]
+  for joint in script { arguments.extend(["--joint", joint.name]) }
+  recipes = samples.file_with_clamp()
+  files = [("recipes.json", recipes.bytes)]
   scenarios.run(main.main, settings: arguments, files: files, () => {
-    var model = Model {}
+    var model = Model { script }
     for station in Station.all {
       model.take_step(station, :name)
       model.take_step(station, :select(first_parts[Int(station)], first_product))
     }
 
-    for (station, step) in steps { model.take_step(station, step) }
+    for (station, step) in steps {
+      model.take_step(station, step)
+      model.inspect_holds()
+    }
 
     for serial, part in model.parts { part.inspect(serial.name) }
   })
+}
+
+test "two stations' replies and two parts' records agree with the model" (
+  first_parts: [Serial; 2],
+  first_product: Product,
+  steps: Steps,
+) with scenarios {
+  compare([:sound, :sound, :hard, :sound, :sound, :stripped], first_parts, first_product, steps)
+}
+
+test "they agree too when a clamp meets enough bad joints to be held" (
+  script: [Joint; 5],
+  other_part: Serial,
+  steps: Steps,
+) with scenarios {
+  var all_steps: List<(Station, Step)> = [(:a, :finish)]
+  all_steps.extend(steps)
+  compare(script, [:p1, other_part], :clamp, all_steps)
 }
