@@ -440,12 +440,13 @@ test "after a lost reply, a report doesn't call a bolt good that's being loosene
 
 test "whichever reply is lost, each listing shows at once what became of its command" {
   var work: List<Text> = ["SELECT P1 wheel-hub", "REASSIGN water-pump"]
+  work.extend(["HOLD P1 audit", "RESUME P1 passed"])
   work.extend(["POSITION 1", "TRIGGER", "LOOSEN", "TRIGGER"])
   for bolt in [3, 2, 4] { work.extend(["POSITION {bolt}", "TRIGGER"]) }
-  work.push("RELEASE")
+  work.extend(["RELEASE", "SELECT P2 oil-pan", "HOLD P2 audit", "SCRAP P2 cracked"])
 
   lost = each(0..work.size)
-  query = each("PARTS", "REPORT P1", "HISTORY P1", "CURVE P1 1")
+  query = each("PARTS", "HOLDS", "REPORT P1", "HISTORY P1", "CURVE P1 1")
   with_server(["sound"], () => {
     name_station("a")
     for command in work[..lost] { expect send("a", command).starts_with("OK") }
@@ -925,5 +926,78 @@ test "a bolt's failures hold its part at just the limit, and another part's don'
 
       expect_pull(1, "NOK bolt=1 attempt={limit} ", " next=1 hold=max_failures")
     }
+  })
+}
+
+test "when an inspector holds a part as a station releases it, only one succeeds" {
+  with_server(["sound"], () => {
+    name_station("Q")
+    select("A", "P1")
+    tighten_well("A", [1, 3, 2, 4])
+
+    replies = simulate(only: [], () => {
+      tasks.all(() => send("Q", "HOLD P1 audit"), () => send("A", "RELEASE"))
+    })
+
+    expect replies == ("OK held=P1", "ERR held") or replies == ("ERR released", "OK released=P1")
+  })
+}
+
+test "when inspectors resume and scrap a part at once, only one succeeds" {
+  with_server(["sound"], () => {
+    for station in ["Q", "R"] { select(station, "P1") }
+    expect send("Q", "HOLD P1 audit") == "OK held=P1"
+
+    replies = simulate(only: [], () => {
+      tasks.all(() => send("Q", "RESUME P1 fine"), () => send("R", "SCRAP P1 cracked"))
+    })
+
+    expect replies == ("OK resumed=P1", "ERR not_held")
+      or replies == ("ERR scrapped", "OK scrapped=P1")
+    expect ask("HISTORY P1")[0] == "OK lines=3 more=no"
+  })
+}
+
+test "another station can't loosen a bolt between its verdict and its hold" {
+  with_recipes(samples.file_with_clamp(), ["stripped"], () => {
+    for station in ["A", "B"] {
+      select(station, "P1", "clamp")
+      expect send(station, "POSITION 1").starts_with("OK")
+    }
+
+    (pulled, loosened) = simulate(only: [], () => {
+      tasks.all(() => send("A", "TRIGGER"), () => send("B", "LOOSEN"))
+    })
+
+    expect pulled.ends_with(" hold=stripped")
+    expect loosened == "ERR not_tightened" or loosened == "ERR held"
+  })
+}
+
+test "whatever fails, a verdict and its hold are saved together" {
+  with_recipes(samples.file_with_clamp(), ["stripped"], () => {
+    select("before", "P1", "clamp")
+    expect send("before", "POSITION 1").starts_with("OK")
+    reply = simulate(() => send("before", "TRIGGER"))
+
+    was_saved = ask("REPORT P1")[2].contains(" verdict=stripped ")
+    if reply.starts_with("NOK") { expect was_saved }
+    expect ask("HOLDS")[0] == "OK lines={if was_saved { 1 } else { 0 }} more=no"
+    name_station("after")
+    expect (send("after", "SELECT P1 clamp") == "ERR held") == was_saved
+  })
+}
+
+test "whatever fails, a hold ends only with its event, and a confirmed end is kept" {
+  (command, action) = each(("RESUME", "resumed"), ("SCRAP", "scrapped"))
+  with_server(["sound"], () => {
+    select("Q", "P1")
+    expect send("Q", "HOLD P1 audit") == "OK held=P1"
+    reply = simulate(() => send("Q", "{command} P1 checked"))
+
+    was_saved = ask("HISTORY P1").last() == "event=3 station=Q action={action} reason=checked"
+    if reply.starts_with("OK") { expect was_saved }
+    expect ask("HOLDS")[0] == "OK lines={if was_saved { 0 } else { 1 }} more=no"
+    expect ask("PARTS")[1].ends_with(" hold=audit") == not was_saved
   })
 }
