@@ -1,5 +1,5 @@
 // Runs the built server over real sockets: a plant's worth of stations on random joints, the
-// largest recipe, the largest page of reassignments, and a restart with different recipes.
+// largest recipe, the largest pages of reassignments and holds, and a restart with other recipes.
 import exec
 import io
 import net
@@ -41,12 +41,16 @@ fn field(line: Str, name: Str) -> Text? {
   none
 }
 
-// Works as a station does: it goes where it's told, and reworks each bad bolt.
+// Works as a station does: it goes where it's told, and reworks each bad bolt unless it's held.
 fn build_part(edit connection: listener.Connection, serial: Str, recipe: Str) {
   var reply = ask(edit connection, "SELECT {serial} {recipe}")[0]
   while field(reply, "next") is some(bolt) and bolt != "-" {
     _ = ask(edit connection, "POSITION {bolt}")
     reply = ask(edit connection, "TRIGGER")[0]
+    if field(reply, "hold") is not none {
+      return ensure(ask(edit connection, "LOOSEN") == ["ERR held"], "a held part was reworked")
+    }
+
     if reply.starts_with("NOK") {
       ensure(ask(edit connection, "RELEASE") == ["ERR incomplete"], "a bad part was released")
       reply = ask(edit connection, "LOOSEN")[0]
@@ -54,6 +58,22 @@ fn build_part(edit connection: listener.Connection, serial: Str, recipe: Str) {
   }
 
   ensure(ask(edit connection, "RELEASE") == ["OK released={serial}"], "{serial} after {reply}")
+}
+
+// Of 500 hubs, just those with a stripped thread are held. Each of those is then scrapped.
+fn check_hubs(edit connection: listener.Connection) {
+  var stripped = List<Text>()
+  for number in 100..600 {
+    serial = "HUB{number}"
+    build_part(edit connection, serial, "hub")
+    history = ask(edit connection, "HISTORY {serial}")
+    if history.any(line => line.contains(" verdict=stripped ")) { stripped.push(serial) }
+  }
+
+  held = ask(edit connection, "HOLDS").filter_map(line => field(line, "part"))
+  ensure(not held.is_empty() and held == stripped, "the held hubs")
+  for serial in held { _ = ask(edit connection, "SCRAP {serial} stripped-thread") }
+  ensure(ask(edit connection, "HOLDS") == ["OK lines=0 more=no"], "the scrapped hubs")
 }
 
 fn as_station(
@@ -84,6 +104,8 @@ fn main() {
   largest = recipe_json("largest", 200, (30_000, 36_000), (30_000, 36_000), 10_000)
   long_names = ["a".repeat(64), "b".repeat(64)]
   twins = long_names.map(name => recipe_json(name, 200, (30_000, 36_000), (30_000, 36_000), 10_000))
+  hub = recipe_json("hub", 5, (1440, 2520), (45, 90), 128)
+    .replace(`"pattern"`, `"hold_on": ["stripped"], "pattern"`)
   with_server(port, [usual, largest] + twins, () => {
     _ = tasks.map_index(50, station => as_station(port, "s{station}", connection => {
       for number in 0..4 { build_part(edit connection, "P{station}-{number}", "usual") }
@@ -101,12 +123,19 @@ fn main() {
       ensure(page.count(line => line.ends_with(" angle=30000..36000")) == 1000, "the largest page")
       _ = ask(edit connection, "SELECT STUCK usual")
     })
+
+    as_station(port, long_names[0], connection => {
+      for number in 0..=1000 {
+        _ = ask(edit connection, "SELECT {number.zero_pad(64)} {long_names[0]}")
+        _ = ask(edit connection, "HOLD {number.zero_pad(64)} {long_names[1]}")
+      }
+    })
   })
 
   // The records outlive the process, and the recipes that they were made with.
-  with_server(port, [recipe_json("usual", 2, (720, 1440), (10, 20), 100)], () => {
+  with_server(port, [recipe_json("usual", 2, (720, 1440), (10, 20), 100), hub], () => {
     as_station(port, "inspector", connection => {
-      parts = ask(edit connection, "PARTS")
+      parts = ask(edit connection, "PARTS A")  // The held parts come before these.
       ensure(parts.count(line => line.contains(" released=yes ")) == 201, "the released parts")
       big = ask(edit connection, "REPORT BIG")
       ensure(big.count(line => line.contains(" verdict=good ")) == 200, "the largest report")
@@ -118,6 +147,13 @@ fn main() {
       corrected = ask(edit connection, "REASSIGN usual")
       ensure(corrected == ["OK part=STUCK recipe=usual done=0/2 next=2"], "the new pattern")
       build_part(edit connection, "STUCK", "usual")
+
+      ensure(ask(edit connection, "HOLDS")[0] == "OK lines=1000 more=yes", "a full page of holds")
+      for number in 0..=1000 {
+        _ = ask(edit connection, "RESUME {number.zero_pad(64)} {long_names[1]}")
+      }
+
+      check_hubs(edit connection)
     })
   })
 }
