@@ -16,7 +16,8 @@ meet in turn: `sound`, `cross-threaded`, `stripped`, `already-tight`, `hard` (to
 (too yielding). `--seed` makes them repeatable. A restart carries on from the last joint, so use an
 empty data folder to meet the same ones again.
 
-Records from the version before REASSIGN still open, but that version can't read a reassignment.
+Records from earlier versions still open. Those versions can't read a hold, or a part whose recipe has
+`hold_on` or `max_failures`, and the one before REASSIGN can't read a reassignment.
 
 Connect with any line-based client, such as `nc 127.0.0.1 9000`, and type the lines marked `>`:
 
@@ -54,28 +55,96 @@ means that there's no value. A name or a serial number has 1 to 64 letters, digi
 | `TRIGGER` | Tightens that bolt, if it's loose and next in the pattern |
 | `LOOSEN` | Loosens that bolt, and withdraws its result |
 | `RELEASE` | Releases the part, if every bolt is good |
+| `HOLD serial reason` | Holds a part, even if every bolt is good |
+| `RESUME serial reason` | Ends its hold, unless this station has tightened one of its bolts |
+| `SCRAP serial reason` | Scraps a held part, for good |
 | `RECIPES` | Lists the recipes |
 | `PARTS [after]` | Lists the parts by serial number |
+| `HOLDS [after]` | Lists the parts that are held now, with who began each hold and when |
 | `REPORT serial` | Lists the part's limits, and each bolt's latest result |
 | `HISTORY serial [after]` | Lists all that was done to the part, with the station and the time |
 | `CURVE serial bolt [attempt]` | Lists the torque at each degree, of the latest attempt by default |
 
 A reply begins with `OK`, with `NOK` for a bolt that was tightened and failed, or with `ERR` and a
-word that src/refusal.stet explains. A listing begins `OK lines=N`, and N lines follow. PARTS and
-HISTORY give 1,000 at a time, so after `more=yes`, ask again with the last serial or event number.
+word that src/refusal.stet explains. A listing begins `OK lines=N`, and N lines follow. PARTS, HOLDS
+and HISTORY give 1,000 at a time, so after `more=yes`, ask again with the last serial or event number.
 Commands may be sent together. They run in order, and each is answered before the next one starts.
 
 REASSIGN corrects a mistaken SELECT, or takes up a recipe's corrected limits under the same name.
 Loosen every bolt first. Its reply is as SELECT's, and its refusals, in order, are `no_part`,
-`wrong_recipe`, `released`, `unknown_recipe` and `loosen_first`. Unless the part had that very recipe,
-its history gains `action=reassigned to=NEW from=OLD` and the old limits, by which the earlier
-verdicts can be checked. Attempts go on counting, and CURVE still has the curves of a bolt that the
-new recipe lacks. Another station that has the part by its old recipe's name gets `wrong_recipe` from
-POSITION, TRIGGER, LOOSEN, RELEASE and REASSIGN, and can SELECT it again.
+`wrong_recipe`, `released`, `held` or `scrapped`, `unknown_recipe` and `loosen_first`. Unless the part
+had that very recipe, its history gains `action=reassigned to=NEW from=OLD` and the old limits, by
+which the earlier verdicts can be checked. Attempts go on counting, and CURVE still has the curves of
+a bolt that the new recipe lacks. Another station that has the part by its old recipe's name gets
+`wrong_recipe` from POSITION, TRIGGER, LOOSEN, RELEASE and REASSIGN, and can SELECT it again.
 
 The server hangs up after `ERR syntax`, `ERR busy` and `ERR storage`. After `ERR storage` or a lost
 reply, a change may or may not have been saved, and REPORT tells which: a listing waits for every
 change that the server has begun. While the disk is failing, it shows what's known to be saved.
+
+## Holding a part
+A recipe may have either or both of `hold_on` and `max_failures`. With neither, as in the shipped
+recipes, only a HOLD holds a part.
+
+    {
+      "name": "clamp",
+      "pattern": [1, 2],
+      "rundown": { "min": 720, "max": 1440 },
+      "max_drag": 2,
+      "snug_torque": 6,
+      "target_torque": 25,
+      "torque": { "min": 23, "max": 27 },
+      "angle": { "min": 40, "max": 80 },
+      "hold_on": ["stripped", "cross_threaded"],
+      "max_failures": 2
+    }
+
+`hold_on` lists one or more different bad verdicts, and `max_failures` is a whole number from 1 to 99.
+With any other value, the server exits with 2. They come last wherever a recipe's limits are shown, as
+in `hold_on=stripped,cross_threaded max_failures=2`.
+
+A bad verdict holds the part if it's in the `hold_on` of the part's own recipe, and is then the hold's
+reason. Otherwise it does if that bolt has now had `max_failures` bad verdicts or more, and the reason
+is `max_failures`. Failures count over the part's whole history, under any recipe, and nothing resets
+them. Here's a hold from start to end, with `--seed 1 --joint sound --joint stripped`, on two
+connections that have given the names line-1 and qa:
+
+    line-1> SELECT P200 clamp
+    OK part=P200 recipe=clamp done=0/2 next=1
+    line-1> POSITION 1
+    OK bolt=1 done=0/2 next=1
+    line-1> TRIGGER
+    OK bolt=1 attempt=1 verdict=good torque=25.23 peak=25.23 seated_at=1168 angle=62 stage=final done=1/2 next=2
+    line-1> POSITION 2
+    OK bolt=2 done=1/2 next=2
+    line-1> TRIGGER
+    NOK bolt=2 attempt=1 verdict=stripped torque=8.87 peak=11.55 seated_at=981 angle=38 stage=final done=1/2 next=2 hold=stripped
+    line-1> LOOSEN
+    ERR held
+    line-1> RESUME P200 fine
+    ERR own_work
+
+    qa> HOLDS
+    OK lines=1 more=no
+    part=P200 recipe=clamp released=no done=1/2 next=2 hold=stripped station=line-1 at=2027-01-07T20:44:02.628Z
+    qa> RESUME P200 insert-fitted
+    OK resumed=P200
+
+    line-1> LOOSEN
+    OK loosened=2 done=1/2 next=2
+    line-1> TRIGGER
+    OK bolt=2 attempt=2 verdict=good torque=25.24 peak=25.24 seated_at=1046 angle=60 stage=final done=2/2 next=-
+    line-1> RELEASE
+    OK released=P200
+
+A reason has the form of a name. HOLD, RESUME and SCRAP each add an event, such as
+`action=held reason=audit`, and change no result and no station's part or position. Their refusals, in
+order, are `no_station`, `unknown_part`, `released`, `scrapped`, and `held` for HOLD or `not_held` for
+the others. Last, RESUME gets `own_work` if the station's name is on any of the part's tightenings.
+
+SELECT, TRIGGER, LOOSEN, RELEASE and REASSIGN get `held` or `scrapped` where a released part gets
+`released`. The part can still be inspected. Its line in PARTS, and REPORT's first line, end
+`hold=REASON` or `scrap=REASON`. The event of a tightening that held it ends `hold=REASON` too.
 
 ## How a bolt is judged
 The wrench runs three stages, and `stage=` is the one in which it stopped. In **engage** it turns
@@ -148,35 +217,53 @@ Of a recipe (src/recipes.stet): the check at startup passes exactly when each re
 two limits above and leaves the readings some room for error (`allowed_error`). It leaves that room
 exactly when it meets the third limit, as `least_span` works that out.
 
-Of a part (src/parts.stet), whose fields no other module can write:
-- A bolt takes a result exactly when it's loose and all the bolts before it in the pattern are good.
-  That changes no other bolt, and adds one to the count only if it's good. So no bolt counts twice.
+Of a part (src/parts.stet), whose fields no other module can write. An open part is one that isn't
+released, held or scrapped:
+- A bolt takes a result exactly when its part is open, it's loose and all the bolts before it in the
+  pattern are good. That changes no other bolt, and adds one to the count only if it's good. So no
+  bolt counts twice.
 - The next bolt is the first in the pattern that isn't good.
 - Loosening withdraws that bolt's result and no other.
-- A part can be released exactly when every bolt's latest result is good and it isn't released
-  already. In a released part, every bolt is good.
-- A part can take another recipe exactly when no bolt has a result and it isn't released.
+- A part can be released exactly when it's open and every bolt's latest result is good. In a released
+  part, every bolt is good, and it's neither held nor scrapped.
+- A part can take another recipe exactly when it's open and no bolt has a result.
+- A part can be held exactly when it's open, and resumed or scrapped exactly when it's held.
 
 Of every change that the server makes to its records (`rules` in src/state.stet). These are also
 checked as it runs, and a change that broke one wouldn't be saved:
-- No event or curve is changed or removed, no part is removed, and a released part never changes.
+- No event or curve is changed or removed, and no part is removed. A released or scrapped part never
+  changes.
 - A part's recipe changes only with a `reassigned` event, which has the new name and all of the old
   limits.
 - Each change to a part adds one event to its history, which tells just what was done: that it was
-  begun, reassigned or released, which bolt was loosened, or which was tightened and with what result.
-  No event is added without that change, and no curve without its event.
+  begun, reassigned, held, resumed, scrapped or released, which bolt was loosened, or which was
+  tightened and with what result and hold. No event is added without that change, and no curve without
+  its event.
 - A result goes only by a loosening of its bolt, and only the next bolt in the pattern gets one.
 - A new result is the verdict, by the part's recipe, on the curve that's stored with it as that bolt's
   next attempt. No result stands when the recipe changes, so each one that stands was judged by the
   recipe that the part has now.
+- While a part is held, its results and recipe don't change, and it isn't released.
+- A new verdict holds its part exactly when the part's recipe calls for that, given the bad verdicts
+  that its history has for that bolt, and with the reason described above.
+- A hold ends only with a `scrapped` event, or a `resumed` one from a station whose name is on none of
+  the part's tightenings.
+- The table that HOLDS reads gains a part as it's held, with that event's station and time, and loses
+  it as the hold ends. Nothing else changes that table.
 
 Beginning, reassigning, tightening, loosening and releasing are also proved to be accepted whenever
 the part's rules allow and any recipe that's asked for is listed, unless the part was selected by a
 name that isn't its recipe's, when they're refused. They change no other part, and are logged with the
 bolt, station and time that they're given. A reassignment takes the listed recipe of the name that was
 asked for, and records nothing if the part has that very recipe. A refused one changes neither the
-records nor the station's part or position. The proofs about records take the store's word for its
-tables, and say nothing of the disk or of what was saved by an earlier version.
+records nor the station's part or position.
+
+Holding, resuming and scrapping are proved to be accepted exactly when the part exists and its rules
+allow, unless a station would resume its own work. They change no other part, and are logged with the
+reason, station and time that they're given. A refused one leaves the records as they were.
+
+The proofs about records take the store's word for its tables, and say nothing of the disk or of what
+was saved by an earlier version.
 
 Of a connection (src/talk.stet): no command is carried out while an earlier reply is held back.
 
@@ -185,6 +272,8 @@ Of a connection (src/talk.stet): no command is carried out while an earlier repl
   server accepts, and that a cross-threaded, stripped or tight one is never good under any recipe at
   all. Both are tried on generated recipes.
 - That the server exits when a recipe fails the check at startup, and the message with its values.
+  Likewise that it exits on a bad `hold_on` or `max_failures`.
+- That HOLDS lists its table in order, a page at a time.
 - The order of refusals, that a station remembers the name that it selected its part by, and that
   POSITION refuses an old one.
 - That a stored curve is what the wrench read from its joint, under the part's own recipe.
@@ -196,5 +285,5 @@ Of a connection (src/talk.stet): no command is carried out while an earlier repl
 ## The code
 In src/, talk.stet reads lines, protocol.stet parses them, and session.stet and queries.stet carry
 them out. state.stet has the stored tables and their rules, events.stet says what each event means,
-and joints.stet makes up the joints. test/plant.stet runs the built server with 50 stations, and with
-the largest recipe.
+and joints.stet makes up the joints. test/plant.stet runs the built server with 50 stations, with the
+largest recipe, and with 500 hubs that hold on a stripped thread.
