@@ -1,9 +1,9 @@
 # Notes
 
 ## Open questions
-- **Should a REASSIGN be able to take a part out from under `max_failures`?** A station that's one
-  failure short of a hold can loosen every bolt, and reassign the part to a recipe with no such limit.
-  Here that's allowed, since only the part's own recipe counts. The history shows it.
+- **Should RETIGHTEN work on a bolt while an earlier one in the pattern is loose or bad?** LOOSEN does,
+  and the ticket names only LOOSEN's refusals. But tightening that bolt would break rule 4, so here it
+  gets `out_of_order`, as a TRIGGER would, and keeps its result.
 
 ## Rules that must always hold
 1. Tightening the same bolt twice never counts as two bolts.
@@ -14,7 +14,7 @@
 6. Loosening a bolt withdraws its result.
 7. A verdict that a station was given stays on record with its curve, whatever happens afterwards.
 8. A part's history tells all that was done to it, and nothing else.
-9. A result goes only by a loosening of its bolt.
+9. A result goes only by a loosening of its bolt, which is a LOOSEN or the first half of a RETIGHTEN.
 10. Under any recipe that the server accepts, a sound joint passes and each fault gets its own verdict.
 11. Every result that stands on a part was judged by the recipe that the part has now.
 12. A part's recipe changes only by a REASSIGN, and its history shows who did it and the limits that
@@ -24,9 +24,15 @@
 15. No verdict that calls for a hold is recorded without that hold.
 16. A hold ends only by a SCRAP, or by a RESUME from a station that has never tightened a bolt of that
     part, and the history shows who and why.
+17. A RETIGHTEN is saved whole or not at all, so it never leaves its bolt without a result.
+18. A RETIGHTEN changes no other bolt's result.
 
 ## Other rules
-- A bolt is loosened before it's tightened again, whether its result is good or bad.
+- A bolt is loosened before it's tightened again, whether its result is good or bad. RETIGHTEN does
+  both, and its result replaces the old one even if it's worse.
+- A RETIGHTEN is a tightening under every rule. Its verdict can hold the part, a bad one counts toward
+  `max_failures`, and its station can't resume that part.
+- A refused RETIGHTEN changes nothing, and uses up no joint.
 - Loosening withdraws only that bolt's result, even if later bolts stay tight.
 - A release is final.
 - There's no sign-in, so a station's name is taken on trust.
@@ -47,6 +53,7 @@
 - A recipe that doesn't want `hold_on` or `max_failures` leaves it out. A `null` is refused.
 - Those two fields are limits like the others, so a part that's been begun takes them up, or drops
   them, only by a REASSIGN. A different order in `hold_on` makes a different recipe.
+- A part may be reassigned to a recipe with a looser `max_failures` or none, since the history shows it.
 - Only a bad verdict or a HOLD holds a part. A good verdict, a RESUME or a REASSIGN doesn't, even if a
   bolt is already past `max_failures`.
 - Any named station may hold or scrap a part, even its own work. It may resume a part that it held,
