@@ -26,8 +26,14 @@ pub type Action =
   | held(reason: Name)
   | resumed(reason: Name)
   | scrapped(reason: Name)
+  | retightened(Tightening)  // This stands for the bolt's loosening too.
 
 pub data Event { stamp: Stamp, action: Action }
+
+// What the wrench did, if this action ran it.
+pub fn Action.tightening(self) -> read Tightening? {
+  if self is :tightened(done) | :retightened(done) { done } else { none }
+}
 
 // Whether this action, and nothing else, takes a part from `before` to `after`. A part that's none
 // has no record.
@@ -37,10 +43,8 @@ pub fn Action.explains(self, before: Part?, after: Part?) -> Bool {
 
   match self {
     :begun => false
-    :tightened(Tightening { bolt, judgement, hold, .. }) => changes_only(bolt, was, now)
-      and was.results[bolt - 1] is none
-      and now.results[bolt - 1] == some(judgement)
-      and if hold is some(reason) { now.status == :held(reason) } else { now.status == was.status }
+    :tightened(done) => records_only(done, was, now) and was.results[done.bolt - 1] is none
+    :retightened(done) => records_only(done, was, now) and was.results[done.bolt - 1] is not none
     :loosened(bolt) => changes_only(bolt, was, now)
       and was.results[bolt - 1] is not none
       and now.results[bolt - 1] is none
@@ -63,6 +67,13 @@ pub fn Action.explains(self, before: Part?, after: Part?) -> Bool {
     :scrapped(reason) =>
       was.status is :held(_) and now.status == :scrapped(reason) and now.has_same_work(was)
   }
+}
+
+// Whether the part now has this tightening's result and hold, and is otherwise as it was.
+fn records_only(done: Tightening, was: Part, now: Part) -> Bool {
+  changes_only(done.bolt, was, now)
+    and now.results[done.bolt - 1] == some(done.judgement)
+    and now.status == if done.hold is some(reason) { :held(reason) } else { was.status }
 }
 
 // Whether the part has this bolt, and its recipe, its other bolts and its release are as they were.

@@ -16,6 +16,7 @@ type Station = a | b | c
 // The model only keeps a log of what was done, and works out the rest from that.
 type Deed =
   | tightened(bolt: Int, is_good: Bool, station: Station)
+  | retightened(bolt: Int, is_good: Bool, station: Station)
   | loosened(bolt: Int)
   | released
   | reassigned(Product)
@@ -36,7 +37,7 @@ fn product(log: [Deed]) -> Product {
 
 fn standing(log: [Deed], bolt: Int) -> Standing {
   for _, deed in reverse log {
-    if deed is :tightened(which, is_good, _) and which == bolt {
+    if deed is :tightened(which, is_good, _) | :retightened(which, is_good, _) and which == bolt {
       return if is_good { :good } else { :bad }
     }
 
@@ -57,8 +58,12 @@ fn is_allowed(log: [Deed], deed: Deed) -> Bool {
   if is_held(log) != (deed is :resumed(_) | :scrapped) { return false }
   match deed {
     :held | :scrapped => true
-    :resumed(station) => not log.any(done => done is :tightened(_, _, who) and who == station)
+    :resumed(station) => not log.any(
+      done => done is :tightened(_, _, who) | :retightened(_, _, who) and who == station
+    )
     :tightened(bolt, _, _) => next_bolt(log) == some(bolt) and standing(log, bolt) is :loose
+    :retightened(bolt, is_good, station) => is_allowed(log, :loosened(bolt))
+      and is_allowed(log + [Deed.loosened(bolt)], :tightened(bolt, is_good, station))
     :loosened(bolt) => standing(log, bolt) is not :loose
     :released => product(log).pattern.all(bolt => standing(log, bolt) is :good)
     :reassigned(_) => product(log).pattern.all(bolt => standing(log, bolt) is :loose)
@@ -71,6 +76,7 @@ type Bolt = Int where 0 <= it <= 6
 type Step =
   | advance
   | tighten(Bolt, Kind)
+  | retighten(Bolt, Kind)
   | loosen(Bolt)
   | release
   | reassign(Product)
@@ -90,6 +96,8 @@ fn take_step(
   match deed {
     :tightened(bolt, _, _) =>
       _ = state.tighten(selection, bolt, Supply { seed, script: [kind] }, stamp)
+    :retightened(bolt, _, _) =>
+      _ = state.retighten(selection, bolt, Supply { seed, script: [kind] }, stamp)
     :loosened(bolt) => _ = state.loosen(selection, bolt, stamp)
     :released => state.release(selection, stamp)
     :reassigned(to) => _ = state.reassign(selection, to.recipe, samples.all_recipes(), stamp)
@@ -109,6 +117,8 @@ fn recorded_deeds(state: State, serial: Str) -> List<Deed> {
     :begun => none
     :tightened(done) =>
       some(Deed.tightened(done.bolt, done.judgement.verdict is :good, station_of(event.stamp)))
+    :retightened(done) =>
+      some(Deed.retightened(done.bolt, done.judgement.verdict is :good, station_of(event.stamp)))
     :loosened(bolt) => some(Deed.loosened(bolt))
     :released => some(Deed.released)
     :reassigned(to, _) =>
@@ -124,7 +134,7 @@ fn check_verdicts(state: State, serial: Str) {
   var recipe = state.part(serial).recipe
   for event in state.history.all().under(serial).values().reversed() {
     if event.action is :reassigned(_, from) { recipe = from }
-    if event.action is :tightened(done) {
+    if event.action is :tightened(done) | :retightened(done) {
       expect done.judgement == judge.judge(recipe, state.curve(serial, done.bolt, done.attempt))
     }
   }
@@ -151,6 +161,7 @@ test "two parts' records agree with the model, whatever is done to them" (
       :advance if is_held(logs[which]) => (:resumed(station), :sound)
       :advance => (:tightened(next_bolt(logs[which]) else 1, true, station), :sound)
       :tighten(bolt, joint) => (:tightened(bolt, joint is :sound, station), joint)
+      :retighten(bolt, joint) => (:retightened(bolt, joint is :sound, station), joint)
       :loosen(bolt) => (:loosened(bolt), :sound)
       :release => (:released, :sound)
       :reassign(to) => (:reassigned(to), :sound)

@@ -69,7 +69,7 @@ pub fn Part.next_bolt(self) -> Int? {
 }
 
 // Whether the pattern has this bolt, and all of the bolts before it are good.
-spec fn Part.has_turn(self, bolt: Int) -> Bool {
+pub fn Part.has_turn(self, bolt: Int) -> Bool {
   @recipe.pattern.find(bolt) is some(place)
     and every earlier in 0..place { is_good(@results[@recipe.pattern[earlier] - 1]) }
 }

@@ -66,6 +66,7 @@ pub fn event(logged: Event) -> Text {
   action: Text = match logged.action {
     :begun => "begun"
     :tightened(done) => "tightened {tightening(done)}{hold_suffix(done.hold)}"
+    :retightened(done) => "retightened {tightening(done)}{hold_suffix(done.hold)}"
     :loosened(bolt) => "loosened bolt={bolt}"
     :released => "released"
     :reassigned(to, from) => "reassigned to={to} from={from.name} {limit_fields(from)}"

@@ -76,7 +76,8 @@ pub State is saved_state.Stored {
       was = old_part else return true
       now = new_part else return false
       keeps_results(was, now, none) or after.has_new_event(before, serial, action => {
-        action is :loosened(bolt) and keeps_results(was, now, bolt)
+        action is :loosened(bolt) | :retightened(Tightening { bolt, .. })
+          and keeps_results(was, now, bolt)
       })
     })
 
@@ -94,20 +95,26 @@ pub State is saved_state.Stored {
       tx.keeps_rule("a new event is its part's next, and tells just what was done to it", is_true)
     proved require kept_is_true
 
+    // A bolt that has its turn is the next one as soon as it's loose.
     follows_pattern = after.parts.all_changes(before.parts, (_, old_part, new_part) => {
       new_part is not some(now) or every index, latest in now.results {
         latest is none
           or (old_part is some(was)
-            and (was.results.get(index) == some(latest) or was.next_bolt() == some(index + 1)))
+            and (was.results.get(index) == some(latest) or was.has_turn(index + 1)))
       }
     })
+      // A bolt that's done over may get the very result that it had, which only its event shows.
+      and after.history.all_changes(before.history, ((serial, _), _, added) => {
+        done = added?.action.tightening() else return true
+        before.parts.get(serial) is some(was) and was.has_turn(done.bolt)
+      })
 
     kept_follows_pattern =
       tx.keeps_rule("only the next bolt in the pattern gets a result", follows_pattern)
     proved require kept_follows_pattern
 
     is_backed = after.history.all_changes(before.history, ((serial, _), _, added) => {
-      added?.action is not some(:tightened(done)) or after.backs(serial, done, before)
+      added?.action.tightening() is not some(done) or after.backs(serial, done, before)
     })
 
     kept_is_backed = tx.keeps_rule("a bolt's result is the verdict on its latest curve", is_backed)
@@ -115,7 +122,7 @@ pub State is saved_state.Stored {
 
     is_accounted_for = after.curves.all_changes(before.curves, ((serial, bolt, attempt), _, _) => {
       after.has_new_event(before, serial, action => {
-        action is :tightened(done) and done.bolt == bolt and done.attempt == attempt
+        action.tightening() is some(done) and done.bolt == bolt and done.attempt == attempt
       })
     })
 
@@ -136,7 +143,7 @@ pub State is saved_state.Stored {
     proved require kept_scrap_is_final
 
     is_held_when_due = after.history.all_changes(before.history, ((serial, _), _, added) => {
-      some(:tightened(done)) = added?.action else return true
+      done = added?.action.tightening() else return true
       part = after.parts.get(serial) else return false
       done.hold == before.due_hold(serial, part.recipe, done.bolt, done.judgement.verdict)
     })
@@ -325,19 +332,67 @@ pub fn State.tighten(
   }
 
   var part = @selected_part(selection)
+  tightening = @run_wrench(selection.serial, edit part, bolt, supply)
+  @save(selection.serial, part, stamp, :tightened(tightening))
+  (tightening, part)
+}
+
+// Loosens a bolt and tightens it again, as one event. Returns the same as `tighten`.
+pub fn State.retighten(
+  edit self,
+  selection: Selection,
+  bolt: Int,
+  supply: Supply,
+  stamp: Stamp,
+) -> (Tightening, Part) {
+  // Any result can be done over, good or bad, so long as the bolts before it are good.
+  claim succeeds
+    == ((old @parts).row(selection.serial) is some(was)
+      and was.recipe.name == selection.recipe
+      and was.is_open()
+      and was.has_turn(bolt)
+      and was.results[bolt - 1] is not none)
+  claim if succeeds {
+    result.0.bolt == bolt
+      and @parts.row(selection.serial) == some(result.1)
+      and @has_logged(old self, selection.serial, stamp, :retightened(result.0))
+      and @joints_used == old @joints_used + 1
+  }
+
+  // It never leaves the bolt loose, and never touches another.
+  claim if fails { identical(self, old self) }
+  claim if succeeds and (old @parts).row(selection.serial) is some(was) {
+    result.1.results.size == was.results.size and every index, latest in result.1.results {
+      latest == if index == bolt - 1 { some(result.0.judgement) } else { was.results[index] }
+    }
+  }
+
+  var part = @selected_part(selection)
+  part.loosen(bolt)
+  tightening = @run_wrench(selection.serial, edit part, bolt, supply)
+  @save(selection.serial, part, stamp, :retightened(tightening))
+  (tightening, part)
+}
+
+// Uses up a joint and stores its curve. The part gets the verdict and any hold, but isn't saved.
+fn State.run_wrench(
+  edit self,
+  serial: Name,
+  edit part: Part,
+  bolt: Int,
+  supply: Supply,
+) -> Tightening {
   part.check_can_tighten(bolt)
   run = wrench.tighten(part.recipe, supply.joint(@joints_used, part.recipe))
   @joints_used += 1
 
   judgement = part.record(bolt, run.curve)
-  hold = @due_hold(selection.serial, part.recipe, bolt, judgement.verdict)
+  hold = @due_hold(serial, part.recipe, bolt, judgement.verdict)
   if hold is some(reason) { part.hold(reason) }
 
-  attempt = @attempts(selection.serial, bolt) + 1
-  @curves.insert((selection.serial, bolt, attempt), run.curve)
-  tightening = Tightening { bolt, attempt, stage: run.stage, judgement, hold }
-  @save(selection.serial, part, stamp, :tightened(tightening))
-  (tightening, part)
+  attempt = @attempts(serial, bolt) + 1
+  @curves.insert((serial, bolt, attempt), run.curve)
+  Tightening { bolt, attempt, stage: run.stage, judgement, hold }
 }
 
 // The hold that a new verdict calls for. That verdict isn't in the history yet.
@@ -367,7 +422,7 @@ fn State.failures(self, serial: Name, bolt: Int) -> Int {
     invariant count + uncounted.size() == @bad_verdicts(serial, bolt)
 
     spec uncounted = uncounted.without(row.key())
-    if row.value().action is :tightened(done)
+    if row.value().action.tightening() is some(done)
         and done.bolt == bolt
         and done.judgement.verdict is not :good {
       count += 1
@@ -388,7 +443,7 @@ spec fn failures_among(
 ) -> SpecMap<(Name, Int), Event> {
   rows.filter((key, event) => {
     key.0 == serial
-      and event.action is :tightened(done)
+      and event.action is :tightened(done) | :retightened(done)
       and done.bolt == bolt
       and done.judgement.verdict is not :good
   })
@@ -465,7 +520,7 @@ fn State.has_tightened(self, serial: Name, station: Name) -> Bool {
   for row in @history.all().under(serial) {
     event = row.value()
     prove @history.row((serial, row.key().1)) == some(event)
-    if event.action is :tightened(_) and event.stamp.station == station { return true }
+    if event.action.tightening() is not none and event.stamp.station == station { return true }
   }
 
   false
@@ -475,7 +530,7 @@ fn State.has_tightened(self, serial: Name, station: Name) -> Bool {
 spec fn State.is_own_work(self, serial: Name, station: Name) -> Bool {
   any number: Int {
     @history.row((serial, number)) is some(event)
-      and event.action is :tightened(_)
+      and event.action is :tightened(_) | :retightened(_)
       and event.stamp.station == station
   }
 }

@@ -9,10 +9,10 @@ const sound_joints = Supply { seed: 1, script: [:sound] }
 
 // Returns the rule that an edit breaks, or "". It starts with P1 released, and one good bolt on P2,
 // and P4 begun. HELD and SCRAP have four good bolts, and CLAMP has a loose one that has failed
-// once.
+// once. GAP's bolts 1 and 2 are good, but bolt 3, which comes between them, has been loosened.
 fn broken_rule(make_edit: fn(edit State) fails Refusal) -> Text {
   var before = State {}
-  for serial in ["P1", "P2", "P4", "HELD", "SCRAP"] {
+  for serial in ["P1", "P2", "P4", "HELD", "SCRAP", "GAP"] {
     _ = before.open_part(serial, "water-pump", samples.all_recipes(), stamp())
   }
 
@@ -30,6 +30,12 @@ fn broken_rule(make_edit: fn(edit State) fails Refusal) -> Text {
   _ = before.tighten(clamp, 1, Supply { seed: 1, script: [:hard] }, stamp())
   _ = before.loosen(clamp, 1, stamp())
 
+  for bolt in [1, 3, 2] {
+    _ = before.tighten(as_pump("GAP"), bolt, sound_joints, stamp())
+  }
+
+  _ = before.loosen(as_pump("GAP"), 3, stamp())
+
   before.release(as_pump("P1"), stamp())
   _ = before.tighten(as_pump("P2"), 1, sound_joints, stamp())
 
@@ -42,6 +48,8 @@ fn broken_rule(make_edit: fn(edit State) fails Refusal) -> Text {
 test "the rules allow ordinary work" {
   expect broken_rule(state => { _ = state.tighten(as_pump("P2"), 3, sound_joints, stamp()) }) == ""
   expect broken_rule(state => { _ = state.loosen(as_pump("P2"), 1, stamp()) }) == ""
+  expect broken_rule(state => { _ = state.retighten(as_pump("P2"), 1, sound_joints, stamp()) })
+    == ""
   expect broken_rule(state => {
     _ = state.reassign(as_pump("P4"), "wheel-hub", samples.all_recipes(), stamp())
   }) == ""
@@ -97,7 +105,7 @@ fn tighten_as(action: Action, attempt: Int = 1) -> Text {
 test "a tightening can't be recorded as anything else" {
   expect tighten_as(tightened(3)) == ""
   other_verdict = tightened(3, curve: samples.even_curve(angle: 100))
-  lie = each(Action.begun, :released, :loosened(3), tightened(2), other_verdict)
+  lie = each(Action.begun, :released, :loosened(3), tightened(2), retightened(3, 1), other_verdict)
   expect tighten_as(lie).contains("tells just what was done")
   expect tighten_as(tightened(3, attempt: 2), attempt: 2).contains("its latest curve")
 }
@@ -276,4 +284,40 @@ test "the list of holds can't miss one, keep one or make one up" {
     state.scrap("HELD", "cracked", stamp())
     state.holds.put("HELD", stamp())
   }).contains("a hold is listed")
+}
+
+fn retightened(bolt: Int, attempt: Int, curve: Curve = samples.even_curve()) -> Action {
+  judgement = judge.judge(samples.water_pump(), curve)
+  :retightened(Tightening { bolt, attempt, stage: :final, judgement })
+}
+
+// Saves a second attempt at a bolt with this event. The bolts in `left_loose` lose their results.
+fn do_over_as(action: Action, bolt: Int, left_loose: [Int] = []) -> Text {
+  broken_rule(state => {
+    var part = state.part("GAP")
+    part.loosen(bolt)
+    _ = part.record(bolt, samples.even_curve())
+    for loose in left_loose { part.loosen(loose) }
+    state.curves.insert(("GAP", bolt, 2), samples.even_curve())
+    state.save("GAP", part, stamp(), action)
+  })
+}
+
+test "a retightening can't leave its bolt loose, or take another's result" {
+  expect do_over_as(retightened(1, 2), 1) == ""
+  expect do_over_as(retightened(1, 2), 1, left_loose: [1]).contains("tells just what was done")
+  expect do_over_as(retightened(1, 2), 1, left_loose: [2]).contains("only by a loosening")
+  expect do_over_as(retightened(2, 2), 1).contains("only by a loosening")
+}
+
+test "a bolt can't be done over out of turn, even to the very result that it had" {
+  expect broken_rule(state => {
+    curve = if each(true, false) { state.curve("GAP", 2, 1) } else { samples.even_curve() }
+    var part = state.part("GAP")
+    part.loosen(2)
+    for bolt in [3, 2] { _ = part.record(bolt, curve) }
+    part.loosen(3)
+    state.curves.insert(("GAP", 2, 2), curve)
+    state.save("GAP", part, stamp(), retightened(2, 2, curve))
+  }).contains("only the next bolt")
 }
