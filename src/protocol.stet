@@ -8,6 +8,7 @@ pub type Command =
   | position(bolt: Int)
   | trigger
   | loosen
+  | retighten
   | release
   | hold(serial: Name, reason: Name)
   | resume(serial: Name, reason: Name)
@@ -30,6 +31,7 @@ pub fn parse(line: [u8]) -> Command? {
     ["POSITION", bolt] => :position(try number(bolt))
     ["TRIGGER"] => :trigger
     ["LOOSEN"] => :loosen
+    ["RETIGHTEN"] => :retighten
     ["RELEASE"] => :release
     ["HOLD", serial, reason] => :hold(try Name.of(serial), try Name.of(reason))
     ["RESUME", serial, reason] => :resume(try Name.of(serial), try Name.of(reason))

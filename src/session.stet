@@ -1,7 +1,7 @@
 // Carries out one connection's commands. A change gets its reply only once it's on disk.
 import server/rules
 import server/store
-import ./events { Stamp }
+import ./events { Stamp, Tightening }
 import ./joints { Supply }
 import ./parts { Part }
 import ./protocol { Command }
@@ -32,6 +32,7 @@ pub fn Session.run(edit self, command: Command, setup: Setup) -> Text {
     :position(bolt) => @position(bolt)
     :trigger => @trigger(setup.supply)
     :loosen => @loosen()
+    :retighten => @retighten(setup.supply)
     :release => @release()
     :hold(serial, reason) => {
       @change((state, stamp) => state.hold(serial, reason, stamp))
@@ -98,6 +99,16 @@ fn Session.position(edit self, bolt: Int) -> Text {
 fn Session.trigger(self, supply: Supply) -> Text {
   (selection, bolt) = (@selected(), @bolt_under_tool())
   (tightening, part) = @change((state, stamp) => state.tighten(selection, bolt, supply, stamp))
+  verdict_reply(tightening, part)
+}
+
+fn Session.retighten(self, supply: Supply) -> Text {
+  (selection, bolt) = (@selected(), @bolt_under_tool())
+  (tightening, part) = @change((state, stamp) => state.retighten(selection, bolt, supply, stamp))
+  verdict_reply(tightening, part)
+}
+
+fn verdict_reply(tightening: Tightening, part: Part) -> Text {
   status = if tightening.judgement.verdict is :good { "OK" } else { "NOK" }
   hold = replies.hold_suffix(tightening.hold)
   "{status} {replies.tightening(tightening)} {replies.progress(part)}{hold}"
