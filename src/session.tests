@@ -19,7 +19,7 @@ table Ruling | command: Str | action: Str {
   scrap      | "SCRAP"      | "scrapped"
 }
 
-// `advance`, `finish` and `loosen_all` are there so that parts often get somewhere.
+// `advance`, `finish` and the `_all` steps are there so that parts often get somewhere.
 type Step =
   | name
   | select(Serial, Product)
@@ -29,11 +29,13 @@ type Step =
   | position(Bolt)
   | trigger
   | loosen
+  | retighten
   | release
   | rule(Ruling, Serial)
   | advance
   | finish
   | loosen_all
+  | retighten_all
   | cut_power
   | correct_pump
 
@@ -110,7 +112,7 @@ fn ModelPart.refusal(self) -> Text? {
 fn ModelPart.rule(edit self, station: Station, ruling: Ruling, serial: Serial) -> Text {
   if @refusal() is some(refusal) and (@hold is none or ruling is :hold) { return refusal }
   if @hold is none and ruling is not :hold { return "ERR not_held" }
-  is_own_work = @history.any(line => line.contains(" station={station.name} action=tightened "))
+  is_own_work = @tightenings().any(line => line.contains(" station={station.name} "))
   if ruling is :resume and is_own_work { return "ERR own_work" }
 
   reason = "{station.name}-says-{ruling.name}"
@@ -118,6 +120,12 @@ fn ModelPart.rule(edit self, station: Station, ruling: Ruling, serial: Serial) -
   if ruling is :scrap { @scrap = reason }
   @log(station, "{ruling.action} reason={reason}")
   "OK {ruling.action}={serial.name}"
+}
+
+fn ModelPart.tightenings(self) -> List<Text> {
+  @history.filter(
+    line => line.words().has("action=tightened") or line.words().has("action=retightened")
+  )
 }
 
 fn ModelPart.log(edit self, station: Station, action: Str) {
@@ -143,6 +151,7 @@ fn Model.take_step(edit self, station: Station, step: Step) {
     :position(bolt) => "POSITION {bolt}"
     :trigger => "TRIGGER"
     :loosen => "LOOSEN"
+    :retighten => "RETIGHTEN"
     :release => "RELEASE"
     :rule(ruling, serial) => "{ruling.command} {serial.name} {station.name}-says-{ruling.name}"
     :advance => return @advance(station)
@@ -150,10 +159,10 @@ fn Model.take_step(edit self, station: Station, step: Step) {
       for _ in 0..8 { @advance(station) }
       return
     }
-    :loosen_all => {
+    :loosen_all | :retighten_all => {
       for bolt in 1..=5 {
         @take_step(station, :position(bolt))
-        @take_step(station, :loosen)
+        @take_step(station, if step is :loosen_all { :loosen } else { :retighten })
       }
 
       return
@@ -222,7 +231,7 @@ fn Model.reply_to(edit self, station: Station, step: Step, real_reply: Str) -> T
 
   (serial, selected_as) = tool.selection else return "ERR no_part"
   edit part = @parts[serial]
-  if step is :trigger | :loosen and tool.bolt is none { return "ERR no_position" }
+  if step is :trigger | :loosen | :retighten and tool.bolt is none { return "ERR no_position" }
   if step is :position(_) { tool.bolt = none }
   if selected_as != part.product { return "ERR wrong_recipe" }
 
@@ -262,6 +271,13 @@ fn Model.reply_to(edit self, station: Station, step: Step, real_reply: Str) -> T
     return "OK loosened={bolt} {part.progress()}"
   }
 
+  if step is :retighten {
+    var loosened = copy part
+    if loosened.figures.swap_remove(bolt) is none { return "ERR not_tightened" }
+    if loosened.next() != some(bolt) { return "ERR out_of_order" }
+    part = loosened
+  }
+
   if part.is_good(bolt) { return "ERR already_done" }
   if part.figures.has(bolt) { return "ERR loosen_first" }
   if part.next() != some(bolt) { return "ERR out_of_order" }
@@ -271,8 +287,8 @@ fn Model.reply_to(edit self, station: Station, step: Step, real_reply: Str) -> T
   figures = "verdict={verdict} {real_reply.words().list().first_items(8).last_items(4).join(" ")}"
   part.figures[bolt] = figures
   told = "bolt={bolt} attempt={part.attempts[bolt]} {figures} stage=final"
-  earlier_failures = part.history.count(line => {
-    line.contains(" action=tightened bolt={bolt} ") and not line.contains(" verdict=good ")
+  earlier_failures = part.tightenings().count(line => {
+    line.contains(" bolt={bolt} ") and not line.contains(" verdict=good ")
   })
 
   if part.product is :clamp and verdict == "stripped" {
@@ -282,7 +298,8 @@ fn Model.reply_to(edit self, station: Station, step: Step, real_reply: Str) -> T
   }
 
   hold: Text = if part.hold is some((reason, _)) { " hold={reason}" } else { "" }
-  part.log(station, "tightened {told}{hold}")
+  action = if step is :retighten { "retightened" } else { "tightened" }
+  part.log(station, "{action} {told}{hold}")
   "{if verdict == "good" { "OK" } else { "NOK" }} {told} {part.progress()}{hold}"
 }
 
