@@ -442,7 +442,7 @@ test "after a lost reply, a report doesn't call a bolt good that's being loosene
 test "whichever reply is lost, each listing shows at once what became of its command" {
   var work: List<Text> = ["SELECT P1 wheel-hub", "REASSIGN water-pump"]
   work.extend(["HOLD P1 audit", "RESUME P1 passed"])
-  work.extend(["POSITION 1", "TRIGGER", "LOOSEN", "TRIGGER"])
+  work.extend(["POSITION 1", "TRIGGER", "LOOSEN", "TRIGGER", "RETIGHTEN"])
   for bolt in [3, 2, 4] { work.extend(["POSITION {bolt}", "TRIGGER"]) }
   work.extend(["RELEASE", "SELECT P2 oil-pan", "HOLD P2 audit", "SCRAP P2 cracked"])
 
@@ -1135,5 +1135,63 @@ test "a station that has only done a bolt over can't resume its part" {
     expect at_bolt("Q", 1, "RETIGHTEN").starts_with("OK")
     expect send("Q", "HOLD P1 audit") == "OK held=P1"
     expect send(each("A", "Q"), "RESUME P1 fine") == "ERR own_work"
+  })
+}
+
+test "when several stations do a bolt over at once, each has an attempt, and none finds it loose" {
+  with_server(["sound"], () => {
+    work: [(Str, Str)] = [
+      ("a", "RETIGHTEN"),
+      ("b", "RETIGHTEN"),
+      ("c", "TRIGGER"),
+      ("d", "REASSIGN oil-pan"),
+    ]
+    for (station, _) in work {
+      select(station, "P1")
+      expect send(station, "POSITION 1").starts_with("OK")
+    }
+
+    tighten_well("a", [1])
+    replies = simulate(only: [], () => {
+      tasks.map(work, ((station, command)) => send(station, command))
+    })
+
+    for attempt in [2, 3] {
+      expect replies.count(reply => reply.starts_with("OK bolt=1 attempt={attempt} ")) == 1
+    }
+
+    expect replies[2..] == ["ERR already_done", "ERR loosen_first"]
+  })
+}
+
+test "when one station strips a good bolt as another releases the part, only one succeeds" {
+  with_server(["sound", "sound", "sound", "sound", "stripped"], () => {
+    for station in ["a", "b"] { select(station, "P1") }
+    tighten_well("a", [1, 3, 2, 4])
+
+    (redone, released) =
+      simulate(only: [], () => tasks.all(() => send("a", "RETIGHTEN"), () => send("b", "RELEASE")))
+    expect (redone, released) == ("ERR released", "OK released=P1")
+      or (redone.starts_with("NOK bolt=4 attempt=2 ") and released == "ERR incomplete")
+  })
+}
+
+test "whatever fails, a RETIGHTEN is saved whole or not at all, and no other bolt changes" {
+  with_recipes(samples.file_with_clamp(), ["sound", "sound", "stripped"], () => {
+    select("before", "P1", "clamp")
+    tighten_well("before", [1, 2])
+    earlier = at_bolt("before", 1, "REPORT P1")
+    reply = simulate(() => send("before", "RETIGHTEN"))
+
+    report = ask("REPORT P1")
+    was_saved = report.join("\n") != earlier
+    if reply.starts_with("NOK") { expect was_saved }
+    expect ask("HISTORY P1")[0] == "OK lines={if was_saved { 4 } else { 3 }} more=no"
+    expect ask("CURVE P1 1")[0].ends_with(" attempt={if was_saved { 2 } else { 1 }}")
+    if was_saved {
+      expect report[0].ends_with(" done=1/2 next=1 hold=stripped")
+      expect report[2].starts_with("bolt=1 attempts=2 verdict=stripped ")
+      expect report[3] == earlier.lines()[3]
+    }
   })
 }
