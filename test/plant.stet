@@ -60,6 +60,20 @@ fn build_part(edit connection: listener.Connection, serial: Str, recipe: Str) {
   ensure(ask(edit connection, "RELEASE") == ["OK released={serial}"], "{serial} after {reply}")
 }
 
+// Does every bolt over once for an inspector, and then again for as long as it's bad.
+fn build_part_twice(edit connection: listener.Connection, serial: Str, recipe: Str) {
+  var reply = ask(edit connection, "SELECT {serial} {recipe}")[0]
+  while field(reply, "next") is some(bolt) and bolt != "-" {
+    if reply.starts_with("OK") {
+      for command in ["POSITION {bolt}", "TRIGGER"] { _ = ask(edit connection, command) }
+    }
+
+    reply = ask(edit connection, "RETIGHTEN")[0]
+  }
+
+  ensure(ask(edit connection, "RELEASE") == ["OK released={serial}"], "{serial} after {reply}")
+}
+
 // Of 500 hubs, just those with a stripped thread are held. Each of those is then scrapped.
 fn check_hubs(edit connection: listener.Connection) {
   var stripped = List<Text>()
@@ -114,6 +128,7 @@ fn main() {
     as_station(port, "big", connection => {
       build_part(edit connection, "BIG", "largest")
       ensure(ask(edit connection, "CURVE BIG 200").size > 60_000, "the longest curve")
+      build_part_twice(edit connection, "TWICE", "largest")
     })
 
     as_station(port, "unsure", connection => {
@@ -136,10 +151,13 @@ fn main() {
   with_server(port, [recipe_json("usual", 2, (720, 1440), (10, 20), 100), hub], () => {
     as_station(port, "inspector", connection => {
       parts = ask(edit connection, "PARTS A")  // The held parts come before these.
-      ensure(parts.count(line => line.contains(" released=yes ")) == 201, "the released parts")
+      ensure(parts.count(line => line.contains(" released=yes ")) == 202, "the released parts")
       big = ask(edit connection, "REPORT BIG")
       ensure(big.count(line => line.contains(" verdict=good ")) == 200, "the largest report")
       ensure(ask(edit connection, "HISTORY BIG").size > 202, "the largest part's history")
+      twice = ask(edit connection, "HISTORY TWICE").filter_map(line => field(line, "action"))
+      ensure(twice.count(action => action == "retightened") > 200, "the bolts that were done over")
+      ensure(not twice.has("loosened"), "a RETIGHTEN's one event")
       ensure(ask(edit connection, "REPORT P0-0")[1].ends_with(" angle=40..80"), "the old limits")
 
       resumed = ask(edit connection, "SELECT STUCK usual")
