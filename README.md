@@ -16,8 +16,9 @@ meet in turn: `sound`, `cross-threaded`, `stripped`, `already-tight`, `hard` (to
 (too yielding). `--seed` makes them repeatable. A restart carries on from the last joint, so use an
 empty data folder to meet the same ones again.
 
-Records from earlier versions still open. Those versions can't read a hold, or a part whose recipe has
-`hold_on` or `max_failures`, and the one before REASSIGN can't read a reassignment.
+Records from earlier versions still open. Those versions can't read a `retightened` event. The ones
+before HOLD can't read a hold, or a part whose recipe has `hold_on` or `max_failures`, and the one
+before REASSIGN can't read a reassignment.
 
 Connect with any line-based client, such as `nc 127.0.0.1 9000`, and type the lines marked `>`:
 
@@ -54,6 +55,7 @@ means that there's no value. A name or a serial number has 1 to 64 letters, digi
 | `POSITION bolt` | Puts the tool on a bolt |
 | `TRIGGER` | Tightens that bolt, if it's loose and next in the pattern |
 | `LOOSEN` | Loosens that bolt, and withdraws its result |
+| `RETIGHTEN` | Loosens that bolt and tightens it again, in one step |
 | `RELEASE` | Releases the part, if every bolt is good |
 | `HOLD serial reason` | Holds a part, even if every bolt is good |
 | `RESUME serial reason` | Ends its hold, unless this station has tightened one of its bolts |
@@ -70,13 +72,21 @@ word that src/refusal.stet explains. A listing begins `OK lines=N`, and N lines 
 and HISTORY give 1,000 at a time, so after `more=yes`, ask again with the last serial or event number.
 Commands may be sent together. They run in order, and each is answered before the next one starts.
 
+RETIGHTEN does a good or a bad bolt over, as its next attempt, and the new result replaces the old one
+even if it's worse. Its reply is as TRIGGER's, and the tool stays on the bolt. It adds one event, like
+TRIGGER's but with `action=retightened`, which stands for the loosening too. It's refused wherever
+LOOSEN would be, with the same word, and then with `out_of_order` if an earlier bolt in the pattern
+isn't good. A refused one changes nothing, and uses up no joint. It counts as a tightening wherever
+this page speaks of one, as for `hold_on`, `max_failures` and `own_work`.
+
 REASSIGN corrects a mistaken SELECT, or takes up a recipe's corrected limits under the same name.
 Loosen every bolt first. Its reply is as SELECT's, and its refusals, in order, are `no_part`,
 `wrong_recipe`, `released`, `held` or `scrapped`, `unknown_recipe` and `loosen_first`. Unless the part
 had that very recipe, its history gains `action=reassigned to=NEW from=OLD` and the old limits, by
 which the earlier verdicts can be checked. Attempts go on counting, and CURVE still has the curves of
 a bolt that the new recipe lacks. Another station that has the part by its old recipe's name gets
-`wrong_recipe` from POSITION, TRIGGER, LOOSEN, RELEASE and REASSIGN, and can SELECT it again.
+`wrong_recipe` from POSITION, TRIGGER, LOOSEN, RETIGHTEN, RELEASE and REASSIGN, and can SELECT it
+again.
 
 The server hangs up after `ERR syntax`, `ERR busy` and `ERR storage`. After `ERR storage` or a lost
 reply, a change may or may not have been saved, and REPORT tells which: a listing waits for every
@@ -142,8 +152,8 @@ A reason has the form of a name. HOLD, RESUME and SCRAP each add an event, such 
 order, are `no_station`, `unknown_part`, `released`, `scrapped`, and `held` for HOLD or `not_held` for
 the others. Last, RESUME gets `own_work` if the station's name is on any of the part's tightenings.
 
-SELECT, TRIGGER, LOOSEN, RELEASE and REASSIGN get `held` or `scrapped` where a released part gets
-`released`. The part can still be inspected. Its line in PARTS, and REPORT's first line, end
+SELECT, TRIGGER, LOOSEN, RETIGHTEN, RELEASE and REASSIGN get `held` or `scrapped` where a released part
+gets `released`. The part can still be inspected. Its line in PARTS, and REPORT's first line, end
 `hold=REASON` or `scrap=REASON`. The event of a tightening that held it ends `hold=REASON` too.
 
 ## How a bolt is judged
@@ -237,9 +247,10 @@ checked as it runs, and a change that broke one wouldn't be saved:
   limits.
 - Each change to a part adds one event to its history, which tells just what was done: that it was
   begun, reassigned, held, resumed, scrapped or released, which bolt was loosened, or which was
-  tightened and with what result and hold. No event is added without that change, and no curve without
-  its event.
-- A result goes only by a loosening of its bolt, and only the next bolt in the pattern gets one.
+  tightened or retightened and with what result and hold. No event is added without that change, though
+  a retightening may repeat the result that its bolt had. No curve is added without its event.
+- A result goes only by a loosening or a retightening of its bolt, and a bolt gets one only while all
+  the bolts before it in the pattern are good.
 - A new result is the verdict, by the part's recipe, on the curve that's stored with it as that bolt's
   next attempt. No result stands when the recipe changes, so each one that stands was judged by the
   recipe that the part has now.
@@ -257,6 +268,11 @@ name that isn't its recipe's, when they're refused. They change no other part, a
 bolt, station and time that they're given. A reassignment takes the listed recipe of the name that was
 asked for, and records nothing if the part has that very recipe. A refused one changes neither the
 records nor the station's part or position.
+
+Retightening is proved to be accepted exactly when the part is open and was selected by its recipe's
+name, the bolt has a result, and all the bolts before it in the pattern are good. It then uses up one
+joint, leaves the bolt with its new result, changes no other bolt or part, and is logged with the bolt,
+station and time that it's given. A refused one leaves the records as they were, and uses up no joint.
 
 Holding, resuming and scrapping are proved to be accepted exactly when the part exists and its rules
 allow, unless a station would resume its own work. They change no other part, and are logged with the
@@ -281,6 +297,8 @@ Of a connection (src/talk.stet): no command is carried out while an earlier repl
   and the text of replies and listings. src/session.tests compares the whole server with a model.
 - Stations that act at once, that confirmed changes survive a crash or a power failure, and that a
   listing tells what became of a change whose reply was lost.
+- That a crash or a failing disk leaves all of a RETIGHTEN saved or none of it, and that it gets the
+  very reply that a LOOSEN and a TRIGGER would.
 
 ## The code
 In src/, talk.stet reads lines, protocol.stet parses them, and session.stet and queries.stet carry
