@@ -32,6 +32,9 @@ pub data Event { stamp: Stamp, action: Action }
 
 // What the wrench did, if this action ran it.
 pub fn Action.tightening(self) -> read Tightening? {
+  claim (result is not none) == (self is :tightened(_) | :retightened(_))
+  claim if result is some(done) { self == :tightened(done) or self == :retightened(done) }
+
   if self is :tightened(done) | :retightened(done) { done } else { none }
 }
 
