@@ -223,9 +223,9 @@ Of the wrench (src/wrench.stet), for every recipe and joint:
   reading is above `torque.max`.
 - It stops short of the target only if the bolt is snug too early, lets go or turns too far.
 
-Of a recipe (src/recipes.stet): the check at startup passes exactly when each recipe meets the first
-two limits above and leaves the readings some room for error (`allowed_error`). It leaves that room
-exactly when it meets the third limit, as `least_span` works that out.
+Of a recipe (src/recipes.stet): the check at startup passes exactly when each recipe meets the three
+limits above. For the third, the proof uses the code's own figure, and it's only tested that this is
+5 × N.
 
 Of a part (src/parts.stet), whose fields no other module can write. An open part is one that isn't
 released, held or scrapped:
@@ -259,29 +259,29 @@ checked as it runs, and a change that broke one wouldn't be saved:
   that its history has for that bolt, and with the reason described above.
 - A hold ends only with a `scrapped` event, or a `resumed` one from a station whose name is on none of
   the part's tightenings.
-- The table that HOLDS reads gains a part as it's held, with that event's station and time, and loses
-  it as the hold ends. Nothing else changes that table.
+- A part joins the list of holds when it's held, with that event's station and time, and leaves it when
+  the hold ends. Nothing else changes that list.
 
-Beginning, reassigning, tightening, loosening and releasing are also proved to be accepted whenever
-the part's rules allow and any recipe that's asked for is listed, unless the part was selected by a
-name that isn't its recipe's, when they're refused. They change no other part, and are logged with the
-bolt, station and time that they're given. A reassignment takes the listed recipe of the name that was
-asked for, and records nothing if the part has that very recipe. A refused one changes neither the
-records nor the station's part or position.
+Of each kind of change (src/state.stet), once it's been given its part, bolt, station and time:
+- It changes no other part, and its event has that bolt, station and time, and any reason.
+- Beginning a part, reassigning, tightening, loosening and releasing are accepted exactly when the
+  part's rules above allow, the station named the recipe that the part has, and any new recipe is
+  listed.
+- A new or reassigned part gets the listed recipe of the name that was asked for. Reassigning it to the
+  very recipe that it has records nothing.
+- Retightening is accepted exactly when the part is open, the station named the recipe that it has, the
+  bolt has a result, and all the bolts before it in the pattern are good. It uses up one joint, leaves
+  the bolt with its new result, and changes no other bolt.
+- Holding, resuming and scrapping are accepted exactly when the part exists and its rules allow, except
+  that a station can't resume a part that was tightened under its name.
+- A refused retightening, reassignment, hold, resume or scrap leaves the records as they were, and uses
+  up no joint. A refused reassignment also leaves the station's part and position as they were.
 
-Retightening is proved to be accepted exactly when the part is open and was selected by its recipe's
-name, the bolt has a result, and all the bolts before it in the pattern are good. It then uses up one
-joint, leaves the bolt with its new result, changes no other bolt or part, and is logged with the bolt,
-station and time that it's given. A refused one leaves the records as they were, and uses up no joint.
+The proofs about records assume that the store's tables work. They say nothing of the disk, or of what
+was saved by an earlier version. They know a station only by the name that it gave, so one that gives
+another name can resume its own work.
 
-Holding, resuming and scrapping are proved to be accepted exactly when the part exists and its rules
-allow, unless a station would resume its own work. They change no other part, and are logged with the
-reason, station and time that they're given. A refused one leaves the records as they were.
-
-The proofs about records take the store's word for its tables, and say nothing of the disk or of what
-was saved by an earlier version.
-
-Of a connection (src/talk.stet): no command is carried out while an earlier reply is held back.
+Of a connection (src/talk.stet): a reply that's queued is sent before the next command is carried out.
 
 ## What's only tested
 - That each kind of generated joint, with its noise, gets its own verdict under any recipe that the
@@ -289,12 +289,14 @@ Of a connection (src/talk.stet): no command is carried out while an earlier repl
   all. Both are tried on generated recipes.
 - That the server exits when a recipe fails the check at startup, and the message with its values.
   Likewise that it exits on a bad `hold_on` or `max_failures`.
-- That HOLDS lists its table in order, a page at a time.
+- That HOLDS gives the list of holds in order, a page at a time.
+- That a refused SELECT, TRIGGER, LOOSEN or RELEASE leaves the records as they were.
 - The order of refusals, that a station remembers the name that it selected its part by, and that
   POSITION refuses an old one.
 - That a stored curve is what the wrench read from its joint, under the part's own recipe.
 - That a command reaches the right part and bolt with the right station and time, an event's `stage`,
-  and the text of replies and listings. src/session.tests compares the whole server with a model.
+  that each command gets a reply, and the text of replies and listings. src/session.tests compares the
+  whole server with a model.
 - Stations that act at once, that confirmed changes survive a crash or a power failure, and that a
   listing tells what became of a change whose reply was lost.
 - That a crash or a failing disk leaves all of a RETIGHTEN saved or none of it, and that it gets the
