@@ -54,3 +54,58 @@ couldn't try it.
   failures and stations count for holds. Those builds refuse to start on today's records.
 
 I didn't try a full disk or a power failure.
+
+## 2027-01-07, a second look, at 0cb8600
+One more small bug, where two of README.md's rules meet. I saw no lost record, wrong verdict or panic.
+The code hasn't changed, so the bug above still stands.
+
+### Bug: REPORT says that a part isn't released, and the lost RELEASE is then saved
+- **Input:** the shipped recipes, and `--seed 1 --joint sound`. A station tightens bolts 1, 3 and 2 of a
+  water pump, and sends `POSITION 4`. It sends TRIGGER and RELEASE in one write, and its connection
+  closes before any reply comes. A new connection asks for that part's REPORT at once.
+- **Right answer:** `released=yes`, or else `released=no` and the part stays that way. README.md says
+  that "commands may be sent together", and that after a lost reply "a change may or may not have been
+  saved, and REPORT tells which".
+- **What it did:** REPORT said `released=no done=4/4`, just as if the TRIGGER had got through and the
+  RELEASE hadn't. With no other change sent, REPORT said `released=yes` 30 ms later. That happened in
+  200 tries of 200, on a healthy disk.
+- **Likewise,** after LOOSEN and TRIGGER in one write, REPORT showed the bolt loose and later tight in
+  176 tries of 200. It's much the same if the old connection stays open. When it was reset, or had sent
+  just one command, REPORT's answer changed in only 1 try of 800.
+
+The records end up right, and the wrong answer lasts only while the earlier commands are being saved.
+So it takes a quick caller, a long batch or a slow disk. With 100 ms for each sync, a REPORT sent 50 ms
+after the close was wrong in 10 tries of 10. README.md goes on to say that a listing waits for changes
+"that the server has begun", so the owner may rather limit the promise to a command that's sent alone.
+
+### For the owner to decide
+Each of these is allowed by README.md, NOTES.md or a ticket, and I saw each happen.
+1. **A second hold can be lost, or ended unseen.** While Q held a part for `audit`, Q2's
+   `HOLD P1 cracked` got `held` and left no trace, so Q's RESUME cleared the part. Q2 then held it as
+   `cracked`, and a repeat of Q's RESUME, as after a lost reply, ended that hold too.
+2. **A change that a failing disk seemed to lose can come back.** While syncing and truncating failed,
+   RELEASE got `ERR storage`, and REPORT said `released=no`. I stopped the server before the disk
+   recovered, and after a restart the part was released. README.md says that REPORT then shows only
+   what's known to be saved, but nothing in its reply says that the disk is still failing.
+3. **A mistyped REASSIGN doesn't stop the commands behind it,** as a refused SELECT does.
+   `SELECT P1 wheel-hub`, `REASSIGN waterpump`, `POSITION 1` and TRIGGER, sent together, got
+   `unknown_recipe` and then a good bolt at 121.09 Nm. A pump's bolt may take 27.
+4. **A released part's bolts may last have been tightened against the pattern.** I did a finished pump
+   over by RETIGHTEN in the order 4, 2, 3, 1, and released it. Only HISTORY shows the order.
+
+### What I tried
+- A disk that's full, read-only, failing or stalled for 40 s, by making the server's system calls fail or
+  wait. Listings went on through the failures, and changes were saved again once each fault ended.
+- 107,000 parts (1.1 GB) from 48 stations, in under 120 MB of memory. PARTS gave them all, in order, in
+  0.3 s, and HOLDS had as many as PARTS showed held.
+- On those records, nine stops or kills while busy, six of them amid faults in writing, syncing,
+  reading, opening or truncating. All 158,667 verdicts, holds and releases that had been confirmed were
+  in the histories, and each restart took 0.2 s at most.
+- 300,000 random commands from three stations against a model of my own, over 300 starts that each had
+  different recipes under the same names. Replies, holds, refusals and the turn of the joints agreed, but
+  for one fair `unknown_bolt`, where corrected limits had dropped the bolt under another station's tool.
+- A half-closed connection with 2,000 commands, CRLF, a bad line amid a batch, a client that reads late
+  or never, and a line left unfinished.
+- Torques with three decimals or an exponent, angles with a fraction, and the extremes of `--seed`.
+
+I didn't try a power failure, a disk that's really full, or setting the clock back.
