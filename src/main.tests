@@ -1195,3 +1195,34 @@ test "whatever fails, a RETIGHTEN is saved whole or not at all, and no other bol
     }
   })
 }
+
+// A means to make P1 a water pump, and mistypes that. Then it gives P1 four good bolts.
+fn mistype_and_finish_p1() {
+  name_station("A")
+  commands = "SELECT P1 wheel-hub\nREASSIGN waterpump\nPOSITION 1\nTRIGGER\n"
+  expect write_bytes_until("A", commands, 1s, _ => false).bytes().utf8_lossy().lines() == [
+    "OK part=P1 recipe=wheel-hub done=0/5 next=1",
+    "ERR unknown_recipe",
+    "ERR no_part",
+    "ERR no_part",
+  ]
+  expect ask("HISTORY P1")[0] == "OK lines=1 more=no"
+  expect send("A", "REASSIGN water-pump") == "ERR no_part"
+  expect send("A", "SELECT P1 wheel-hub").starts_with("OK")
+  expect send("A", "REASSIGN water-pump") == "OK part=P1 recipe=water-pump done=0/4 next=1"
+  expect at_bolt("A", 1, "TRIGGER")
+    == "OK bolt=1 attempt=1 verdict=good torque=25.23 peak=25.23 seated_at=1168 angle=62 stage=final done=1/4 next=3"
+
+  expect send("A", "REASSIGN oil-pan") == "ERR loosen_first"
+  for command in ["RETIGHTEN", "LOOSEN", "POSITION 3", "RELEASE"] {
+    expect send("A", command) == "ERR no_part"
+  }
+
+  expect send("A", "SELECT P1 water-pump") == "OK part=P1 recipe=water-pump done=1/4 next=3"
+  tighten_well("A", [3, 2, 4])
+  expect ask("HISTORY P1")[0] == "OK lines=6 more=no"
+}
+
+test "after a refused REASSIGN, the wrench doesn't run under the old recipe" {
+  with_server(["sound"], mistype_and_finish_p1)
+}
