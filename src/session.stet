@@ -22,6 +22,14 @@ pub fn Session.new() -> Session { Session {} }
 
 // Returns the reply.
 pub fn Session.run(edit self, command: Command, setup: Setup) -> Text {
+  // A station that asks for a part or a recipe, and doesn't get it, is left with no part.
+  claim if fails and command is :select(_, _) | :reassign(_) { @selection is none }
+
+  // It then turns no bolt, and has no part until it selects one.
+  claim if (old @selection) is none { State.run_wrench never called and State.loosen never called }
+
+  claim if (old @selection) is none and command is not :select(_, _) { @selection is none }
+
   match command {
     :station(name) => {
       self = Session { station: name }
