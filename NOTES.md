@@ -26,6 +26,7 @@
     part, and the history shows who and why.
 17. A RETIGHTEN is saved whole or not at all, so it never leaves its bolt without a result.
 18. A RETIGHTEN changes no other bolt's result.
+19. After a refused REASSIGN, a station turns no bolt until it selects a part again.
 
 ## Other rules
 - A bolt is loosened before it's tightened again, whether its result is good or bad. RETIGHTEN does
@@ -60,9 +61,9 @@
   began, loosened or reassigned, and may tighten a part after resuming it.
 - Serial numbers, names and commands are case-sensitive.
 - Several stations may work on one part. None of them has it to itself.
-- STATION and a refused SELECT leave the station with no part. Any SELECT, an accepted REASSIGN and a
-  refused POSITION leave its tool on no bolt. A refused REASSIGN changes nothing. A new connection has
-  no name, part or position.
+- STATION, a refused SELECT and a refused REASSIGN leave the station with no part. Any SELECT or
+  REASSIGN, and a refused POSITION, leave its tool on no bolt. A new connection has no name, part or
+  position.
 - A released part can't be selected, but can still be inspected.
 - Loosening stands for taking the bolt out and mending the joint, so the next attempt meets a new
   one. There's no limit on attempts, so long as each hold is resumed.

@@ -88,6 +88,9 @@ a bolt that the new recipe lacks. Another station that has the part by its old r
 `wrong_recipe` from POSITION, TRIGGER, LOOSEN, RETIGHTEN, RELEASE and REASSIGN, and can SELECT it
 again.
 
+A refused REASSIGN changes no record, but like a refused SELECT it leaves the station with no part,
+whatever the refusal. So the commands that were sent behind it can't turn a bolt under the old recipe.
+
 The server hangs up after `ERR syntax`, `ERR busy` and `ERR storage`. After `ERR storage` or a lost
 reply, a change may or may not have been saved, and REPORT tells which: a listing waits for every
 change that the server has begun. While the disk is failing, it shows what's known to be saved.
@@ -275,11 +278,14 @@ Of each kind of change (src/state.stet), once it's been given its part, bolt, st
 - Holding, resuming and scrapping are accepted exactly when the part exists and its rules allow, except
   that a station can't resume a part that was tightened under its name.
 - A refused retightening, reassignment, hold, resume or scrap leaves the records as they were, and uses
-  up no joint. A refused reassignment also leaves the station's part and position as they were.
+  up no joint.
 
 The proofs about records assume that the store's tables work. They say nothing of the disk, or of what
 was saved by an earlier version. They know a station only by the name that it gave, so one that gives
 another name can resume its own work.
+
+Of a station (src/session.stet): a refused SELECT or REASSIGN leaves it with no part. With no part it
+tightens and loosens nothing, and only a SELECT gives it one.
 
 Of a connection (src/talk.stet): a reply that's queued is sent before the next command is carried out.
 

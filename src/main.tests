@@ -486,6 +486,7 @@ test "a mistaken SELECT is corrected, and the history has who did it and the old
     expect send("A", "REASSIGN water-pump") == "ERR no_part"
     select("A", "P1", "wheel-hub")
     expect at_bolt("A", 1, "REASSIGN nope") == "ERR unknown_recipe"
+    select("A", "P1", "wheel-hub")
 
     // The second time, there's nothing to record.
     for _ in 0..2 {
@@ -503,17 +504,29 @@ test "a mistaken SELECT is corrected, and the history has who did it and the old
   })
 }
 
+// Whatever the refusal, it leaves the station with no part.
+fn expect_not_reassigned(connection: Str, recipe: Str, refusal: Str) {
+  expect send(connection, "REASSIGN {recipe}") == "ERR {refusal}"
+  expect send(connection, "TRIGGER") == "ERR no_part"
+}
+
 // A tightens three of P2's bolts as a wheel hub's, loosens them, and makes it a water pump. That
 // leaves B on its bolt 1, with the wheel hub's socket.
 fn rework_hub_as_pump() {
   select("A", "P2", "wheel-hub")
   tighten_well("A", [1, 3, 5])
-  expect send("A", "REASSIGN water-pump") == "ERR loosen_first"
-  expect send("A", "LOOSEN") == "OK loosened=5 done=2/5 next=5"
+  expect_not_reassigned("A", "water-pump", "loosen_first")
+  select("A", "P2", "wheel-hub")
+  expect at_bolt("A", 5, "LOOSEN") == "OK loosened=5 done=2/5 next=5"
   expect at_bolt("A", 3, "LOOSEN").starts_with("OK")
-  expect send("A", "REASSIGN water-pump") == "ERR loosen_first"
-  expect send("A", "REASSIGN wheel-hub") == "ERR loosen_first"
-  expect send("A", "REASSIGN nope") == "ERR unknown_recipe"
+  for recipe in ["water-pump", "wheel-hub", "nope"] {
+    expect_not_reassigned(
+      "A",
+      recipe,
+      if recipe == "nope" { "unknown_recipe" } else { "loosen_first" },
+    )
+    select("A", "P2", "wheel-hub")
+  }
 
   select("B", "P2", "wheel-hub")
   expect send("B", "POSITION 1").starts_with("OK")
@@ -522,9 +535,7 @@ fn rework_hub_as_pump() {
 }
 
 fn expect_wrong_recipe(connection: Str) {
-  for command in [
-    "RELEASE", "REASSIGN oil-pan", "REASSIGN nope", "TRIGGER", "LOOSEN", "RETIGHTEN", "POSITION 9",
-  ] {
+  for command in ["RELEASE", "TRIGGER", "LOOSEN", "RETIGHTEN", "POSITION 9"] {
     expect send(connection, command) == "ERR wrong_recipe"
   }
 }
@@ -535,6 +546,7 @@ test "a station that has a part by its old recipe can't work on it until it sele
     expect_wrong_recipe("B")
     expect send("B", "POSITION 1") == "ERR wrong_recipe"
     expect send("B", each("TRIGGER", "LOOSEN")) == "ERR no_position"
+    expect_not_reassigned("B", each("oil-pan", "nope"), "wrong_recipe")
     expect ask("HISTORY P2")[0] == "OK lines=8 more=no"
 
     expect send("B", "SELECT P2 wheel-hub") == "ERR wrong_recipe"
@@ -564,8 +576,9 @@ test "a reassigned part is judged by its new recipe, and its attempts go on coun
     }
 
     expect send("A", "RELEASE") == "OK released=P2"
-    expect send("A", "REASSIGN {each("oil-pan", "water-pump", "nope")}") == "ERR released"
+    expect_not_reassigned("A", each("oil-pan", "water-pump", "nope"), "released")
     expect_wrong_recipe("B")
+    expect_not_reassigned("B", each("oil-pan", "nope"), "wrong_recipe")
     expect ask("REPORT P2")[..2]
       == ["OK lines=5 part=P2 recipe=water-pump released=yes done=4/4 next=-", water_pump_line]
   })
@@ -733,7 +746,7 @@ test "a recipe's limits end with the hold_on and max_failures that it has" {
 
 // The station has the part selected, with its tool on a bolt.
 fn expect_no_work(connection: Str, refusal: Str) {
-  for command in ["TRIGGER", "LOOSEN", "RETIGHTEN", "RELEASE", "REASSIGN nope"] {
+  for command in ["TRIGGER", "LOOSEN", "RETIGHTEN", "RELEASE"] {
     expect send(connection, command) == "ERR {refusal}"
   }
 }
@@ -744,9 +757,11 @@ test "a held part stops its station, which carries on once another resumes it" {
     tighten_well("A", [1])
     select("Q", "P10")
     tighten_well("Q", [1])
+    select("B", "P1")
 
     expect send("Q", "HOLD P1 audit") == "OK held=P1"
     expect_no_work("A", "held")
+    expect_not_reassigned("B", "nope", "held")
     expect ask("PARTS")[1] == "part=P1 recipe=water-pump released=no done=1/4 next=3 hold=audit"
     expect ask("REPORT P1")[0].ends_with(" next=3 hold=audit")
     expect send("A", "POSITION 3") == "OK bolt=3 done=1/4 next=3"
@@ -796,6 +811,7 @@ test "an inspector's commands are refused in order, and then change nothing" {
     expect send("A", "SCRAP P2 cracked") == "OK scrapped=P2"
     expect send("A", "{command} P2 x") == "ERR scrapped"
     expect_no_work("A", "scrapped")
+    expect_not_reassigned("A", "nope", "scrapped")
     expect ask("HISTORY P2 3")[1..] == ["event=4 station=A action=scrapped reason=cracked"]
     expect ask("REPORT P2")[0].ends_with(" released=no done=1/4 next=3 scrap=cracked")
   })

@@ -71,26 +71,28 @@ fn wait_for_changes() {
 }
 
 fn Session.select(edit self, serial: Name, recipe: Name, recipes: [Recipe]) -> Text {
-  // If this is refused, what the station does next mustn't be put down to the last part.
-  @selection = none
-  @bolt = none
-
+  @put_down()
   part = @change((state, stamp) => state.open_part(serial, recipe, recipes, stamp))
   @take_up(serial, part)
 }
 
 fn Session.reassign(edit self, recipe: Name, recipes: [Recipe]) -> Text {
-  claim if fails { identical(self, old self) }
-
   selection = @selected()
+  @put_down()
   part = @change((state, stamp) => state.reassign(selection, recipe, recipes, stamp))
   @take_up(selection.serial, part)
 }
 
-// Selects a part by the recipe that it now has, with the tool on no bolt. Returns the reply.
+// This comes before asking for a part or a recipe. If that's refused, the commands behind it
+// mustn't go to the last one.
+fn Session.put_down(edit self) {
+  @selection = none
+  @bolt = none
+}
+
+// Selects a part by the recipe that it now has. Returns the reply.
 fn Session.take_up(edit self, serial: Name, part: Part) -> Text {
   @selection = Selection { serial, recipe: part.recipe.name }
-  @bolt = none
   "OK part={serial} recipe={part.recipe.name} {replies.progress(part)}"
 }
 

@@ -233,6 +233,7 @@ fn Model.reply_to(edit self, station: Station, step: Step, real_reply: Str) -> T
   edit part = @parts[serial]
   if step is :trigger | :loosen | :retighten and tool.bolt is none { return "ERR no_position" }
   if step is :position(_) { tool.bolt = none }
+  if step is :reassign(_) | :reassign_unknown_recipe { tool = ModelStation { is_named: true } }
   if selected_as != part.product { return "ERR wrong_recipe" }
 
   if step is :position(wanted) {
