@@ -1242,3 +1242,84 @@ fn mistype_and_finish_p1() {
 test "after a refused REASSIGN, the wrench doesn't run under the old recipe" {
   with_server(["sound"], mistype_and_finish_p1)
 }
+
+// The time of one of a part's events, as a listing gives it.
+fn time_of(serial: Str, event: Int) -> Text {
+  line = send("Q", "HISTORY {serial}").lines()[event]
+  line.words().filter(word => word.starts_with("at=")).join(" ")
+}
+
+test "a second hold is kept, and each RESUME ends only the hold that it names" {
+  with_server(["sound"], () => {
+    mistype_and_finish_p1()
+    for (station, reason) in [("Q", "audit"), ("R", "cracked")] {
+      name_station(station)
+      wait(1m)
+      expect send(station, "HOLD P1 {reason}") == "OK held=P1"
+    }
+
+    expect send("R", "HOLD P1 audit") == "ERR held"
+    heading = "OK lines=1 more=no\npart=P1 recipe=water-pump released=no done=4/4 next=-"
+    expect send("Q", "HOLDS") == "{heading} hold=audit,cracked station=Q {time_of("P1", 7)}"
+    for station in ["Q", "A"] { expect send(station, "RESUME P1 passed") == "ERR which_hold" }
+    expect send("A", "RESUME P1 x bent") == "ERR not_held"
+    expect send("A", "RESUME P1 x audit") == "ERR own_work"
+    expect ask("HISTORY P1")[0] == "OK lines=8 more=no"
+    expect ask("REPORT P1")[0].ends_with(" next=- hold=audit,cracked")
+
+    queries = ["PARTS", "HOLDS", "REPORT P1", "HISTORY P1"]
+    listings = queries.map(query => send("Q", query))
+    scenarios.kill()
+    start([])
+    for station in ["A", "Q", "R"] {
+      close(station)
+      name_station(station)
+    }
+
+    expect queries.map(query => send("Q", query)) == listings
+
+    expect send("Q", "RESUME P1 passed audit") == "OK resumed=P1"
+    expect send("Q", "HISTORY P1 8")
+      .ends_with(" station=Q action=resumed reason=passed ended=audit")
+    expect send("Q", "RESUME P1 passed audit") == "ERR not_held"
+    expect send("A", "SELECT P1 water-pump") == "ERR held"
+    expect send("Q", "HOLDS") == "{heading} hold=cracked station=R {time_of("P1", 8)}"
+    expect send("R", "RESUME P1 only-a-scratch") == "OK resumed=P1"
+    expect send("Q", "HISTORY P1 9").ends_with(" action=resumed reason=only-a-scratch")
+    select("A", "P1")
+    expect send("A", "RELEASE") == "OK released=P1"
+  })
+}
+
+test "holds are listed oldest first, and a SCRAP ends them all" {
+  with_server(["sound"], () => {
+    select("A", "P2")
+    name_station("Q")
+    for reason in ["b", "a", "c"] { expect send("Q", "HOLD P2 {reason}") == "OK held=P2" }
+    expect ask("PARTS")[1].ends_with(" hold=b,a,c")
+    expect send("Q", "RESUME P2 fine a") == "OK resumed=P2"
+    expect send("Q", "HOLD P2 a") == "OK held=P2"
+    expect ask("PARTS")[1].ends_with(" hold=b,c,a")
+
+    expect send("Q", "SCRAP P2 cracked") == "OK scrapped=P2"
+    expect ask("PARTS")[1] == "part=P2 recipe=water-pump released=no done=0/4 next=1 scrap=cracked"
+    expect ask("HOLDS") == ["OK lines=0 more=no"]
+  })
+}
+
+test "a verdict's hold is in force under its word, and outlasts a later one" {
+  (holds, reason) = each((samples.clamp_holds, "stripped"), (`"max_failures": 1`, "max_failures"))
+  with_recipes(samples.file_with_clamp(holds), ["stripped"], () => {
+    name_station("Q")
+    select("A", "P1", "clamp")
+    expect_pull(1, "NOK ", " hold={reason}")
+    expect send("Q", "HOLD P1 {reason}") == "ERR held"
+    expect send("Q", "HOLD P1 audit") == "OK held=P1"
+    expect ask("HOLDS")[1].ends_with(" hold={reason},audit station=A")
+
+    expect send("Q", "RESUME P1 passed audit") == "OK resumed=P1"
+    expect send("A", "LOOSEN") == "ERR held"
+    expect send("Q", "RESUME P1 mended {reason}") == "OK resumed=P1"
+    expect send("A", "LOOSEN").starts_with("OK")
+  })
+}
