@@ -13,11 +13,9 @@ table Product | recipe: Str  | pattern: [Int] {
   clamp       | "clamp"      | [1, 2]
 }
 
-table Ruling | command: Str | action: Str {
-  hold       | "HOLD"       | "held"
-  resume     | "RESUME"     | "resumed"
-  scrap      | "SCRAP"      | "scrapped"
-}
+// A verdict can begin a hold for either of the last two.
+type Reason = audit | stripped | max_failures
+type Ruling = hold(Reason) | resume(Reason?) | scrap
 
 // `advance`, `finish` and the `_all` steps are there so that parts often get somewhere.
 type Step =
@@ -59,7 +57,7 @@ data ModelPart {
   figures: Map<Int, Text> = Map(),  // What the station was told of each bolt that isn't loose.
   attempts: Map<Int, Int> = Map(),
   is_released: Bool = false,
-  hold: (Text, Station)? = none,  // Why it's held, and by whom.
+  holds: List<(Reason, Station)> = [],  // Why it's held, and by whom, oldest first.
   scrap: Text? = none,
   history: List<Text> = [],
 }
@@ -96,30 +94,54 @@ fn ModelPart.progress(self) -> Text {
 fn ModelPart.summary(self, serial: Str) -> Text {
   released = if @is_released { "yes" } else { "no" }
   var line = "part={serial} recipe={@product.recipe} released={released} {@progress()}"
-  if @hold is some((reason, _)) { line.add(" hold={reason}") }
+  line.add(@hold_field())
   if @scrap is some(reason) { line.add(" scrap={reason}") }
   line
 }
+
+fn ModelPart.hold_field(self) -> Text {
+  if @holds.is_empty() { "" } else { " hold={@holds.map(hold => hold.0.name).join(",")}" }
+}
+
+fn ModelPart.is_held_for(self, reason: Reason) -> Bool { @holds.any(hold => hold.0 == reason) }
 
 // The reply to any work on the part, if it can take none.
 fn ModelPart.refusal(self) -> Text? {
   if @is_released { return "ERR released" }
   if @scrap is not none { return "ERR scrapped" }
-  if @hold is not none { return "ERR held" }
+  if not @holds.is_empty() { return "ERR held" }
   none
 }
 
 fn ModelPart.rule(edit self, station: Station, ruling: Ruling, serial: Serial) -> Text {
-  if @refusal() is some(refusal) and (@hold is none or ruling is :hold) { return refusal }
-  if @hold is none and ruling is not :hold { return "ERR not_held" }
-  is_own_work = @tightenings().any(line => line.contains(" station={station.name} "))
-  if ruling is :resume and is_own_work { return "ERR own_work" }
+  if @holds.is_empty() and @refusal() is some(refusal) { return refusal }
+  if @holds.is_empty() and ruling is not :hold(_) { return "ERR not_held" }
+  match ruling {
+    :hold(reason) => {
+      if @is_held_for(reason) { return "ERR held" }
+      @holds.push((reason, station))
+      @log(station, "held reason={reason.name}")
+      "OK held={serial.name}"
+    }
+    :resume(named) => {
+      if named is some(reason) and not @is_held_for(reason) { return "ERR not_held" }
+      if named is none and @holds.size > 1 { return "ERR which_hold" }
+      if @tightenings().any(line => line.contains(" station={station.name} ")) {
+        return "ERR own_work"
+      }
 
-  reason = "{station.name}-says-{ruling.name}"
-  @hold = if ruling is :hold { some((reason, station)) } else { none }
-  if ruling is :scrap { @scrap = reason }
-  @log(station, "{ruling.action} reason={reason}")
-  "OK {ruling.action}={serial.name}"
+      @holds.retain(hold => named is some(reason) and hold.0 != reason)
+      ended: Text = if named is some(reason) { " ended={reason.name}" } else { "" }
+      @log(station, "resumed reason={station.name}-says-fine{ended}")
+      "OK resumed={serial.name}"
+    }
+    :scrap => {
+      @holds.clear()
+      @scrap = "{station.name}-says-scrap"
+      @log(station, "scrapped reason={station.name}-says-scrap")
+      "OK scrapped={serial.name}"
+    }
+  }
 }
 
 fn ModelPart.tightenings(self) -> List<Text> {
@@ -153,7 +175,10 @@ fn Model.take_step(edit self, station: Station, step: Step) {
     :loosen => "LOOSEN"
     :retighten => "RETIGHTEN"
     :release => "RELEASE"
-    :rule(ruling, serial) => "{ruling.command} {serial.name} {station.name}-says-{ruling.name}"
+    :rule(:hold(reason), serial) => "HOLD {serial.name} {reason.name}"
+    :rule(:resume(named), serial) =>
+      "RESUME {serial.name} {station.name}-says-fine {named?.name else ""}".trim_end()
+    :rule(:scrap, serial) => "SCRAP {serial.name} {station.name}-says-scrap"
     :advance => return @advance(station)
     :finish => {
       for _ in 0..8 { @advance(station) }
@@ -192,8 +217,9 @@ fn Model.take_step(edit self, station: Station, step: Step) {
 fn Model.advance(edit self, station: Station) {
   (serial, _) = @stations[Int(station)].selection else return
   bolt = @parts[serial].next() else return
-  if @parts[serial].hold is not none {
-    @take_step(if station is :a { :b } else { :a }, :rule(:resume, serial))
+  if @parts[serial].holds.first() is some((reason, _)) {
+    named = if @parts[serial].holds.size > 1 { some(reason) } else { none }
+    @take_step(if station is :a { :b } else { :a }, :rule(:resume(named), serial))
   }
 
   @take_step(station, :position(bolt))
@@ -293,12 +319,12 @@ fn Model.reply_to(edit self, station: Station, step: Step, real_reply: Str) -> T
   })
 
   if part.product is :clamp and verdict == "stripped" {
-    part.hold = ("stripped", station)
+    part.holds.push((:stripped, station))
   } else if part.product is :clamp and verdict != "good" and earlier_failures > 0 {
-    part.hold = ("max_failures", station)
+    part.holds.push((:max_failures, station))
   }
 
-  hold: Text = if part.hold is some((reason, _)) { " hold={reason}" } else { "" }
+  hold = part.hold_field()
   action = if step is :retighten { "retightened" } else { "tightened" }
   part.log(station, "{action} {told}{hold}")
   "{if verdict == "good" { "OK" } else { "NOK" }} {told} {part.progress()}{hold}"
@@ -330,7 +356,7 @@ fn ModelPart.inspect(self, serial: Str) {
 fn Model.inspect_holds(self) {
   held = Serial.all.filter_map(serial => {
     part = try @parts.get(serial)
-    (_, station) = try part.hold
+    (_, station) = try part.holds.first()
     some("\n{part.summary(serial.name)} station={station.name}")
   })
 
@@ -379,4 +405,50 @@ test "they agree too when a clamp meets enough bad joints to be held" (
   var all_steps: List<(Station, Step)> = [(:a, :finish)]
   all_steps.extend(steps)
   compare(script, [:p1, other_part], :clamp, all_steps)
+}
+
+type Rulings = List<(Station, Reason, Bool)> where it.size <= 16
+
+test "they agree too when holds come and go on a clamp, whether or not a verdict began one" (
+  first_joint: Joint,
+  rulings: Rulings,
+) with scenarios {
+  var steps: List<(Station, Step)> = [(:a, :advance)]
+  for (station, reason, is_hold) in rulings {
+    steps.push((station, :rule(if is_hold { :hold(reason) } else { :resume(reason) }, :p1)))
+  }
+
+  steps.extend([(:b, :rule(:resume(none), :p1)), (:a, :finish), (:a, :release)])
+  compare([first_joint, :sound, :sound], [:p1, :p1], :clamp, steps)
+}
+
+// This doesn't use the model, or look at the inspectors' replies.
+test "a finished part is released just when each doubt that was raised has since been cleared" (
+  rulings: Rulings,
+) with scenarios {
+  arguments: [Str] = ["--listen", "127.0.0.1:8090", "--seed", "1", "--joint", "sound"]
+  scenarios.run(
+    main.main,
+    settings: arguments,
+    files: [("recipes.json", samples.recipes_file)],
+    () => {
+      for name in ["line", "a", "b"] { _ = send(name, "STATION {name}") }
+      _ = send("line", "SELECT P1 water-pump")
+      for bolt in [1, 3, 2, 4] {
+        for command in ["POSITION {bolt}", "TRIGGER"] { _ = send("line", command) }
+      }
+
+      var doubts = Set<Reason>()
+      for (station, reason, is_raised) in rulings {
+        if is_raised { doubts.add(reason) } else { doubts.swap_remove(reason) }
+        _ = send(
+          station.name,
+          "{if is_raised { "HOLD P1" } else { "RESUME P1 fine" }} {reason.name}",
+        )
+      }
+
+      expect send("line", "RELEASE")
+        == if doubts.is_empty() { "OK released=P1" } else { "ERR held" }
+    },
+  )
 }
