@@ -1323,3 +1323,34 @@ test "a verdict's hold is in force under its word, and outlasts a later one" {
     expect send("A", "LOOSEN").starts_with("OK")
   })
 }
+
+// A data folder from the last version in which a part had room for only one hold.
+const one_hold_folder = embed "../test/one-hold/"
+
+fn with_earlier_records(scenario: fn()) {
+  paths = one_hold_folder.map(file => "data/{file.0}")
+  var files: List<(Str, [u8])> = [("recipes.json", samples.recipes_file)]
+  for index, (_, contents) in one_hold_folder { files.push((paths[index], contents)) }
+  scenarios.run(main, settings: ["--listen", "127.0.0.1:8090"], files: files, scenario)
+}
+
+test "an earlier version's records open, with their holds" {
+  with_earlier_records(() => {
+    expect send("Q", "HOLDS").lines() == [
+      "OK lines=3 more=no",
+      "part=P1 recipe=water-pump released=no done=0/4 next=1 hold=cracked station=Q at=2027-01-07T23:18:00.758Z",
+      "part=P2 recipe=clamp released=no done=0/2 next=1 hold=already_tight station=A at=2027-01-07T23:18:00.790Z",
+      "part=P3 recipe=strap released=no done=0/2 next=1 hold=max_failures station=A at=2027-01-07T23:18:00.822Z",
+    ]
+    expect ask("PARTS P3")[1..] == [
+      "part=P4 recipe=water-pump released=no done=0/4 next=1 scrap=bent",
+      "part=P5 recipe=water-pump released=no done=0/4 next=1",
+    ]
+    expect ask("HISTORY P1")[3] == "event=3 station=Q action=resumed reason=passed"
+    expect ask("HISTORY P2")[2].ends_with(" stage=engage hold=already_tight")
+    expect ask("HISTORY P4")[2].ends_with(" hold_on=already_tight,stripped max_failures=2")
+    report = ask("REPORT P2")
+    expect report[1].ends_with(" hold_on=already_tight,stripped max_failures=2")
+    expect report[2].starts_with("bolt=1 attempts=1 verdict=already_tight ")
+  })
+}
