@@ -27,6 +27,7 @@
 17. A RETIGHTEN is saved whole or not at all, so it never leaves its bolt without a result.
 18. A RETIGHTEN changes no other bolt's result.
 19. After a refused REASSIGN, a station turns no bolt until it selects a part again.
+20. A RESUME ends just one hold, and no part is released while any is in force.
 
 ## Other rules
 - A bolt is loosened before it's tightened again, whether its result is good or bad. RETIGHTEN does
@@ -57,6 +58,8 @@
 - A part may be reassigned to a recipe with a looser `max_failures` or none, since the history shows it.
 - Only a bad verdict or a HOLD holds a part. A good verdict, a RESUME or a REASSIGN doesn't, even if a
   bolt is already past `max_failures`.
+- A hold is known by its reason alone, so any station that may resume a part may end any of its holds.
+  A reason whose hold has ended can be given again, and is then the newest. There's no limit on holds.
 - Any named station may hold or scrap a part, even its own work. It may resume a part that it held,
   began, loosened or reassigned, and may tighten a part after resuming it.
 - Serial numbers, names and commands are case-sensitive.

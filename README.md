@@ -16,9 +16,8 @@ meet in turn: `sound`, `cross-threaded`, `stripped`, `already-tight`, `hard` (to
 (too yielding). `--seed` makes them repeatable. A restart carries on from the last joint, so use an
 empty data folder to meet the same ones again.
 
-Records from earlier versions still open. Those versions can't read a `retightened` event. The ones
-before HOLD can't read a hold, or a part whose recipe has `hold_on` or `max_failures`, and the one
-before REASSIGN can't read a reassignment.
+Records from earlier versions still open. Those versions can't read this one's records, so keep a copy
+of the data folder if you may go back.
 
 Connect with any line-based client, such as `nc 127.0.0.1 9000`, and type the lines marked `>`:
 
@@ -57,12 +56,12 @@ means that there's no value. A name or a serial number has 1 to 64 letters, digi
 | `LOOSEN` | Loosens that bolt, and withdraws its result |
 | `RETIGHTEN` | Loosens that bolt and tightens it again, in one step |
 | `RELEASE` | Releases the part, if every bolt is good |
-| `HOLD serial reason` | Holds a part, even if every bolt is good |
-| `RESUME serial reason` | Ends its hold, unless this station has tightened one of its bolts |
-| `SCRAP serial reason` | Scraps a held part, for good |
+| `HOLD serial reason` | Adds a hold to a part, even if every bolt is good |
+| `RESUME serial reason [hold]` | Ends one hold, unless this station has tightened one of the part's bolts |
+| `SCRAP serial reason` | Scraps a held part for good, which ends all of its holds |
 | `RECIPES` | Lists the recipes |
 | `PARTS [after]` | Lists the parts by serial number |
-| `HOLDS [after]` | Lists the parts that are held now, with who began each hold and when |
+| `HOLDS [after]` | Lists the parts that are held now, with who began the oldest hold of each, and when |
 | `REPORT serial` | Lists the part's limits, and each bolt's latest result |
 | `HISTORY serial [after]` | Lists all that was done to the part, with the station and the time |
 | `CURVE serial bolt [attempt]` | Lists the torque at each degree, of the latest attempt by default |
@@ -153,11 +152,22 @@ connections that have given the names line-1 and qa:
 A reason has the form of a name. HOLD, RESUME and SCRAP each add an event, such as
 `action=held reason=audit`, and change no result and no station's part or position. Their refusals, in
 order, are `no_station`, `unknown_part`, `released`, `scrapped`, and `held` for HOLD or `not_held` for
-the others. Last, RESUME gets `own_work` if the station's name is on any of the part's tightenings.
+the others. RESUME can then get `which_hold`, and last `own_work`, if the station's name is on any of
+the part's tightenings.
+
+A part can have several holds, and stays held until every one has ended. A HOLD gets `held` only if its
+reason is already in force, whether a verdict or a HOLD began it. `RESUME P1 passed audit` ends only the
+hold for `audit`, and gets `not_held` if that isn't in force. Its event ends `ended=audit`.
+
+Without that last word, RESUME ends the part's only hold, and gets `which_hold` if there are more. **It
+can then end a newer hold than its sender meant,** if the hold that they saw has ended and another has
+begun, as when a RESUME is repeated after a lost reply. So name the hold.
 
 SELECT, TRIGGER, LOOSEN, RETIGHTEN, RELEASE and REASSIGN get `held` or `scrapped` where a released part
 gets `released`. The part can still be inspected. Its line in PARTS, and REPORT's first line, end
-`hold=REASON` or `scrap=REASON`. The event of a tightening that held it ends `hold=REASON` too.
+`scrap=REASON`, or with the reasons in force, oldest first, as in `hold=audit,cracked`. HOLDS has one line
+for each part, with the station and time of the first reason. The event of a tightening that held the
+part ends `hold=REASON`.
 
 ## How a bolt is judged
 The wrench runs three stages, and `stage=` is the one in which it stopped. In **engage** it turns
@@ -240,7 +250,11 @@ released, held or scrapped:
 - A part can be released exactly when it's open and every bolt's latest result is good. In a released
   part, every bolt is good, and it's neither held nor scrapped.
 - A part can take another recipe exactly when it's open and no bolt has a result.
-- A part can be held exactly when it's open, and resumed or scrapped exactly when it's held.
+- A part takes a hold exactly when it isn't released or scrapped, and has none for that reason. The new
+  hold comes last, and the others stay.
+- It can be resumed exactly when the hold that's named is in force, or none is named and it has just
+  one. That ends this hold and no other, so the part stays held if it had more.
+- It can be scrapped exactly when it's held.
 
 Of every change that the server makes to its records (`rules` in src/state.stet). These are also
 checked as it runs, and a change that broke one wouldn't be saved:
@@ -261,9 +275,9 @@ checked as it runs, and a change that broke one wouldn't be saved:
 - A new verdict holds its part exactly when the part's recipe calls for that, given the bad verdicts
   that its history has for that bolt, and with the reason described above.
 - A hold ends only with a `scrapped` event, or a `resumed` one from a station whose name is on none of
-  the part's tightenings.
-- A part joins the list of holds when it's held, with that event's station and time, and leaves it when
-  the hold ends. Nothing else changes that list.
+  the part's tightenings. That ends just the hold that it names, or else the part's only one.
+- A hold joins the list of holds with its event's station and time, and leaves it when it ends. Nothing
+  else changes that list.
 
 Of each kind of change (src/state.stet), once it's been given its part, bolt, station and time:
 - It changes no other part, and its event has that bolt, station and time, and any reason.
@@ -295,7 +309,9 @@ Of a connection (src/talk.stet): a reply that's queued is sent before the next c
   all. Both are tried on generated recipes.
 - That the server exits when a recipe fails the check at startup, and the message with its values.
   Likewise that it exits on a bad `hold_on` or `max_failures`.
-- That HOLDS gives the list of holds in order, a page at a time.
+- That HOLDS gives the list of holds in order, a page at a time, with each part's oldest hold, and the
+  word by which a verdict's hold is known.
+- That an earlier version's records open with their holds. test/one-hold has some.
 - That a refused SELECT, TRIGGER, LOOSEN or RELEASE leaves the records as they were.
 - The order of refusals, that a station remembers the name that it selected its part by, and that
   POSITION refuses an old one.

@@ -1,12 +1,23 @@
 // What a part's history is made of.
+import server/store
 import ./judge { Judgement }
-import ./parts { HoldReason, Part }
+import ./parts { HoldReason, lacks_only, Part }
 import ./recipes { Recipe }
 import ./units { Name }
 import ./wrench { Stage }
 
 // Who did something, and when.
 pub data Stamp { station: Name, at: Moment }
+
+// Who began each of a part's holds, and when, in the order of `Part.holds`.
+pub data HoldStamps { each: List<Stamp> }
+
+pub HoldStamps is store.Row {
+  version = 2
+
+  // A part could once have only one hold.
+  fn upgrade(take old: Stamp) -> HoldStamps { HoldStamps { each: [old] } }
+}
 
 pub data Tightening {
   bolt: Int,
@@ -24,9 +35,10 @@ pub type Action =
   // The old recipe is kept whole, so that the verdicts before this event can still be checked.
   | reassigned(to: Name, from: Recipe)
   | held(reason: Name)
-  | resumed(reason: Name)
+  | resumed(reason: Name)  // This ended the part's only hold, without naming it.
   | scrapped(reason: Name)
-  | retightened(Tightening)  // This stands for the bolt's loosening too.
+  | retightened(Tightening)                 // This stands for the bolt's loosening too.
+  | resumed_from(reason: Name, hold: Name)  // This ended the hold that it names.
 
 pub data Event { stamp: Stamp, action: Action }
 
@@ -36,6 +48,21 @@ pub fn Action.tightening(self) -> read Tightening? {
   claim if result is some(done) { self == :tightened(done) or self == :retightened(done) }
 
   if self is :tightened(done) | :retightened(done) { done } else { none }
+}
+
+pub fn Action.resumption(reason: Name, named: Name?) -> Action {
+  if named is some(hold) { :resumed_from(reason, hold) } else { :resumed(reason) }
+}
+
+pub fn Action.is_resumption(self) -> Bool { self is :resumed(_) | :resumed_from(_, _) }
+
+// If this action is a resumption, the place among the part's holds of the one that it ends.
+pub fn Action.ended_hold(self, part: Part) -> Int? {
+  match self {
+    :resumed(_) => part.find_hold(none)
+    :resumed_from(_, hold) => part.find_hold(hold)
+    else => none
+  }
 }
 
 // Whether this action, and nothing else, takes a part from `before` to `after`. A part that's none
@@ -64,9 +91,14 @@ pub fn Action.explains(self, before: Part?, after: Part?) -> Bool {
       and now.is_loose()
       and now.is_released == was.is_released
       and now.status == was.status
-    :held(reason) =>
-      was.is_open() and now.status == :held(:stated(reason)) and now.has_same_work(was)
-    :resumed(_) => was.status is :held(_) and now.status is :clear and now.has_same_work(was)
+    :held(reason) => not was.is_final()
+      and was.find_hold(reason) is none
+      and now.holds() == was.holds() + [HoldReason.stated(reason)]
+      and now.has_same_work(was)
+    :resumed(_) | :resumed_from(_, _) => @ended_hold(was) is some(place)
+      and lacks_only(place, was.holds(), now.holds())
+      and not now.is_final()
+      and now.has_same_work(was)
     :scrapped(reason) =>
       was.status is :held(_) and now.status == :scrapped(reason) and now.has_same_work(was)
   }
@@ -76,7 +108,7 @@ pub fn Action.explains(self, before: Part?, after: Part?) -> Bool {
 fn records_only(done: Tightening, was: Part, now: Part) -> Bool {
   changes_only(done.bolt, was, now)
     and now.results[done.bolt - 1] == some(done.judgement)
-    and now.status == if done.hold is some(reason) { :held(reason) } else { was.status }
+    and now.status == if done.hold is some(reason) { :held([reason]) } else { was.status }
 }
 
 // Whether the part has this bolt, and its recipe, its other bolts and its release are as they were.

@@ -78,6 +78,8 @@ test "a line that isn't a command closes the connection, and the lines after it 
       "HOLD P1 two words",
       "RESUME P1",
       "RESUME P1 ok?",
+      "RESUME P1 ok audit,cracked",
+      "RESUME P1 ok audit cracked",
       "SCRAP P1",
       "SCRAP P1 {"x".repeat(65)}",
     )
@@ -807,7 +809,7 @@ test "an inspector's commands are refused in order, and then change nothing" {
     select("A", "P2")
     tighten_well("A", [1])
     expect send("A", "HOLD P2 audit") == "OK held=P2"
-    expect send("A", "HOLD P2 x") == "ERR held"
+    expect send("A", "HOLD P2 audit") == "ERR held"
     expect send("A", "SCRAP P2 cracked") == "OK scrapped=P2"
     expect send("A", "{command} P2 x") == "ERR scrapped"
     expect_no_work("A", "scrapped")
@@ -847,7 +849,7 @@ fn strip_and_release_p1() {
   expect ask("HOLDS P1") == ["OK lines=0 more=no"]
 
   expect send("A", "RESUME P1 fine") == "ERR own_work"
-  expect send("Q", "HOLD P1 audit") == "ERR held"
+  expect send("Q", "HOLD P1 stripped") == "ERR held"
   expect send("Q", "RESUME P1 insert-fitted") == "OK resumed=P1"
   expect send("A", "TRIGGER") == "ERR loosen_first"
   expect send("A", "LOOSEN") == "OK loosened=2 done=1/2 next=2"

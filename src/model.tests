@@ -5,6 +5,7 @@ import ./judge
 import ./refusal { Refusal }
 import ./samples
 import ./state { Selection, State }
+import ./units { Name }
 
 table Product | recipe: Str  | pattern: [Int] {
   pump        | "water-pump" | [1, 3, 2, 4]
@@ -12,6 +13,7 @@ table Product | recipe: Str  | pattern: [Int] {
 }
 
 type Station = a | b | c
+type Reason = audit | cracked
 
 // The model only keeps a log of what was done, and works out the rest from that.
 type Deed =
@@ -20,8 +22,8 @@ type Deed =
   | loosened(bolt: Int)
   | released
   | reassigned(Product)
-  | held
-  | resumed(Station)
+  | held(Reason)
+  | resumed(Station, Reason?)
   | scrapped
 
 type Standing = loose | good | bad
@@ -51,14 +53,31 @@ fn next_bolt(log: [Deed]) -> Int? {
   product(log).pattern.first_where(bolt => standing(log, bolt) is not :good)
 }
 
-fn is_held(log: [Deed]) -> Bool { log.last() is some(:held) }
+fn holds(log: [Deed]) -> List<Reason> {
+  var reasons = List<Reason>()
+  for deed in log {
+    match deed {
+      :held(reason) => reasons.push(reason)
+      :resumed(_, some(ended)) => reasons.retain(reason => reason != ended)
+      :resumed(_, none) | :scrapped => reasons.clear()
+      else => {}
+    }
+  }
+
+  reasons
+}
+
+fn is_held(log: [Deed]) -> Bool { not holds(log).is_empty() }
 
 fn is_allowed(log: [Deed], deed: Deed) -> Bool {
   if log.has(:released) or log.has(:scrapped) { return false }
-  if is_held(log) != (deed is :resumed(_) | :scrapped) { return false }
+  if deed is not :held(_) and is_held(log) != (deed is :resumed(_, _) | :scrapped) { return false }
   match deed {
-    :held | :scrapped => true
-    :resumed(station) => not log.any(
+    :held(reason) => not holds(log).has(reason)
+    :scrapped => true
+    :resumed(_, some(reason)) if not holds(log).has(reason) => false
+    :resumed(_, none) if holds(log).size > 1 => false
+    :resumed(station, _) => not log.any(
       done => done is :tightened(_, _, who) | :retightened(_, _, who) and who == station
     )
     :tightened(bolt, _, _) => next_bolt(log) == some(bolt) and standing(log, bolt) is :loose
@@ -82,7 +101,7 @@ type Step =
   | reassign(Product)
   | inspect(Ruling)
 
-type Ruling = hold | resume | scrap
+type Ruling = hold(Reason) | resume(Reason?) | scrap
 
 fn take_step(
   edit state: State,
@@ -101,8 +120,9 @@ fn take_step(
     :loosened(bolt) => _ = state.loosen(selection, bolt, stamp)
     :released => state.release(selection, stamp)
     :reassigned(to) => _ = state.reassign(selection, to.recipe, samples.all_recipes(), stamp)
-    :held => state.hold(selection.serial, "audit", stamp)
-    :resumed(_) => state.resume(selection.serial, "passed", stamp)
+    :held(reason) => state.hold(selection.serial, reason.name, stamp)
+    :resumed(_, none) => state.resume(selection.serial, "passed", none, stamp)
+    :resumed(_, some(reason)) => state.resume(selection.serial, "passed", Name(reason.name), stamp)
     :scrapped => state.scrap(selection.serial, "cracked", stamp)
   }
 }
@@ -123,8 +143,10 @@ fn recorded_deeds(state: State, serial: Str) -> List<Deed> {
     :released => some(Deed.released)
     :reassigned(to, _) =>
       Product.all.first_where(each => each.recipe == to).map(each => Deed.reassigned(each))
-    :held(_) => some(Deed.held)
-    :resumed(_) => some(Deed.resumed(station_of(event.stamp)))
+    :held(word) => Reason.from_name(word).map(reason => Deed.held(reason))
+    :resumed(_) => some(Deed.resumed(station_of(event.stamp), none))
+    :resumed_from(_, word) =>
+      Reason.from_name(word).map(reason => Deed.resumed(station_of(event.stamp), reason))
     :scrapped(_) => some(Deed.scrapped)
   })
 }
@@ -158,15 +180,15 @@ test "two parts' records agree with the model, whatever is done to them" (
   for (is_first, station, step) in all_steps + steps {
     which = if is_first { 0 } else { 1 }
     (deed, kind): (Deed, Kind) = match step {
-      :advance if is_held(logs[which]) => (:resumed(station), :sound)
+      :advance if is_held(logs[which]) => (:resumed(station, holds(logs[which])[0]), :sound)
       :advance => (:tightened(next_bolt(logs[which]) else 1, true, station), :sound)
       :tighten(bolt, joint) => (:tightened(bolt, joint is :sound, station), joint)
       :retighten(bolt, joint) => (:retightened(bolt, joint is :sound, station), joint)
       :loosen(bolt) => (:loosened(bolt), :sound)
       :release => (:released, :sound)
       :reassign(to) => (:reassigned(to), :sound)
-      :inspect(:hold) => (:held, :sound)
-      :inspect(:resume) => (:resumed(station), :sound)
+      :inspect(:hold(reason)) => (:held(reason), :sound)
+      :inspect(:resume(named)) => (:resumed(station, named), :sound)
       :inspect(:scrap) => (:scrapped, :sound)
     }
 
@@ -185,6 +207,7 @@ test "two parts' records agree with the model, whatever is done to them" (
       expect (part.next_bolt(), part.is_released) == (next_bolt(log), log.has(:released))
       expect (part.status is :held(_), part.status is :scrapped(_))
         == (is_held(log), log.has(:scrapped))
+      expect part.holds().map(hold => hold.word()) == holds(log).map(reason => reason.name)
       expect state.history.count_under(serials[index]) == 1 + log.size
       expect recorded_deeds(state, serials[index]) == log
     }

@@ -10,7 +10,19 @@ pub type HoldReason =
   | max_failures      // A bolt has failed as often as the recipe allows.
   | stated(Name)      // A station asked for the hold.
 
-pub type Status = clear | held(HoldReason) | scrapped(reason: Name)
+// Stations know a hold by this word, so two reasons with the same one are the same hold.
+pub fn HoldReason.word(self) -> Str {
+  match self {
+    :verdict(verdict) => verdict.name
+    :max_failures => "max_failures"
+    :stated(word) => word
+  }
+}
+
+// The holds that are in force, oldest first.
+pub type Holds = List<HoldReason> where not it.is_empty()
+
+pub type Status = clear | held(Holds) | scrapped(reason: Name)
 
 pub type Part {
   // A part has its own copy, so that a change to the recipes file doesn't rewrite its record.
@@ -33,7 +45,39 @@ pub type Part {
   // A held or scrapped part isn't a released one.
   claim if @is_released { @status is :clear }
 
-pub Part is store.Row
+pub Part is store.Row {
+  version = 2
+
+  fn upgrade(take old: PartV1) -> Part {
+    status: Status = match old.status {
+      :clear => :clear
+      :held(reason) => :held([reason])
+      :scrapped(reason) => :scrapped(reason)
+    }
+
+    Part { recipe: old.recipe, results: old.results, is_released: old.is_released, status }
+  }
+}
+
+// A part as it was saved when it could have only one hold.
+type PartV1 {
+  recipe: Recipe,
+  results: List<Judgement?>,
+  is_released: Bool = false,
+  status: StatusV1 = :clear,
+}
+  claim @results.size == @recipe.pattern.size
+  claim every latest in @results {
+    if latest is some(judgement) and judgement.verdict is :good { judgement.meets(@recipe) }
+  }
+  claim if @is_released {
+    every latest in @results { is_good(latest) }
+  }
+  claim if @is_released { @status is :clear }
+
+pub PartV1 is store.Row
+
+type StatusV1 = clear | held(HoldReason) | scrapped(reason: Name)
 
 pub fn Part.new(recipe: Recipe) -> Part {
   claim result.recipe == recipe and result.is_open()
@@ -90,13 +134,38 @@ pub fn Part.check_is_open(self) {
   }
 }
 
-fn Part.check_is_held(self) {
+// Whether it has been released or scrapped.
+pub fn Part.is_final(self) -> Bool { @is_released or @status is :scrapped(_) }
+
+fn Part.check_is_not_final(self) {
   if @is_released { fail Refusal.released }
-  match @status {
-    :clear => fail Refusal.not_held
-    :held(_) => {}
-    :scrapped(_) => fail Refusal.scrapped
+  if @status is :scrapped(_) { fail Refusal.scrapped }
+}
+
+fn Part.check_is_held(self) {
+  @check_is_not_final()
+  if @status is :clear { fail Refusal.not_held }
+}
+
+pub fn Part.holds(self) -> [HoldReason] {
+  if @status is :held(reasons) { reasons } else { [] }
+}
+
+// The place among `holds` of the one with this word. With no word, it's that of the only one.
+pub fn Part.find_hold(self, named: Name?) -> Int? {
+  claim (result is not none)
+    == if named is some(word) {
+      @holds().any(each => each.word() == word)
+    } else {
+      @holds().size == 1
+    }
+
+  claim if result is some(place) {
+    0 <= place < @holds().size and if named is some(word) { @holds()[place].word() == word }
   }
+
+  if named is some(word) { return @holds().find_where(each => each.word() == word) }
+  if @holds().size == 1 { 0 } else { none }
 }
 
 // Fails if the tool has to stay locked on this bolt.
@@ -171,21 +240,50 @@ pub fn Part.reassign(edit self, recipe: Recipe) {
 }
 
 pub fn Part.hold(edit self, reason: HoldReason) {
-  claim succeeds == (old self).is_open()
-  claim @status == if succeeds { Status.held(reason) } else { old @status }
+  claim succeeds
+    == (not (old self).is_final() and (old self).holds().all(each => each.word() != reason.word()))
+  claim if succeeds { @holds() == (old self).holds() + [reason] } else { @status == old @status }
   claim @has_same_work(old self)
 
-  @check_is_open()
-  @status = :held(reason)
+  @check_is_not_final()
+  if @holds().any(each => each.word() == reason.word()) { fail Refusal.held }
+  @status = :held(@holds() + [reason])
 }
 
-pub fn Part.resume(edit self) {
-  claim succeeds == ((old @status) is :held(_))
-  claim @status == if succeeds { Status.clear } else { old @status }
+// Ends the hold with this word, or the only one. Returns the place that it had among `holds`.
+pub fn Part.resume(edit self, named: Name?) -> Int {
+  claim succeeds == ((old self).find_hold(named) is not none)
+  claim if fails { @status == old @status }
+  claim if succeeds {
+    (old self).find_hold(named) == some(result)
+      and lacks_only(result, (old self).holds(), @holds())
+      and not @is_final()
+  }
+
   claim @has_same_work(old self)
 
+  // No hold ends that the station didn't ask to end, and the part isn't open while one is left.
+  claim every reason in (old self).holds() {
+    if named is some(word) and reason.word() != word { @holds().has(reason) }
+  }
+
+  claim if (old self).holds().size > 1 { not @is_open() }
+
   @check_is_held()
-  @status = :clear
+  place = @find_hold(named)
+    else fail if named is none { Refusal.which_hold } else { Refusal.not_held }
+  var left = copy @holds()
+  _ = left.remove(place)
+  @status = if left.is_empty() { :clear } else { :held(left) }
+  place
+}
+
+// Whether `after` has all of `before`'s items, in order, but for the one at this place.
+pub fn lacks_only<T: Equal>(place: Int, before: [T], after: [T]) -> Bool {
+  0 <= place < before.size
+    and after.size == before.size - 1
+    and after[..place] == before[..place]
+    and after[place..] == before[place + 1..]
 }
 
 pub fn Part.scrap(edit self, reason: Name) {

@@ -60,7 +60,7 @@ test "a released part can't be worked on" {
   expect part.release() fails :released
   expect part.reassign(wheel_hub()) fails :released
   expect part.hold(:stated("late")) fails :released
-  expect part.resume() fails :released
+  expect part.resume(none) fails :released
   expect part.scrap("late") fails :released
 }
 
@@ -82,7 +82,7 @@ fn expect_no_work(edit part: Part, refusal: Refusal) {
   expect part.loosen(1) fails refusal
   expect part.release() fails refusal
   expect part.reassign(wheel_hub()) fails refusal
-  expect part.hold(:stated("again")) fails refusal
+  expect part.hold(:stated("audit")) fails refusal
   expect part == before
 }
 
@@ -92,18 +92,18 @@ test "a held part can't be worked on, and is as it was once it's resumed" {
   part.hold(:stated("audit"))
   expect_no_work(edit part, :held)
 
-  part.resume()
+  _ = part.resume(none)
   expect part == part_with_good(good_bolts)
 }
 
 test "only a held part is resumed or scrapped, and scrapping is for good" {
   var part = part_with_good([1, 3, 2, 4].first_items(each(0, 2, 4)))
-  expect part.resume() fails :not_held
+  expect part.resume(none) fails :not_held
   expect part.scrap("cracked") fails :not_held
 
   part.hold(:max_failures)
   part.scrap("cracked")
   expect_no_work(edit part, :scrapped)
-  expect part.resume() fails :scrapped
+  expect part.resume(none) fails :scrapped
   expect part.scrap("again") fails :scrapped
 }

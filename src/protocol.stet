@@ -11,7 +11,7 @@ pub type Command =
   | retighten
   | release
   | hold(serial: Name, reason: Name)
-  | resume(serial: Name, reason: Name)
+  | resume(serial: Name, reason: Name, hold: Name?)
   | scrap(serial: Name, reason: Name)
   | query(Query)
 
@@ -34,7 +34,9 @@ pub fn parse(line: [u8]) -> Command? {
     ["RETIGHTEN"] => :retighten
     ["RELEASE"] => :release
     ["HOLD", serial, reason] => :hold(try Name.of(serial), try Name.of(reason))
-    ["RESUME", serial, reason] => :resume(try Name.of(serial), try Name.of(reason))
+    ["RESUME", serial, reason] => :resume(try Name.of(serial), try Name.of(reason), none)
+    ["RESUME", serial, reason, hold] =>
+      :resume(try Name.of(serial), try Name.of(reason), try Name.of(hold))
     ["SCRAP", serial, reason] => :scrap(try Name.of(serial), try Name.of(reason))
     ["RECIPES"] => :query(:recipes)
     ["PARTS"] => :query(:parts(none))

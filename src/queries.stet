@@ -30,7 +30,8 @@ fn holds(state: State, after: Name?) -> Text {
   rows = state.holds.all().after(start).limit(page_size + 1).to_list()
   page(rows.map(((serial, began)) => {
     part = state.parts.get(serial) else panic("a held part has a record")
-    "{replies.summary(serial, part)} station={began.station} at={began.at}"
+    oldest = began.each[0]
+    "{replies.summary(serial, part)} station={oldest.station} at={oldest.at}"
   }))
 }
 

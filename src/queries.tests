@@ -42,7 +42,7 @@ test "holds are read a page at a time, and parts that aren't held take no place 
     }
 
     if number % 2 == 0 {
-      state.resume("P{number}x", "passed", stamp)
+      state.resume("P{number}x", "passed", none, stamp)
     } else {
       state.scrap("P{number}x", "cracked", stamp)
     }

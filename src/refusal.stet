@@ -13,8 +13,9 @@ pub type Refusal =
   | not_tightened   // The bolt has no result to withdraw.
   | incomplete      // Some bolt isn't good, so the part can't be released.
   | released        // The part has been released, so it can't be worked on.
-  | held            // The part is held, until it's resumed or scrapped.
+  | held            // The part is held. To a HOLD, it's already held for that reason.
   | scrapped        // The part has been scrapped, for good.
-  | not_held        // The part has no hold to end.
+  | not_held        // The part has no hold to end, or not the one that was named.
+  | which_hold      // The part has several holds, and the RESUME named none.
   | own_work        // The station has tightened one of the part's bolts, so it can't resume it.
   | no_curve        // The bolt hasn't been tightened that many times.

@@ -36,7 +36,7 @@ fn limit_fields(limits: Recipe) -> Text {
 pub fn summary(serial: Name, part: Part) -> Text {
   status: Text = match part.status {
     :clear => ""
-    :held(reason) => hold_suffix(reason)
+    :held(reasons) => " hold={reasons.map(reason => reason.word()).join(",")}"
     :scrapped(reason) => " scrap={reason}"
   }
 
@@ -46,12 +46,7 @@ pub fn summary(serial: Name, part: Part) -> Text {
 
 // What a line ends with. Unlike other fields, it's left out if there's none.
 pub fn hold_suffix(hold: HoldReason?) -> Text {
-  reason = hold else return ""
-  match reason {
-    :verdict(verdict) => " hold={verdict.name}"
-    :max_failures => " hold=max_failures"
-    :stated(word) => " hold={word}"
-  }
+  if hold is some(reason) { " hold={reason.word()}" } else { "" }
 }
 
 pub fn progress(part: Part) -> Text {
@@ -72,6 +67,7 @@ pub fn event(logged: Event) -> Text {
     :reassigned(to, from) => "reassigned to={to} from={from.name} {limit_fields(from)}"
     :held(reason) => "held reason={reason}"
     :resumed(reason) => "resumed reason={reason}"
+    :resumed_from(reason, hold) => "resumed reason={reason} ended={hold}"
     :scrapped(reason) => "scrapped reason={reason}"
   }
 

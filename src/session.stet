@@ -46,8 +46,8 @@ pub fn Session.run(edit self, command: Command, setup: Setup) -> Text {
       @change((state, stamp) => state.hold(serial, reason, stamp))
       "OK held={serial}"
     }
-    :resume(serial, reason) => {
-      @change((state, stamp) => state.resume(serial, reason, stamp))
+    :resume(serial, reason, hold) => {
+      @change((state, stamp) => state.resume(serial, reason, hold, stamp))
       "OK resumed={serial}"
     }
     :scrap(serial, reason) => {

@@ -1,10 +1,10 @@
 // The stored data, and the changes that can be made to it.
 import server/saved_state
 import server/store
-import ./events { Action, Event, Stamp, Tightening }
+import ./events { Action, Event, HoldStamps, Stamp, Tightening }
 import ./joints { Supply }
 import ./judge { Curve, Verdict }
-import ./parts { HoldReason, Part }
+import ./parts { HoldReason, lacks_only, Part }
 import ./recipes { Recipe }
 import ./refusal { Refusal }
 import ./units { Name }
@@ -19,7 +19,7 @@ pub type State {
   curves: store.Table<(Name, Int, Int), Curve, store.OnDisk> = store.Table(),
   // Who began each hold that's in force, and when. It's in memory, where a hold that has ended
   // leaves nothing for a listing to skip over.
-  pub readonly holds: store.Table<Name, Stamp> = store.Table(),
+  pub readonly holds: store.Table<Name, HoldStamps> = store.Table(),
   joints_used: Size = 0,
 }
 
@@ -153,26 +153,41 @@ pub State is saved_state.Stored {
     proved require kept_is_held_when_due
 
     hold_lasts = after.parts.all_changes(before.parts, (serial, old_part, new_part) => {
-      old_part?.status is not some(:held(_))
-        or new_part?.status == old_part?.status
-        or after.has_new_event(before, serial, action => action is :resumed(_) | :scrapped(_))
+      was = old_part else return true
+      now = new_part else return false
+      now.holds().first_items(was.holds().size) == was.holds()
+        or after.has_new_event(before, serial, action => {
+          action is :scrapped(_)
+            or (action.ended_hold(was) is some(place)
+              and lacks_only(place, was.holds(), now.holds()))
+        })
     })
 
     kept_hold_lasts =
-      tx.keeps_rule("a hold lasts until its part is resumed or scrapped", hold_lasts)
+      tx.keeps_rule("a hold lasts until it's resumed or its part is scrapped", hold_lasts)
     proved require kept_hold_lasts
 
     is_impartial = after.history.all_changes(before.history, ((serial, _), _, added) => {
       event = added else return true
-      event.action is not :resumed(_) or not before.has_tightened(serial, event.stamp.station)
+      event.action is not :resumed(_) | :resumed_from(_, _)
+        or not before.has_tightened(serial, event.stamp.station)
     })
 
     kept_is_impartial = tx.keeps_rule("no station resumes its own work", is_impartial)
     proved require kept_is_impartial
 
     is_listed = after.history.all_changes(before.history, ((serial, _), _, added) => {
-      is_held = after.parts.get(serial)?.status is some(:held(_))
-      after.holds.get(serial) == if is_held { added?.stamp } else { none }
+      event = added else return false
+      if after.parts.get(serial)?.status is not some(:held(_)) {
+        return not after.holds.has(serial)
+      }
+
+      (earlier, later) = (before.hold_stamps(serial), after.hold_stamps(serial))
+      if before.parts.get(serial) is some(was) and event.action.ended_hold(was) is some(place) {
+        lacks_only(place, earlier, later)
+      } else {
+        later == earlier + [event.stamp]
+      }
     })
       and after.holds.all_changes(before.holds, (serial, _, _) => {
         after.has_new_event(before, serial, _ => true)
@@ -207,6 +222,8 @@ fn State.backs(self, serial: Name, done: Tightening, before: State) -> Bool {
     and not before.curves.has(key)
     and done.judgement == judge.judge(part.recipe, curve)
 }
+
+fn State.hold_stamps(self, serial: Name) -> List<Stamp> { @holds.get(serial)?.each else [] }
 
 // How many times a bolt has been tightened.
 pub fn State.attempts(self, serial: Name, bolt: Int) -> Int { @curves.count_under((serial, bolt)) }
@@ -481,7 +498,10 @@ pub fn State.release(edit self, selection: Selection, stamp: Stamp) {
 }
 
 pub fn State.hold(edit self, serial: Name, reason: Name, stamp: Stamp) {
-  claim succeeds == ((old @parts).row(serial) is some(was) and was.is_open())
+  claim succeeds
+    == ((old @parts).row(serial) is some(was)
+      and not was.is_final()
+      and was.find_hold(reason) is none)
   claim if fails { identical(self, old self) }
   claim if succeeds { @has_logged(old self, serial, stamp, :held(reason)) }
 
@@ -490,17 +510,25 @@ pub fn State.hold(edit self, serial: Name, reason: Name, stamp: Stamp) {
   @save(serial, part, stamp, :held(reason))
 }
 
-pub fn State.resume(edit self, serial: Name, reason: Name, stamp: Stamp) {
+// Ends the hold that's named, or else the part's only one.
+pub fn State.resume(edit self, serial: Name, reason: Name, named: Name?, stamp: Stamp) {
   claim succeeds
-    == ((old @parts).row(serial)?.status is some(:held(_))
+    == ((old @parts).row(serial) is some(was)
+      and was.find_hold(named) is not none
       and not (old self).is_own_work(serial, stamp.station))
   claim if fails { identical(self, old self) }
-  claim if succeeds { @has_logged(old self, serial, stamp, :resumed(reason)) }
+  claim if succeeds {
+    @has_logged(old self, serial, stamp, Action.resumption(reason, named))
+  }
 
   var part = @part(serial)
-  part.resume()
+  place = part.resume(named)
   if @has_tightened(serial, stamp.station) { fail Refusal.own_work }
-  @save(serial, part, stamp, :resumed(reason))
+
+  var stamps = @hold_stamps(serial)
+  _ = stamps.remove(place)
+  @holds.put(serial, HoldStamps { each: stamps })
+  @save(serial, part, stamp, Action.resumption(reason, named))
 }
 
 pub fn State.scrap(edit self, serial: Name, reason: Name, stamp: Stamp) {
@@ -518,6 +546,10 @@ fn State.has_tightened(self, serial: Name, station: Name) -> Bool {
   claim result == @is_own_work(serial, station)
 
   for row in @history.all().under(serial) {
+    invariant every number: Int {
+      if @is_tightening_by(serial, number, station) { _rest.rows_left().has((serial, number)) }
+    }
+
     event = row.value()
     prove @history.row((serial, row.key().1)) == some(event)
     if event.action.tightening() is not none and event.stamp.station == station { return true }
@@ -528,19 +560,25 @@ fn State.has_tightened(self, serial: Name, station: Name) -> Bool {
 
 // Whether the station's name is on any tightening in the part's history.
 spec fn State.is_own_work(self, serial: Name, station: Name) -> Bool {
-  any number: Int {
-    @history.row((serial, number)) is some(event)
-      and event.action is :tightened(_) | :retightened(_)
-      and event.stamp.station == station
-  }
+  any number: Int { @is_tightening_by(serial, number, station) }
+}
+
+spec fn State.is_tightening_by(self, serial: Name, number: Int, station: Name) -> Bool {
+  @history.row((serial, number)) is some(event)
+    and event.action is :tightened(_) | :retightened(_)
+    and event.stamp.station == station
 }
 
 fn State.save(edit self, serial: Name, part: Part, stamp: Stamp, action: Action) {
   @parts.put(serial, part)
   @history.insert((serial, @history.count_under(serial) + 1), Event { stamp, action })
 
-  // A held part takes no event but the one that ends its hold, so this one began it.
-  if part.status is :held(_) { @holds.put(serial, stamp) } else { @holds.remove(serial) }
+  // An event that leaves its part held has either ended a hold or begun one.
+  if part.status is not :held(_) {
+    @holds.remove(serial)
+  } else if not action.is_resumption() {
+    @holds.put(serial, HoldStamps { each: @hold_stamps(serial) + [stamp] })
+  }
 }
 
 // Whether this is the part's next event since `before`, and no other part has changed.

@@ -55,7 +55,7 @@ test "the rules allow ordinary work" {
   }) == ""
 
   expect broken_rule(state => state.hold("P2", "audit", stamp())) == ""
-  expect broken_rule(state => state.resume("HELD", "passed", inspector())) == ""
+  expect broken_rule(state => state.resume("HELD", "passed", none, inspector())) == ""
   expect broken_rule(state => state.scrap("HELD", "cracked", stamp())) == ""
 }
 
@@ -214,7 +214,7 @@ test "a part's events can't skip a number" {
 // The held part with its hold ended.
 fn resumed_part(state: State) -> Part {
   var part = state.part("HELD")
-  part.resume()
+  _ = part.resume(none)
   part
 }
 
@@ -274,15 +274,16 @@ test "a verdict can be saved only with the hold that it calls for" {
 
 test "the list of holds can't miss one, keep one or make one up" {
   expect broken_rule(state => state.holds.remove("HELD")).contains("a hold is listed")
-  expect broken_rule(state => state.holds.put("P2", stamp())).contains("a hold is listed")
+  expect broken_rule(state => state.holds.put("P2", HoldStamps { each: [stamp()] }))
+    .contains("a hold is listed")
   expect broken_rule(state => {
     state.hold("P2", "audit", inspector())
-    state.holds.put("P2", stamp())
+    state.holds.put("P2", HoldStamps { each: [stamp()] })
   }).contains("a hold is listed")
 
   expect broken_rule(state => {
     state.scrap("HELD", "cracked", stamp())
-    state.holds.put("HELD", stamp())
+    state.holds.put("HELD", HoldStamps { each: [stamp()] })
   }).contains("a hold is listed")
 }
 
