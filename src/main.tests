@@ -443,7 +443,7 @@ test "after a lost reply, a report doesn't call a bolt good that's being loosene
 
 test "whichever reply is lost, each listing shows at once what became of its command" {
   var work: List<Text> = ["SELECT P1 wheel-hub", "REASSIGN water-pump"]
-  work.extend(["HOLD P1 audit", "RESUME P1 passed"])
+  work.extend(["HOLD P1 audit", "HOLD P1 dent", "RESUME P1 passed audit", "RESUME P1 fine"])
   work.extend(["POSITION 1", "TRIGGER", "LOOSEN", "TRIGGER", "RETIGHTEN"])
   for bolt in [3, 2, 4] { work.extend(["POSITION {bolt}", "TRIGGER"]) }
   work.extend(["RELEASE", "SELECT P2 oil-pan", "HOLD P2 audit", "SCRAP P2 cracked"])
@@ -1354,5 +1354,57 @@ test "an earlier version's records open, with their holds" {
     report = ask("REPORT P2")
     expect report[1].ends_with(" hold_on=already_tight,stripped max_failures=2")
     expect report[2].starts_with("bolt=1 attempts=1 verdict=already_tight ")
+  })
+}
+
+test "a hold from an earlier version can be joined by another, and ended by name" {
+  (serial, reason) = each(("P1", "cracked"), ("P2", "already_tight"), ("P3", "max_failures"))
+  with_earlier_records(() => {
+    name_station("R")
+    expect send("R", "HOLD {serial} {reason}") == "ERR held"
+    expect send("R", "HOLD {serial} dent") == "OK held={serial}"
+    expect ask("REPORT {serial}")[0].ends_with(" hold={reason},dent")
+    expect send("R", "RESUME {serial} fine {reason}") == "OK resumed={serial}"
+
+    power_loss()
+    start([])
+    expect send("later", "HOLDS").count(" hold=dent station=R ") == 1
+  })
+}
+
+test "when inspectors hold and resume a part at once, each reason is held once and none is lost" {
+  with_server(["sound"], () => {
+    work: [(Str, Str)] = [
+      ("a", "HOLD P1 cracked"),
+      ("b", "HOLD P1 cracked"),
+      ("c", "RESUME P1 passed audit"),
+      ("d", "RESUME P1 passed audit"),
+    ]
+    for (station, _) in work { select(station, "P1") }
+    expect send("a", "HOLD P1 audit") == "OK held=P1"
+
+    replies = simulate(only: [], () => {
+      tasks.map(work, ((station, command)) => send(station, command))
+    })
+
+    expect replies.sorted() == ["ERR held", "ERR not_held", "OK held=P1", "OK resumed=P1"]
+    holder = if replies[0] == "OK held=P1" { "a" } else { "b" }
+    expect ask("HOLDS")[1].ends_with(" hold=cracked station={holder}")
+  })
+}
+
+test "whatever fails, a RESUME that names its hold can be repeated, and ends no other" {
+  with_server(["sound"], () => {
+    for station in ["Q", "R"] { select(station, "P1") }
+    expect send("Q", "HOLD P1 audit") == "OK held=P1"
+    expect send("R", "HOLD P1 cracked") == "OK held=P1"
+    reply = simulate(() => send("Q", "RESUME P1 passed audit"))
+
+    was_saved = ask("HISTORY P1")[0] == "OK lines=4 more=no"
+    if reply.starts_with("OK") { expect was_saved }
+    name_station("after")
+    expect send("after", "RESUME P1 passed audit")
+      == if was_saved { "ERR not_held" } else { "OK resumed=P1" }
+    expect ask("HOLDS")[1].ends_with(" hold=cracked station=R")
   })
 }

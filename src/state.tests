@@ -10,9 +10,10 @@ const sound_joints = Supply { seed: 1, script: [:sound] }
 // Returns the rule that an edit breaks, or "". It starts with P1 released, and one good bolt on P2,
 // and P4 begun. HELD and SCRAP have four good bolts, and CLAMP has a loose one that has failed
 // once. GAP's bolts 1 and 2 are good, but bolt 3, which comes between them, has been loosened.
+// TWICE has two holds.
 fn broken_rule(make_edit: fn(edit State) fails Refusal) -> Text {
   var before = State {}
-  for serial in ["P1", "P2", "P4", "HELD", "SCRAP", "GAP"] {
+  for serial in ["P1", "P2", "P4", "HELD", "SCRAP", "GAP", "TWICE"] {
     _ = before.open_part(serial, "water-pump", samples.all_recipes(), stamp())
   }
 
@@ -22,7 +23,8 @@ fn broken_rule(make_edit: fn(edit State) fails Refusal) -> Text {
     }
   }
 
-  for serial in ["HELD", "SCRAP"] { before.hold(serial, "audit", stamp()) }
+  for serial in ["HELD", "SCRAP", "TWICE"] { before.hold(serial, "audit", stamp()) }
+  before.hold("TWICE", "cracked", inspector())
   before.scrap("SCRAP", "cracked", stamp())
 
   clamp = Selection { serial: "CLAMP", recipe: "clamp" }
@@ -321,4 +323,35 @@ test "a bolt can't be done over out of turn, even to the very result that it had
     state.curves.insert(("GAP", 2, 2), curve)
     state.save("GAP", part, stamp(), retightened(2, 2, curve))
   }).contains("only the next bolt")
+}
+
+// The part that has two holds, with these in their place.
+fn held_for(state: State, reasons: [Str]) -> Part {
+  var part = state.part("TWICE")
+  for reason in ["audit", "cracked"] { _ = part.resume(Name(reason)) }
+  for reason in reasons { part.hold(:stated(reason)) }
+  part
+}
+
+test "a resumption can't end two holds, or another than it names" {
+  expect broken_rule(state => state.resume("TWICE", "passed", "audit", inspector())) == ""
+  action = each(Action.resumed("passed"), :resumed_from("passed", "audit"))
+  left = each<[Str]>([], ["audit"], ["audit", "cracked"], ["bent"])
+  expect broken_rule(state => state.save("TWICE", held_for(state, left), inspector(), action))
+    .contains("tells just what was done")
+}
+
+test "a new hold can't replace an earlier one, or go before it" {
+  expect broken_rule(state => state.hold("TWICE", "bent", inspector())) == ""
+  left = each<[Str]>(["bent"], ["audit", "bent"], ["bent", "audit", "cracked"])
+  expect broken_rule(
+    state => state.save("TWICE", held_for(state, left), inspector(), :held("bent"))
+  ).contains("tells just what was done")
+}
+
+test "a hold can't be put down to the station that began another" {
+  expect broken_rule(state => {
+    state.resume("TWICE", "passed", "audit", inspector())
+    state.holds.put("TWICE", HoldStamps { each: [stamp()] })
+  }).contains("a hold is listed")
 }

@@ -144,6 +144,9 @@ fn main() {
         _ = ask(edit connection, "SELECT {number.zero_pad(64)} {long_names[0]}")
         _ = ask(edit connection, "HOLD {number.zero_pad(64)} {long_names[1]}")
       }
+
+      _ = ask(edit connection, "SELECT MANY usual")
+      for number in 0..50 { _ = ask(edit connection, "HOLD MANY {number.zero_pad(64)}") }
     })
   })
 
@@ -169,6 +172,11 @@ fn main() {
       ensure(ask(edit connection, "HOLDS")[0] == "OK lines=1000 more=yes", "a full page of holds")
       for number in 0..=1000 {
         _ = ask(edit connection, "RESUME {number.zero_pad(64)} {long_names[1]}")
+      }
+
+      for number in 0..50 {
+        ensure(ask(edit connection, "SELECT MANY usual") == ["ERR held"], "the holds that are left")
+        _ = ask(edit connection, "RESUME MANY fine {number.zero_pad(64)}")
       }
 
       check_hubs(edit connection)
