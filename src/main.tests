@@ -1408,3 +1408,53 @@ test "whatever fails, a RESUME that names its hold can be repeated, and ends no 
     expect ask("HOLDS")[1].ends_with(" hold=cracked station=R")
   })
 }
+
+// The disk takes one more write. Then syncing fails, and so does truncating what was written.
+fn break_disk() {
+  scenarios.main_host().edit_disk(disk => { disk.failing_changes = [1] + List.filled(1000, 0) })
+}
+
+fn mend_disk() {
+  scenarios.main_host().edit_disk(disk => { disk.failing_changes = [] })
+}
+
+// A finishes P3, and the disk fails as it's released.
+fn release_on_broken_disk() {
+  select("A", "P3")
+  tighten_well("A", [1, 3, 2, 4])
+  break_disk()
+  expect send("A", "RELEASE") == "ERR storage"
+}
+
+test "a report warns of a failing disk, since a restart may then find its part released" {
+  with_server(["sound"], () => {
+    release_on_broken_disk()
+    heading = ask("REPORT P3")[0]
+
+    scenarios.kill()
+    mend_disk()
+    start([])
+    finished = "OK lines=5 part=P3 recipe=water-pump released=yes done=4/4 next=-"
+    expect send("later", "REPORT P3").lines()[0] == finished
+    expect heading == "{finished.replace("=yes", "=no")} storage=failing"
+  })
+}
+
+test "listings warn for as long as the disk fails, and not once a change has been saved" {
+  with_server(["sound"], () => {
+    release_on_broken_disk()
+    queries = ["REPORT P3", "HISTORY P3", "PARTS", "HOLDS", "RECIPES", "CURVE P3 1"]
+    for _ in 0..2 {
+      for query in queries { expect ask(query)[0].ends_with(" storage=failing") }
+      wait(1m)
+    }
+
+    mend_disk()
+    select("B", "P4")
+    for query in queries { expect not send("Q", query).contains("storage") }
+    report = send("Q", "REPORT P3")
+    if each(true, false) { power_loss() } else { scenarios.kill() }
+    start([])
+    expect send("later", "REPORT P3") == report
+  })
+}
