@@ -441,13 +441,18 @@ test "after a lost reply, a report doesn't call a bolt good that's being loosene
   })
 }
 
-test "whichever reply is lost, each listing shows at once what became of its command" {
+// Commands that make every kind of change, in an order in which a station may send them.
+fn all_kinds_of_work() -> List<Text> {
   var work: List<Text> = ["SELECT P1 wheel-hub", "REASSIGN water-pump"]
   work.extend(["HOLD P1 audit", "HOLD P1 dent", "RESUME P1 passed audit", "RESUME P1 fine"])
   work.extend(["POSITION 1", "TRIGGER", "LOOSEN", "TRIGGER", "RETIGHTEN"])
   for bolt in [3, 2, 4] { work.extend(["POSITION {bolt}", "TRIGGER"]) }
   work.extend(["RELEASE", "SELECT P2 oil-pan", "HOLD P2 audit", "SCRAP P2 cracked"])
+  work
+}
 
+test "whichever reply is lost, each listing shows at once what became of its command" {
+  work = all_kinds_of_work()
   lost = each(0..work.size)
   query = each("PARTS", "HOLDS", "REPORT P1", "HISTORY P1", "CURVE P1 1")
   with_server(["sound"], () => {
@@ -1409,9 +1414,12 @@ test "whatever fails, a RESUME that names its hold can be repeated, and ends no 
   })
 }
 
-// The disk takes one more write. Then syncing fails, and so does truncating what was written.
-fn break_disk() {
-  scenarios.main_host().edit_disk(disk => { disk.failing_changes = [1] + List.filled(1000, 0) })
+// The disk takes so many more writes, syncs and truncations, and then fails the next `failures`. By
+// default a change is written, and can then be neither synced nor truncated.
+fn break_disk(successes: Int = 1, failures: Int = 1000) {
+  scenarios.main_host().edit_disk(disk => {
+    disk.failing_changes = [successes] + List.filled(failures - 1, 0)
+  })
 }
 
 fn mend_disk() {
@@ -1456,5 +1464,35 @@ test "listings warn for as long as the disk fails, and not once a change has bee
     if each(true, false) { power_loss() } else { scenarios.kill() }
     start([])
     expect send("later", "REPORT P3") == report
+  })
+}
+
+test "however the disk fails under any change, a listing that a restart contradicts had warned" {
+  set_time_limit(120s)
+  work = all_kinds_of_work()
+  failed = each(
+    List
+      .filled_by(work.size, index => index)
+      .filter(index => not work[index].starts_with("POSITION"))
+  )
+  (successes, failures) = (each(0, 1), each(1, 2, 5, 1000))
+  queries = ["PARTS", "HOLDS", "REPORT P1", "HISTORY P1", "CURVE P1 1"]
+  with_server(["sound"], () => {
+    name_station("a")
+    for command in work[..failed] { expect send("a", command).starts_with("OK") }
+    break_disk(successes, failures)
+    expect send("a", work[failed]) == "ERR storage"
+    listings = queries.map(query => send("earlier", query))
+
+    if each(true, false) { power_loss() } else { scenarios.kill() }
+    mend_disk()
+    start([])
+    for index, listing in listings {
+      later = send("later", queries[index])
+      expect not later.contains("storage")
+      if listing.starts_with("OK") and listing != later {
+        expect listing.lines()[0].ends_with(" storage=failing")
+      }
+    }
   })
 }
