@@ -1,6 +1,9 @@
 # Notes
 
 ## Open questions
+- **Should a refusal warn of a failing disk too?** The ticket asks that of listings, which begin
+  `OK lines=N`. So REPORT, HISTORY and CURVE still give a bare `ERR unknown_part` or `ERR no_curve`,
+  though a SELECT or a TRIGGER that got `ERR storage` could yet appear. PARTS does warn then.
 - **Should RETIGHTEN work on a bolt while an earlier one in the pattern is loose or bad?** LOOSEN does,
   and the ticket names only LOOSEN's refusals. But tightening that bolt would break rule 4, so here it
   gets `out_of_order`, as a TRIGGER would, and keeps its result.
@@ -28,6 +31,7 @@
 18. A RETIGHTEN changes no other bolt's result.
 19. After a refused REASSIGN, a station turns no bolt until it selects a part again.
 20. A RESUME ends just one hold, and no part is released while any is in force.
+21. A listing that a failing disk could later contradict says so.
 
 ## Other rules
 - A bolt is loosened before it's tightened again, whether its result is good or bad. RETIGHTEN does
@@ -72,6 +76,8 @@
   one. There's no limit on attempts, so long as each hold is resumed.
 - A listing is as slow as the disk while a change is being saved, and gets `ERR storage` if that wait
   is cut short.
+- A listing says `storage=failing` while the store turns every change away, which lasts until it has
+  taken a failed one back off the disk. A disk that's only full needn't cause that.
 - A refused command isn't in the part's history.
 - The wrench gives up on a bolt that isn't snug after `rundown.max + angle.max` degrees, or isn't at
   the target after a further `angle.max`.

@@ -92,7 +92,13 @@ whatever the refusal. So the commands that were sent behind it can't turn a bolt
 
 The server hangs up after `ERR syntax`, `ERR busy` and `ERR storage`. After `ERR storage` or a lost
 reply, a change may or may not have been saved, and REPORT tells which: a listing waits for every
-change that the server has begun. While the disk is failing, it shows what's known to be saved.
+change that the server has begun.
+
+While the disk is failing, a listing shows what's known to be saved, and a change that got `ERR storage`
+may still appear after a restart. For as long as it could, every listing's first line ends
+`storage=failing`, after all else. That has stopped by the time the disk has recovered and a change has
+been saved. A refusal has no such warning, so after `ERR storage`, check an `unknown_part` by PARTS and
+a `no_curve` by REPORT.
 
 ## Holding a part
 A recipe may have either or both of `hold_on` and `max_failures`. With neither, as in the shipped
@@ -321,6 +327,7 @@ Of a connection (src/talk.stet): a reply that's queued is sent before the next c
   whole server with a model.
 - Stations that act at once, that confirmed changes survive a crash or a power failure, and that a
   listing tells what became of a change whose reply was lost.
+- That a listing which a failing disk could later contradict says `storage=failing`.
 - That a crash or a failing disk leaves all of a RETIGHTEN saved or none of it, and that it gets the
   very reply that a LOOSEN and a TRIGGER would.
 

@@ -13,6 +13,12 @@ pub fn listing(heading: Str, lines: [Text]) -> Text {
   reply
 }
 
+// Ends a listing's first line with the warning that a failing disk could later contradict it.
+pub fn with_storage_warning(take reply: Text) -> Text {
+  reply.insert(reply.find_or_end('\n'), " storage=failing")
+  reply
+}
+
 pub fn recipe(limits: Recipe) -> Text { "recipe={limits.name} {limit_fields(limits)}" }
 
 fn limit_fields(limits: Recipe) -> Text {

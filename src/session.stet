@@ -55,19 +55,25 @@ pub fn Session.run(edit self, command: Command, setup: Setup) -> Text {
       "OK scrapped={serial}"
     }
     :query(query) => {
-      wait_for_changes()
-      store.read_state(database.state(), state => queries.run(state, setup.recipes, query))
+      is_settled = settle_changes()
+      listing =
+        store.read_state(database.state(), state => queries.run(state, setup.recipes, query))
+      if is_settled { listing } else { replies.with_storage_warning(listing) }
     }
   }
 }
 
 // Waits until each change that has begun is saved or has failed, so that a listing tells what
 // became of one whose reply was lost. An empty change does that, by taking its turn behind them.
-fn wait_for_changes() {
+// Returns false if the store turns even that away, as it does until it has taken a failed change
+// back off the disk. The records can still be inspected, but a restart may find that change saved.
+fn settle_changes() -> Bool {
   database.change(rules.no_caller(), (_, _) => {}) catch e {
-    // A store that's turning changes away, as when its disk is full, can still be inspected.
     if not e.had_no_effect() { fail e }
+    return false
   }
+
+  true
 }
 
 fn Session.select(edit self, serial: Name, recipe: Name, recipes: [Recipe]) -> Text {
