@@ -91,8 +91,10 @@ A refused REASSIGN changes no record, but like a refused SELECT it leaves the st
 whatever the refusal. So the commands that were sent behind it can't turn a bolt under the old recipe.
 
 The server hangs up after `ERR syntax`, `ERR busy` and `ERR storage`. After `ERR storage` or a lost
-reply, a change may or may not have been saved, and REPORT tells which: a listing waits for every
-change that the server has begun.
+reply, a change may or may not have been saved. If its command was sent alone, after the last reply,
+REPORT tells which: a listing waits for every change that the server has begun. Commands that were sent
+together may still be carried out after their connection has closed, so a listing can miss those that
+the server hasn't begun.
 
 While the disk is failing, a listing shows what's known to be saved, and a change that got `ERR storage`
 may still appear after a restart. For as long as it could, every listing's first line ends
@@ -326,7 +328,7 @@ Of a connection (src/talk.stet): a reply that's queued is sent before the next c
   that each command gets a reply, and the text of replies and listings. src/session.tests compares the
   whole server with a model.
 - Stations that act at once, that confirmed changes survive a crash or a power failure, and that a
-  listing tells what became of a change whose reply was lost.
+  listing tells what became of a command that was sent alone, if its reply was lost.
 - That a listing which a failing disk could later contradict says `storage=failing`.
 - That a crash or a failing disk leaves all of a RETIGHTEN saved or none of it, and that it gets the
   very reply that a LOOSEN and a TRIGGER would.

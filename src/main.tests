@@ -468,6 +468,20 @@ test "whichever reply is lost, each listing shows at once what became of its com
   })
 }
 
+test "commands that were sent together can be carried out after their connection has closed" {
+  with_server(["sound"], () => {
+    select("a", "P1")
+    tighten_well("a", [1, 3, 2])
+    expect send("a", "POSITION 4").starts_with("OK")
+    set_disk_fault(:slow(2s))
+    expect write_bytes("a", "TRIGGER\nRELEASE\n", 500ms).bytes().is_empty()
+    close("a")
+
+    wait(10s)
+    expect ask("REPORT P1")[0].ends_with(" released=yes done=4/4 next=-")
+  })
+}
+
 test "a listing isn't given if a shutdown ends its wait for a change" {
   with_server(["sound"], () => {
     select("a", "P1")
