@@ -156,6 +156,55 @@ test "a refused recipe is named, with the least value that the server starts wit
   )
 }
 
+// Returns what the server says as it exits with 2.
+fn refusal_of(recipes: [u8]) -> Text {
+  var message = ""
+  scenarios.run(main, autostart: false, files: [("recipes.json", recipes)], () => {
+    outcome = scenarios.run_command("--listen 127.0.0.1:8090")
+    expect outcome.exit_code == 2
+    message = outcome.stderr
+  })
+
+  message
+}
+
+fn expect_start(recipes: [u8]) {
+  with_recipes(recipes, [], () => { expect send("a", "RECIPES").starts_with("OK lines=") })
+}
+
+fn edited_pump(text: Str, replacement: Str) -> List<u8> {
+  samples.recipes_file.replace(text, replacement)
+}
+
+fn pump_angle(min: Int, max: Int) -> List<u8> {
+  edited_pump(`"min": 40, "max": 80`, "\"min\": {min}, \"max\": {max}")
+}
+
+fn pump_rundown(min: Int, max: Int) -> List<u8> {
+  edited_pump(`"min": 720, "max": 1440`, "\"min\": {min}, \"max\": {max}")
+}
+
+test "a refused recipe is told the third limit too, if its least value wouldn't be enough" {
+  (recipes, remedy) = each(
+    (edited_pump(`"snug_torque": 6`, `"snug_torque": 21.7`), "angle.min must be at least 77 "),
+    (edited_pump(`"snug_torque": 6`, `"snug_torque": 22`), "angle.min must be at least 100 "),
+    (pump_angle(5, 10), "angle.min must be at least 6 "),
+    (pump_rundown(10, 18), "rundown.min must be at least 15 "),
+  )
+  message = refusal_of(recipes)
+  expect message.contains(remedy) and message.contains(" are each at least 5,")
+}
+
+test "a refused recipe is told only its least value, if that's just enough" {
+  (refused, remedy, mended) = each(
+    (pump_angle(5, 11), "angle.min must be at least 6 ", pump_angle(6, 11)),
+    (pump_rundown(10, 20), "rundown.min must be at least 15 ", pump_rundown(15, 20)),
+  )
+  message = refusal_of(refused)
+  expect message.contains(remedy) and message.count("In water-pump") == 1
+  expect_start(mended)
+}
+
 test "a pull of the trigger gets a verdict and the next bolt" {
   with_server(["sound", "hard"], () => {
     select("a", "P1")
