@@ -151,3 +151,27 @@ test "if raising one minimum would mend a recipe, the least such value is given"
     }
   }
 }
+
+// Whether the recipe meets README.md's limits once the least values in its flaws are put in.
+fn is_mended_by(recipe: Recipe, flaws: [Flaw]) -> Bool {
+  var mended = copy recipe
+  for flaw in flaws {
+    match flaw {
+      :short_rundown(least) if least <= recipe.rundown.max => mended.rundown.min = least
+      :small_angle(least) if least <= recipe.angle.max => mended.angle.min = least
+      :short_rundown(_) | :small_angle(_) => return false
+      :vague_seat(_) => {}
+    }
+  }
+
+  limits_met(mended) == (true, true, true)
+}
+
+test "the third limit is given exactly when following the other advice wouldn't do" (seed: Int) {
+  var rng = random.new(seed)
+  for _ in 0..100 {
+    recipe = any_recipe(edit rng)
+    flaws = recipe.flaws()
+    expect flaws.any(flaw => flaw is :vague_seat(_)) == not is_mended_by(recipe, flaws)
+  }
+}
