@@ -52,10 +52,9 @@
   name back.
 - The recipes file is read at startup, and the server doesn't start if it's invalid. It names each
   recipe that breaks one of README.md's three limits, with the least `rundown.min` or `angle.min` that
-  would do.
+  it needs.
 - In that message, the least `angle.min` meets both the second and the third limit. If `angle.max`
-  leaves no room to meet the third, it's the least that meets the second, and the message gives the
-  third as well.
+  leaves no room to meet the third, it's the least that meets the second.
 - A recipe that doesn't want `hold_on` or `max_failures` leaves it out. A `null` is refused.
 - Those two fields are limits like the others, so a part that's been begun takes them up, or drops
   them, only by a REASSIGN. A different order in `hold_on` makes a different recipe.

@@ -215,7 +215,8 @@ A recipe may have up to 200 bolts, 10,000 Nm, and 36,000 degrees in each window.
   a `max_drag` of 5.9, R is 60 and N is 60 × 80 / (50 × 19.1), so 6: each needs 30.
 
 The server then exits with 2. Its message names the recipe, and gives the least `rundown.min` or
-`angle.min` that would do with the other fields as they are:
+`angle.min` that it needs with the other fields as they are. It gives the third limit too, exactly when
+putting those values in wouldn't be enough:
 
     error: recipes: the wrench couldn't tell the joints apart. In bracket, angle.min must be at least 7 to follow the torque's rise.
 

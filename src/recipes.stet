@@ -73,8 +73,10 @@ pub fn Recipe.flaws(self) -> List<Flaw> {
   least_angle = if has_room { max(@least_angle_min(), span) } else { @least_angle_min() }
   if @angle.min < least_angle { flaws.push(:small_angle(least_angle)) }
 
-  is_narrow = min(@rundown.max - @rundown.min, @angle.max - @angle.min) < span
-  if is_narrow or not has_room { flaws.push(:vague_seat(span)) }
+  // Raising a minimum narrows its window, so these are the widths once those values are put in.
+  rundown_width = @rundown.max - max(@rundown.min, least_rundown)
+  angle_width = @angle.max - max(@angle.min, least_angle)
+  if min(rundown_width, angle_width) < span or not has_room { flaws.push(:vague_seat(span)) }
   flaws
 }
 
