@@ -795,6 +795,21 @@ test "the server doesn't start with any other hold_on or max_failures" {
   })
 }
 
+const bad_verdicts: [Str] = [
+  "already_tight", "not_seated", "cross_threaded", "stripped", "torque_low", "angle_low",
+  "angle_high", "torque_high",
+]
+
+test "a hold_on that isn't a verdict is offered just the eight bad ones" {
+  message = refusal_of(samples.file_with_clamp(`"hold_on": ["bent"]`))
+  expect message.contains("hold_on") and bad_verdicts.all(verdict => message.contains(verdict))
+  expect not message.contains("good")
+}
+
+test "the server starts with any bad verdict in hold_on" {
+  expect_start(samples.file_with_clamp("\"hold_on\": [\"{each(bad_verdicts)}\"]"))
+}
+
 test "a recipe's limits end with the hold_on and max_failures that it has" {
   (holds, shown) = each(
     (samples.clamp_holds, " hold_on=stripped,cross_threaded max_failures=2"),
