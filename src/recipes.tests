@@ -175,3 +175,15 @@ test "the third limit is given exactly when following the other advice wouldn't 
     expect flaws.any(flaw => flaw is :vague_seat(_)) == not is_mended_by(recipe, flaws)
   }
 }
+
+fn hold_on_complaint(item: Str) -> Text {
+  complaint(`"pattern"`, "\"hold_on\": [{item}], \"pattern\"")
+}
+
+test "whatever is wrong in hold_on, each verdict that the message offers is accepted" (word: Text) {
+  message =
+    hold_on_complaint(each(json.quote(word), `"good"`, `4`, `null`, `[]`, `{"stripped": []}`))
+  for offered in Verdict.all.filter(verdict => message.contains(verdict.name)) {
+    expect hold_on_complaint(json.quote(offered.name)) == "nothing"
+  }
+}
