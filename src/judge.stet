@@ -1,6 +1,8 @@
 // Judges a bolt from its curve and its recipe alone. It isn't told what the joint was.
 part proofs/judge
 
+import format
+import json { Json }
 import ./recipes { Recipe, windup_degrees }
 import ./units { Torque }
 
@@ -18,6 +20,21 @@ pub type Verdict =
   | angle_low       // It reached the torque too soon after it seated.
   | angle_high      // It reached the torque too long after it seated.
   | torque_high     // It went above the torque window.
+
+// The only verdicts in JSON are those of a recipe's `hold_on`. The usual reader would offer `good`.
+pub Verdict is Json {
+  fn put_to(self, edit out: json.Out, _: format.Levels) { out.put_text(@name) }
+
+  fn get_from<I: format.Reader of json.In>(edit input: I, _: format.Levels) -> Verdict? {
+    verdict = if input.text_to_read() is some(word) { Verdict.from_name(word) } else { none }
+    input.read_or_unfit(verdict, bad_verdict_advice)
+  }
+}
+
+const bad_verdicts: List<Verdict> = Verdict.all.filter(verdict => verdict is not :good)
+
+const bad_verdict_advice: Text =
+  "must be one or more of {bad_verdicts.map(verdict => verdict.name).join(", ")}"
 
 pub data Seating {
   at: Int,     // The degrees that the bolt turned before it seated.
