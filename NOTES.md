@@ -4,9 +4,6 @@
 - **Should a refusal warn of a failing disk too?** The ticket asks that of listings, which begin
   `OK lines=N`. So REPORT, HISTORY and CURVE still give a bare `ERR unknown_part` or `ERR no_curve`,
   though a SELECT or a TRIGGER that got `ERR storage` could yet appear. PARTS does warn then.
-- **Should RETIGHTEN work on a bolt while an earlier one in the pattern is loose or bad?** LOOSEN does,
-  and the ticket names only LOOSEN's refusals. But tightening that bolt would break rule 4, so here it
-  gets `out_of_order`, as a TRIGGER would, and keeps its result.
 
 ## Rules that must always hold
 1. Tightening the same bolt twice never counts as two bolts.
@@ -38,6 +35,8 @@
   both, and its result replaces the old one even if it's worse.
 - A RETIGHTEN is a tightening under every rule. Its verdict can hold the part, a bad one counts toward
   `max_failures`, and its station can't resume that part.
+- RETIGHTEN gets `out_of_order` while an earlier bolt in the pattern is loose or bad, and its bolt keeps
+  its result.
 - A refused RETIGHTEN changes nothing, and uses up no joint.
 - Loosening withdraws only that bolt's result, even if later bolts stay tight.
 - A release is final.
