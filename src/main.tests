@@ -5,46 +5,14 @@ import server/scenarios {
   close, power_loss, send_sigterm, set_disk_fault, start, wait, write_bytes, write_bytes_until,
 }
 import ./samples
+import ./scenes/helpers {
+  ask, at_bolt, crash, Crash, expect_no_work, expect_not_reassigned, expect_pull,
+  expect_same_listings, inspect, name_station, refusal_of, restart, restart_with, select, send,
+  tighten_well, time_of, water_pump_line, with_files, with_recipes, with_server,
+}
 import ./units { NewtonMeters }
 
 with scenarios
-
-// The wrench meets the kinds of joint in `script`, in turn.
-fn with_server(script: [Str], scenario: fn()) {
-  with_recipes(samples.recipes_file, script, scenario)
-}
-
-fn with_recipes(recipes: [u8], script: [Str], scenario: fn()) {
-  var arguments: List<Str> = ["--listen", "127.0.0.1:8090", "--seed", "1"]
-  for kind in script { arguments.extend(["--joint", kind]) }
-  scenarios.run(main, settings: arguments, files: [("recipes.json", recipes)], scenario)
-}
-
-// Sends a line on the named connection, which stays open. Returns the reply, or "" if there's none.
-fn send(connection: Str, line: Str) -> Text {
-  write_bytes(connection, "{line}\n", 10s).bytes().utf8_lossy().trim_end()
-}
-
-fn name_station(connection: Str) {
-  expect send(connection, "STATION {connection}") == "OK station={connection}"
-}
-
-fn select(connection: Str, serial: Str, recipe: Str = "water-pump") {
-  name_station(connection)
-  expect send(connection, "SELECT {serial} {recipe}").starts_with("OK")
-}
-
-// Puts the tool on a bolt, and returns the reply to a command there.
-fn at_bolt(connection: Str, bolt: Int, command: Str) -> Text {
-  expect send(connection, "POSITION {bolt}").starts_with("OK")
-  send(connection, command)
-}
-
-fn tighten_well(connection: Str, bolts: [Int]) {
-  for bolt in bolts {
-    expect at_bolt(connection, bolt, "TRIGGER").starts_with("OK")
-  }
-}
 
 test "a part keeps the recipe that it was begun with" {
   with_server(["sound"], () => {
@@ -53,8 +21,7 @@ test "a part keeps the recipe that it was begun with" {
     expect send("a", "SELECT P1 teapot") == "ERR unknown_recipe"
     expect send("a", "SELECT P1 water-pump") == "OK part=P1 recipe=water-pump done=0/4 next=1"
 
-    power_loss()
-    start([])
+    restart()
     name_station("b")
     expect send("b", "SELECT P1 wheel-hub") == "ERR wrong_recipe"
     expect send("b", "SELECT P1 water-pump") == "OK part=P1 recipe=water-pump done=0/4 next=1"
@@ -103,12 +70,7 @@ test "a line may have 256 bytes, and a station may be idle for an hour" {
 }
 
 test "the server doesn't start with a recipe that it couldn't judge by" {
-  recipes = samples.recipes_file.replace(`"min": 720`, `"min": 0`)
-  scenarios.run(main, autostart: false, files: [("recipes.json", recipes)], () => {
-    outcome = scenarios.run_command("--listen 127.0.0.1:8090")
-    expect outcome.exit_code == 2
-    expect outcome.stderr.contains("rundown.min must be at least 15")
-  })
+  expect refusal_of(pump_rundown(0, 1440)).contains("rundown.min must be at least 15")
 }
 
 // The shipped recipes and one more, with these fields besides its name and pattern.
@@ -142,34 +104,15 @@ test "a refused recipe is named, with the least value that the server starts wit
     (bracket(each(5, 6)), "In bracket, angle.min must be at least 7 ", bracket(7)),
     (lock_nut(each(0, 111)), "In lock-nut, rundown.min must be at least 112 ", lock_nut(112)),
   )
-  scenarios.run(main, autostart: false, files: [("recipes.json", refused)], () => {
-    outcome = scenarios.run_command("--listen 127.0.0.1:8090")
-    expect outcome.exit_code == 2
-    expect outcome.stderr.contains(remedy) and not outcome.stderr.contains("15")
-  })
-
-  scenarios.run(
-    main,
-    settings: ["--listen", "127.0.0.1:8090"],
-    files: [("recipes.json", mended)],
-    () => { expect send("a", "RECIPES").starts_with("OK lines=4\n") },
-  )
+  message = refusal_of(refused)
+  expect message.contains(remedy) and not message.contains("15")
+  expect_start(mended, recipe_count: 4)
 }
 
-// Returns what the server says as it exits with 2.
-fn refusal_of(recipes: [u8]) -> Text {
-  var message = ""
-  scenarios.run(main, autostart: false, files: [("recipes.json", recipes)], () => {
-    outcome = scenarios.run_command("--listen 127.0.0.1:8090")
-    expect outcome.exit_code == 2
-    message = outcome.stderr
+fn expect_start(recipes: [u8], recipe_count: Int) {
+  with_files([("recipes.json", recipes)], [], () => {
+    expect ask("RECIPES")[0] == "OK lines={recipe_count}"
   })
-
-  message
-}
-
-fn expect_start(recipes: [u8]) {
-  with_recipes(recipes, [], () => { expect send("a", "RECIPES").starts_with("OK lines=") })
 }
 
 fn edited_pump(text: Str, replacement: Str) -> List<u8> {
@@ -202,7 +145,7 @@ test "a refused recipe is told only its least value, if that's just enough" {
   )
   message = refusal_of(refused)
   expect message.contains(remedy) and message.count("In water-pump") == 1
-  expect_start(mended)
+  expect_start(mended, recipe_count: 3)
 }
 
 test "a pull of the trigger gets a verdict and the next bolt" {
@@ -274,13 +217,6 @@ test "when one station loosens a bolt as another releases the part, only one suc
   })
 }
 
-// Returns a listing without its times.
-fn ask(query: Str) -> List<Text> {
-  send("inspector", query).lines().map(line => {
-    line.words().filter(word => not word.starts_with("at=")).join(" ")
-  })
-}
-
 test "a part's history says who did what, and keeps a result that was withdrawn" {
   with_server(["sound"], () => {
     for serial in ["P10", "P1"] { select("a", serial) }
@@ -309,7 +245,7 @@ test "each event has the time at which it happened" {
     ended = Clock.now()
     wait(10m)
 
-    times = send("inspector", "HISTORY P1").words().filter_map(word => word.strip_prefix("at="))
+    times = inspect("HISTORY P1").words().filter_map(word => word.strip_prefix("at="))
     expect times.size == 2
     expect time.parse(times[0]) is some(begun) and begun <= began - 10m
     expect time.parse(times[1]) is some(tightened) and began <= tightened <= ended
@@ -356,8 +292,6 @@ test "each fault is NOK, and its figures are those of the curve that an inspecto
     expect reply.ends_with(" done=1/4 next=3")
   })
 }
-
-const water_pump_line = "recipe=water-pump pattern=1,3,2,4 rundown=720..1440 max_drag=2.00 snug_torque=6.00 target_torque=25.00 torque=23.00..27.00 angle=40..80"
 
 test "a report has the part's limits, and each bolt's latest result" {
   with_server(["sound", "hard"], () => {
@@ -411,8 +345,7 @@ test "whatever fails, a verdict that was given is kept with its curve, and a ret
 
     select("after", "P1")
     expect (at_bolt("after", 1, "TRIGGER") == "ERR already_done") == was_saved
-    power_loss()
-    start([])
+    restart()
     expect send("later", "REPORT P1").contains(" done=1/4 next=3\n")
   })
 }
@@ -423,7 +356,7 @@ test "whatever fails, a part isn't released after a loosening that was confirmed
     tighten_well("before", [1, 3, 2, 4])
     reply = simulate(() => send("before", "LOOSEN"))
 
-    was_saved = send("inspector", "HISTORY P1").contains("action=loosened")
+    was_saved = inspect("HISTORY P1").contains("action=loosened")
     if reply.starts_with("OK") { expect was_saved }
     select("after", "P1")
     expect send("after", "RELEASE") == if was_saved { "ERR incomplete" } else { "OK released=P1" }
@@ -467,7 +400,7 @@ test "when commands are sent together, each verdict is given as soon as it's sav
     saved = each(1, 2, 3)
     replies = write_bytes_until("a", commands, 1s * saved + 500ms, _ => false).bytes().utf8_lossy()
 
-    power_loss()
+    crash(:power_loss)
     set_disk_fault(:ok)
     start([])
     expect ask("REPORT P1")[0].contains(" done={saved}/4 ")
@@ -574,12 +507,6 @@ test "a mistaken SELECT is corrected, and the history has who did it and the old
   })
 }
 
-// Whatever the refusal, it leaves the station with no part.
-fn expect_not_reassigned(connection: Str, recipe: Str, refusal: Str) {
-  expect send(connection, "REASSIGN {recipe}") == "ERR {refusal}"
-  expect send(connection, "TRIGGER") == "ERR no_part"
-}
-
 // A tightens three of P2's bolts as a wheel hub's, loosens them, and makes it a water pump. That
 // leaves B on its bolt 1, with the wheel hub's socket.
 fn rework_hub_as_pump() {
@@ -661,13 +588,12 @@ test "a part takes up corrected limits only when it's reassigned" {
     rework_hub_as_pump()
     tighten_well("A", [1, 3, 2, 4])
     expect send("A", "RELEASE") == "OK released=P2"
-    queries = ["PARTS", "REPORT P1", "REPORT P2", "HISTORY P1", "HISTORY P2", "CURVE P2 1 1"]
-    listings = queries.map(query => send("earlier", query))
+    queries: List<Text> = [
+      "PARTS", "REPORT P1", "REPORT P2", "HISTORY P1", "HISTORY P2", "CURVE P2 1 1",
+    ]
+    corrected = samples.recipes_file.replace(`"max": 80`, `"max": 90`)
+    expect_same_listings(queries, () => restart_with(corrected))
 
-    power_loss()
-    scenarios.write_file("recipes.json", samples.recipes_file.replace(`"max": 80`, `"max": 90`))
-    start([])
-    expect queries.map(query => send("later", query)) == listings
     select("A2", "P1")
     expect ask("REPORT P1")[1] == water_pump_line
 
@@ -756,8 +682,7 @@ test "whatever fails, a confirmed reassignment is kept with its event, and a ret
 
     select("after", "P1", if was_saved { "water-pump" } else { "wheel-hub" })
     expect send("after", "REASSIGN water-pump").starts_with("OK")
-    power_loss()
-    start([])
+    restart()
     history = send("later", "HISTORY P1")
     expect history.starts_with("OK lines=2 ") and history.ends_with(wheel_hub_limits)
   })
@@ -785,14 +710,8 @@ test "the server doesn't start with any other hold_on or max_failures" {
   holds = each(
     verdicts.map(value => "\"hold_on\": {value}") + limits.map(value => "\"max_failures\": {value}")
   )
-  recipes = samples.file_with_clamp(holds)
-  scenarios.run(main, autostart: false, files: [("recipes.json", recipes)], () => {
-    outcome = scenarios.run_command("--listen 127.0.0.1:8090")
-    expect outcome.exit_code == 2
-    expect outcome.stderr.contains(
-      if holds.contains("hold_on") { "hold_on" } else { "max_failures" }
-    )
-  })
+  field = if holds.contains("hold_on") { "hold_on" } else { "max_failures" }
+  expect refusal_of(samples.file_with_clamp(holds)).contains(field)
 }
 
 const bad_verdicts: [Str] = [
@@ -807,7 +726,8 @@ test "a hold_on that isn't a verdict is offered just the eight bad ones" {
 }
 
 test "the server starts with any bad verdict in hold_on" {
-  expect_start(samples.file_with_clamp("\"hold_on\": [\"{each(bad_verdicts)}\"]"))
+  recipes = samples.file_with_clamp("\"hold_on\": [\"{each(bad_verdicts)}\"]")
+  expect_start(recipes, recipe_count: 4)
 }
 
 test "a recipe's limits end with the hold_on and max_failures that it has" {
@@ -827,13 +747,6 @@ test "a recipe's limits end with the hold_on and max_failures that it has" {
     expect send("A", "REASSIGN water-pump").starts_with("OK")
     expect ask("HISTORY P1")[2].ends_with(ending)
   })
-}
-
-// The station has the part selected, with its tool on a bolt.
-fn expect_no_work(connection: Str, refusal: Str) {
-  for command in ["TRIGGER", "LOOSEN", "RETIGHTEN", "RELEASE"] {
-    expect send(connection, command) == "ERR {refusal}"
-  }
 }
 
 test "a held part stops its station, which carries on once another resumes it" {
@@ -914,21 +827,16 @@ fn with_clamps(scenario: fn()) {
   })
 }
 
-fn expect_pull(bolt: Int, beginning: Str, ending: Str) {
-  reply = at_bolt("A", bolt, "TRIGGER")
-  expect reply.starts_with(beginning) and reply.ends_with(ending)
-}
-
 fn strip_and_release_p1() {
   select("A", "P1", "clamp")
   tighten_well("A", [1])
-  expect_pull(2, "NOK bolt=2 attempt=1 verdict=stripped ", " done=1/2 next=2 hold=stripped")
+  expect_pull("A", 2, "NOK bolt=2 attempt=1 verdict=stripped ", " done=1/2 next=2 hold=stripped")
   expect_no_work("A", "held")
   expect ask("HISTORY P1") is [_, _, _, last] and last.ends_with(" stage=final hold=stripped")
-  at = send("Q", "HISTORY P1 2").words().filter(word => word.starts_with("at=")).join(" ")
+  at = time_of("P1", 3)
   wait(1m)
   expect send("Q", "HOLDS")
-    == "OK lines=1 more=no\npart=P1 recipe=clamp released=no done=1/2 next=2 hold=stripped station=A {at}"
+    == "OK lines=1 more=no\npart=P1 recipe=clamp released=no done=1/2 next=2 hold=stripped station=A at={at}"
   expect ask("HOLDS P1") == ["OK lines=0 more=no"]
 
   expect send("A", "RESUME P1 fine") == "ERR own_work"
@@ -953,20 +861,25 @@ fn strip_and_release_p1() {
 
 fn fail_and_scrap_p2() {
   select("A", "P2", "clamp")
-  expect_pull(1, "NOK bolt=1 attempt=1 verdict=angle_low ", " done=0/2 next=1")
+  expect_pull("A", 1, "NOK bolt=1 attempt=1 verdict=angle_low ", " done=0/2 next=1")
   curve = ask("CURVE P2 1 1")
   expect send("A", "LOOSEN").starts_with("OK")
   tighten_well("A", [1])
-  expect_pull(2, "NOK bolt=2 attempt=1 verdict=angle_high ", " done=1/2 next=2")
+  expect_pull("A", 2, "NOK bolt=2 attempt=1 verdict=angle_high ", " done=1/2 next=2")
 
   for bolt in [1, 2] { expect at_bolt("A", bolt, "LOOSEN").starts_with("OK") }
   expect send("A", "REASSIGN water-pump").starts_with("OK")
   expect ask("HISTORY P2")[8].ends_with(" max_failures=2")
   expect send("A", "REASSIGN clamp").starts_with("OK")
-  expect_pull(1, "NOK bolt=1 attempt=3 verdict=angle_high ", " done=0/2 next=1 hold=max_failures")
+  expect_pull(
+    "A",
+    1,
+    "NOK bolt=1 attempt=3 verdict=angle_high ",
+    " done=0/2 next=1 hold=max_failures",
+  )
   expect send("Q", "RESUME P2 retry") == "OK resumed=P2"
   expect send("A", "LOOSEN").starts_with("OK")
-  expect_pull(1, "NOK bolt=1 attempt=4 verdict=angle_low ", " hold=max_failures")
+  expect_pull("A", 1, "NOK bolt=1 attempt=4 verdict=angle_low ", " hold=max_failures")
 
   expect send("A", "SCRAP P2 bad-casting") == "OK scrapped=P2"
   for command in ["LOOSEN", "SELECT P2 oil-pan"] { expect send("A", command) == "ERR scrapped" }
@@ -984,7 +897,7 @@ fn fail_and_scrap_p2() {
 
 fn reassign_and_hold_p3() {
   select("A", "P3")
-  expect_pull(1, "NOK bolt=1 attempt=1 verdict=stripped ", " done=0/4 next=1")
+  expect_pull("A", 1, "NOK bolt=1 attempt=1 verdict=stripped ", " done=0/4 next=1")
   expect send("Q", "SCRAP P3 x") == "ERR not_held"
   expect send("A", "RESUME P3 x") == "ERR not_held"
   expect send("Q", "HOLD P9 x") == "ERR unknown_part"
@@ -993,7 +906,7 @@ fn reassign_and_hold_p3() {
 
   expect send("A", "LOOSEN").starts_with("OK")
   expect send("A", "REASSIGN clamp") == "OK part=P3 recipe=clamp done=0/2 next=1"
-  expect_pull(1, "NOK bolt=1 attempt=2 verdict=cross_threaded ", " hold=cross_threaded")
+  expect_pull("A", 1, "NOK bolt=1 attempt=2 verdict=cross_threaded ", " hold=cross_threaded")
 }
 
 test "parts are held for a verdict or for failures under any recipe, and stay so after a restart" {
@@ -1003,12 +916,8 @@ test "parts are held for a verdict or for failures under any recipe, and stay so
     reassign_and_hold_p3()
     var queries: List<Text> = ["PARTS", "HOLDS"]
     for serial in ["P1", "P2", "P3"] { queries.extend(["REPORT {serial}", "HISTORY {serial}"]) }
-    listings = queries.map(query => send("earlier", query))
+    expect_same_listings(queries, () => restart_with(samples.file_with_clamp("")))
 
-    power_loss()
-    scenarios.write_file("recipes.json", samples.file_with_clamp(""))
-    start([])
-    expect queries.map(query => send("later", query)) == listings
     expect send("later", "STATION A") == "OK station=A"
     expect send("later", "SELECT P3 clamp") == "ERR held"
     expect send("later", "RESUME P3 x") == "ERR own_work"
@@ -1022,11 +931,11 @@ test "a bolt's failures hold its part at just the limit, and another part's don'
     for serial in ["P10", "P1"] {
       select("A", serial, "clamp")
       for _ in 1..limit {
-        expect_pull(1, "NOK ", " next=1")
+        expect_pull("A", 1, "NOK ", " next=1")
         expect send("A", "LOOSEN").starts_with("OK")
       }
 
-      expect_pull(1, "NOK bolt=1 attempt={limit} ", " next=1 hold=max_failures")
+      expect_pull("A", 1, "NOK bolt=1 attempt={limit} ", " next=1 hold=max_failures")
     }
   })
 }
@@ -1178,10 +1087,7 @@ test "a good or bad bolt is done over, and each attempt keeps its curve after a 
       queries.push(query)
     }
 
-    listings = queries.map(query => send("earlier", query))
-    power_loss()
-    start([])
-    expect queries.map(query => send("later", query)) == listings
+    expect_same_listings(queries, () => restart())
   })
 }
 
@@ -1202,11 +1108,11 @@ test "a bolt isn't done over while an earlier one is loose or bad, and that uses
     is_loose = each(true, false)
     if is_loose { expect send("A", "LOOSEN").starts_with("OK") }
 
-    queries = ["REPORT P1", "HISTORY P1", "CURVE P1 3"]
-    listings = queries.map(query => ask(query))
-    expect at_bolt("A", 3, "RETIGHTEN") == "ERR out_of_order"
-    expect at_bolt("A", 2, "RETIGHTEN") == "ERR not_tightened"
-    expect queries.map(query => ask(query)) == listings
+    expect_same_listings(["REPORT P1", "HISTORY P1", "CURVE P1 3"], () => {
+      expect at_bolt("A", 3, "RETIGHTEN") == "ERR out_of_order"
+      expect at_bolt("A", 2, "RETIGHTEN") == "ERR not_tightened"
+    })
+
     expect at_bolt("A", 1, if is_loose { "TRIGGER" } else { "RETIGHTEN" })
       .starts_with("NOK bolt=1 attempt=3 verdict=angle_high ")
   })
@@ -1328,12 +1234,6 @@ test "after a refused REASSIGN, the wrench doesn't run under the old recipe" {
   with_server(["sound"], mistype_and_finish_p1)
 }
 
-// The time of one of a part's events, as a listing gives it.
-fn time_of(serial: Str, event: Int) -> Text {
-  line = send("Q", "HISTORY {serial}").lines()[event]
-  line.words().filter(word => word.starts_with("at=")).join(" ")
-}
-
 test "a second hold is kept, and each RESUME ends only the hold that it names" {
   with_server(["sound"], () => {
     mistype_and_finish_p1()
@@ -1345,30 +1245,25 @@ test "a second hold is kept, and each RESUME ends only the hold that it names" {
 
     expect send("R", "HOLD P1 audit") == "ERR held"
     heading = "OK lines=1 more=no\npart=P1 recipe=water-pump released=no done=4/4 next=-"
-    expect send("Q", "HOLDS") == "{heading} hold=audit,cracked station=Q {time_of("P1", 7)}"
+    expect send("Q", "HOLDS") == "{heading} hold=audit,cracked station=Q at={time_of("P1", 7)}"
     for station in ["Q", "A"] { expect send(station, "RESUME P1 passed") == "ERR which_hold" }
     expect send("A", "RESUME P1 x bent") == "ERR not_held"
     expect send("A", "RESUME P1 x audit") == "ERR own_work"
     expect ask("HISTORY P1")[0] == "OK lines=8 more=no"
     expect ask("REPORT P1")[0].ends_with(" next=- hold=audit,cracked")
 
-    queries = ["PARTS", "HOLDS", "REPORT P1", "HISTORY P1"]
-    listings = queries.map(query => send("Q", query))
-    scenarios.kill()
-    start([])
+    expect_same_listings(["PARTS", "HOLDS", "REPORT P1", "HISTORY P1"], () => restart(:kill))
     for station in ["A", "Q", "R"] {
       close(station)
       name_station(station)
     }
-
-    expect queries.map(query => send("Q", query)) == listings
 
     expect send("Q", "RESUME P1 passed audit") == "OK resumed=P1"
     expect send("Q", "HISTORY P1 8")
       .ends_with(" station=Q action=resumed reason=passed ended=audit")
     expect send("Q", "RESUME P1 passed audit") == "ERR not_held"
     expect send("A", "SELECT P1 water-pump") == "ERR held"
-    expect send("Q", "HOLDS") == "{heading} hold=cracked station=R {time_of("P1", 8)}"
+    expect send("Q", "HOLDS") == "{heading} hold=cracked station=R at={time_of("P1", 8)}"
     expect send("R", "RESUME P1 only-a-scratch") == "OK resumed=P1"
     expect send("Q", "HISTORY P1 9").ends_with(" action=resumed reason=only-a-scratch")
     select("A", "P1")
@@ -1397,7 +1292,7 @@ test "a verdict's hold is in force under its word, and outlasts a later one" {
   with_recipes(samples.file_with_clamp(holds), ["stripped"], () => {
     name_station("Q")
     select("A", "P1", "clamp")
-    expect_pull(1, "NOK ", " hold={reason}")
+    expect_pull("A", 1, "NOK ", " hold={reason}")
     expect send("Q", "HOLD P1 {reason}") == "ERR held"
     expect send("Q", "HOLD P1 audit") == "OK held=P1"
     expect ask("HOLDS")[1].ends_with(" hold={reason},audit station=A")
@@ -1416,7 +1311,7 @@ fn with_earlier_records(scenario: fn()) {
   paths = one_hold_folder.map(file => "data/{file.0}")
   var files: List<(Str, [u8])> = [("recipes.json", samples.recipes_file)]
   for index, (_, contents) in one_hold_folder { files.push((paths[index], contents)) }
-  scenarios.run(main, settings: ["--listen", "127.0.0.1:8090"], files: files, scenario)
+  with_files(files, [], scenario)
 }
 
 test "an earlier version's records open, with their holds" {
@@ -1449,8 +1344,7 @@ test "a hold from an earlier version can be joined by another, and ended by name
     expect ask("REPORT {serial}")[0].ends_with(" hold={reason},dent")
     expect send("R", "RESUME {serial} fine {reason}") == "OK resumed={serial}"
 
-    power_loss()
-    start([])
+    restart()
     expect send("later", "HOLDS").count(" hold=dent station=R ") == 1
   })
 }
@@ -1517,7 +1411,7 @@ test "a report warns of a failing disk, since a restart may then find its part r
     release_on_broken_disk()
     heading = ask("REPORT P3")[0]
 
-    scenarios.kill()
+    crash(:kill)
     mend_disk()
     start([])
     finished = "OK lines=5 part=P3 recipe=water-pump released=yes done=4/4 next=-"
@@ -1539,8 +1433,7 @@ test "listings warn for as long as the disk fails, and not once a change has bee
     select("B", "P4")
     for query in queries { expect not send("Q", query).contains("storage") }
     report = send("Q", "REPORT P3")
-    if each(true, false) { power_loss() } else { scenarios.kill() }
-    start([])
+    restart(each(Crash.all))
     expect send("later", "REPORT P3") == report
   })
 }
@@ -1554,15 +1447,15 @@ test "however the disk fails under any change, a listing that a restart contradi
       .filter(index => not work[index].starts_with("POSITION"))
   )
   (successes, failures) = (each(0, 1), each(1, 2, 5, 1000))
-  queries = ["PARTS", "HOLDS", "REPORT P1", "HISTORY P1", "CURVE P1 1"]
+  queries: List<Text> = ["PARTS", "HOLDS", "REPORT P1", "HISTORY P1", "CURVE P1 1"]
   with_server(["sound"], () => {
     name_station("a")
     for command in work[..failed] { expect send("a", command).starts_with("OK") }
     break_disk(successes, failures)
     expect send("a", work[failed]) == "ERR storage"
-    listings = queries.map(query => send("earlier", query))
+    listings = queries.map(query => inspect(query))
 
-    if each(true, false) { power_loss() } else { scenarios.kill() }
+    crash(each(Crash.all))
     mend_disk()
     start([])
     for index, listing in listings {
