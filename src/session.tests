@@ -1,7 +1,9 @@
 // Compares the real server with a plain model of its stations and parts, reply by reply.
-import server/scenarios { power_loss, start, write_bytes }
-import ./main
+import server/scenarios
 import ./samples
+import ./scenes/helpers {
+  ask, name_station, restart, select, send, tighten_well, with_recipes, with_server,
+}
 
 type Station = a | b
 type Serial = p1 | p10
@@ -154,14 +156,6 @@ fn ModelPart.log(edit self, station: Station, action: Str) {
   @history.push("event={@history.size + 1} station={station.name} action={action}")
 }
 
-// Returns the reply without its times.
-fn send(connection: Str, line: Str) -> Text {
-  reply = write_bytes(connection, "{line}\n", 10s).bytes().utf8_lossy()
-  reply.lines()
-    .map(each => each.words().filter(word => not word.starts_with("at=")).join(" "))
-    .join("\n")
-}
-
 // Takes a step on the server and in the model, and compares their replies.
 fn Model.take_step(edit self, station: Station, step: Step) {
   line: Text = match step {
@@ -200,8 +194,7 @@ fn Model.take_step(edit self, station: Station, step: Step) {
       return @take_step(station, :name)
     }
     :cut_power => {
-      power_loss()
-      start([])
+      restart()
       @restarts += 1
       @stations = [ModelStation {}; 2]
       return
@@ -332,10 +325,9 @@ fn Model.reply_to(edit self, station: Station, step: Step, real_reply: Str) -> T
 
 // An inspector has to find just what the stations did and were told.
 fn ModelPart.inspect(self, serial: Str) {
-  expect send("inspector", "HISTORY {serial}").lines()[1..].join("\n") == @history.join("\n")
+  expect ask("HISTORY {serial}")[1..] == @history
 
-  report = send("inspector", "REPORT {serial}")
-  lines = report.lines()
+  lines = ask("REPORT {serial}")
   expect lines[0].ends_with(" {@summary(serial)}")
   expect lines[1] == "recipe={@product.recipe} {@limits}"
   expect lines.size == 2 + @product.pattern.size
@@ -345,7 +337,7 @@ fn ModelPart.inspect(self, serial: Str) {
   }
 
   // Only a wheel hub has a fifth bolt.
-  heading = send("inspector", "CURVE {serial} 5").cut('\n').0
+  heading = ask("CURVE {serial} 5")[0]
   if @attempts.get(5) is some(attempt) {
     expect heading.ends_with(" bolt=5 attempt={attempt}")
   } else {
@@ -357,10 +349,10 @@ fn Model.inspect_holds(self) {
   held = Serial.all.filter_map(serial => {
     part = try @parts.get(serial)
     (_, station) = try part.holds.first()
-    some("\n{part.summary(serial.name)} station={station.name}")
+    some("{part.summary(serial.name)} station={station.name}")
   })
 
-  expect send("poller{@restarts}", "HOLDS") == "OK lines={held.size} more=no{held.join("")}"
+  expect ask("HOLDS") == ["OK lines={held.size} more=no"] + held
 }
 
 fn compare(
@@ -369,11 +361,7 @@ fn compare(
   first_product: Product,
   steps: [(Station, Step)],
 ) {
-  var arguments: List<Str> = ["--listen", "127.0.0.1:8090", "--seed", "1"]
-  for joint in script { arguments.extend(["--joint", joint.name]) }
-  recipes = samples.file_with_clamp()
-  files = [("recipes.json", recipes.bytes)]
-  scenarios.run(main.main, settings: arguments, files: files, () => {
+  with_recipes(samples.file_with_clamp(), script.map(joint => joint.name), () => {
     var model = Model { script }
     for station in Station.all {
       model.take_step(station, :name)
@@ -426,29 +414,18 @@ test "they agree too when holds come and go on a clamp, whether or not a verdict
 test "a finished part is released just when each doubt that was raised has since been cleared" (
   rulings: Rulings,
 ) with scenarios {
-  arguments: [Str] = ["--listen", "127.0.0.1:8090", "--seed", "1", "--joint", "sound"]
-  scenarios.run(
-    main.main,
-    settings: arguments,
-    files: [("recipes.json", samples.recipes_file)],
-    () => {
-      for name in ["line", "a", "b"] { _ = send(name, "STATION {name}") }
-      _ = send("line", "SELECT P1 water-pump")
-      for bolt in [1, 3, 2, 4] {
-        for command in ["POSITION {bolt}", "TRIGGER"] { _ = send("line", command) }
-      }
+  with_server(["sound"], () => {
+    for station in Station.all { name_station(station.name) }
+    select("line", "P1")
+    tighten_well("line", [1, 3, 2, 4])
 
-      var doubts = Set<Reason>()
-      for (station, reason, is_raised) in rulings {
-        if is_raised { doubts.add(reason) } else { doubts.swap_remove(reason) }
-        _ = send(
-          station.name,
-          "{if is_raised { "HOLD P1" } else { "RESUME P1 fine" }} {reason.name}",
-        )
-      }
+    var doubts = Set<Reason>()
+    for (station, reason, is_raised) in rulings {
+      if is_raised { doubts.add(reason) } else { doubts.swap_remove(reason) }
+      command = if is_raised { "HOLD P1" } else { "RESUME P1 fine" }
+      _ = send(station.name, "{command} {reason.name}")
+    }
 
-      expect send("line", "RELEASE")
-        == if doubts.is_empty() { "OK released=P1" } else { "ERR held" }
-    },
-  )
+    expect send("line", "RELEASE") == if doubts.is_empty() { "OK released=P1" } else { "ERR held" }
+  })
 }
