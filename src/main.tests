@@ -73,14 +73,8 @@ test "the server doesn't start with a recipe that it couldn't judge by" {
   expect refusal_of(pump_rundown(0, 1440)).contains("rundown.min must be at least 15")
 }
 
-// The shipped recipes and one more, with these fields besides its name and pattern.
-fn with_fourth_recipe(name: Str, fields: Str) -> Text {
-  shipped = samples.recipes_file.utf8_lossy().trim_end().trim_suffix("]")
-  "{shipped}, \{\"name\": \"{name}\", \"pattern\": [1, 2], {fields}}]"
-}
-
 fn bracket(angle_min: Int) -> Text {
-  with_fourth_recipe(
+  samples.file_with_recipe(
     "bracket",
     """
       "rundown": \{"min": 720, "max": 1440}, "max_drag": 4, "snug_torque": 15, "target_torque": 50,
@@ -90,7 +84,7 @@ fn bracket(angle_min: Int) -> Text {
 }
 
 fn lock_nut(rundown_min: Int) -> Text {
-  with_fourth_recipe(
+  samples.file_with_recipe(
     "lock-nut",
     """
       "rundown": \{"min": {rundown_min}, "max": 720}, "max_drag": 14, "snug_torque": 20,

@@ -20,17 +20,23 @@ pub fn as_pump(serial: Name) -> Selection { Selection { serial, recipe: "water-p
 // It has the pattern 1, 3, 5, 2, 4.
 pub fn wheel_hub() -> Recipe { all_recipes()[1] }
 
+// The shipped recipes and one more, which has this name, the pattern 1, 2, and these other fields.
+pub fn file_with_recipe(name: Str, fields: Str) -> Text {
+  shipped = recipes_file.utf8_lossy().trim_end().trim_suffix("]")
+  "{shipped}, \{\"name\": \"{name}\", \"pattern\": [1, 2], {fields}}]"
+}
+
 pub const clamp_holds = `"hold_on": ["stripped", "cross_threaded"], "max_failures": 2`
 
 // The shipped recipes and a clamp. That has the water pump's limits, the pattern 1, 2, and `holds`.
 pub fn file_with_clamp(holds: Str = clamp_holds) -> Text {
   var fields: List<Str> = [
-    `"name": "clamp", "pattern": [1, 2], "rundown": {"min": 720, "max": 1440}`,
+    `"rundown": {"min": 720, "max": 1440}`,
     `"max_drag": 2, "snug_torque": 6, "target_torque": 25`,
     `"torque": {"min": 23, "max": 27}, "angle": {"min": 40, "max": 80}`,
   ]
   if not holds.is_empty() { fields.push(holds) }
-  "{recipes_file.utf8_lossy().trim_end().trim_suffix("]")}, \{{fields.join(", ")}}]"
+  file_with_recipe("clamp", fields.join(", "))
 }
 
 pub fn clamp() -> Recipe {
