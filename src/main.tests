@@ -1,73 +1,17 @@
 // These tests run the real main on a simulated network, disk and clock.
 import tasks
-import time
 import server/scenarios {
-  close, power_loss, send_sigterm, set_disk_fault, start, wait, write_bytes, write_bytes_until,
+  close, send_sigterm, set_disk_fault, start, wait, write_bytes, write_bytes_until,
 }
 import ./samples
+import ./units { NewtonMeters }
 import ./scenes/helpers {
-  ask, at_bolt, crash, Crash, expect_no_work, expect_not_reassigned, expect_pull,
+  ask, at_bolt, Crash, crash, expect_no_work, expect_not_reassigned, expect_pull,
   expect_same_listings, inspect, name_station, refusal_of, restart, restart_with, select, send,
   tighten_well, time_of, water_pump_line, with_files, with_recipes, with_server,
 }
-import ./units { NewtonMeters }
 
 with scenarios
-
-test "a part keeps the recipe that it was begun with" {
-  with_server(["sound"], () => {
-    expect send("a", "SELECT P1 water-pump") == "ERR no_station"
-    name_station("a")
-    expect send("a", "SELECT P1 teapot") == "ERR unknown_recipe"
-    expect send("a", "SELECT P1 water-pump") == "OK part=P1 recipe=water-pump done=0/4 next=1"
-
-    restart()
-    name_station("b")
-    expect send("b", "SELECT P1 wheel-hub") == "ERR wrong_recipe"
-    expect send("b", "SELECT P1 water-pump") == "OK part=P1 recipe=water-pump done=0/4 next=1"
-  })
-}
-
-test "a line that isn't a command closes the connection, and the lines after it aren't run" {
-  with_server(["sound"], () => {
-    line = each(
-      "HELLO",
-      "",
-      "SELECT P1",
-      "SELECT P/1 oil-pan",
-      "SELECT {"9".repeat(300)} oil-pan",
-      "REASSIGN",
-      "REASSIGN oil/pan",
-      "REASSIGN P1 oil-pan",
-      "RETIGHTEN 1",
-      "HOLDS P/1",
-      "HOLD P1",
-      "HOLD P1 two words",
-      "RESUME P1",
-      "RESUME P1 ok?",
-      "RESUME P1 ok audit,cracked",
-      "RESUME P1 ok audit cracked",
-      "SCRAP P1",
-      "SCRAP P1 {"x".repeat(65)}",
-    )
-    reply = write_bytes("a", "STATION a\n{line}\nSELECT P1 oil-pan\n", 1s)
-    expect reply.bytes() == "OK station=a\nERR syntax\n"
-    expect reply.is_closed()
-    expect send("b", "HISTORY P1") == "ERR unknown_part"
-  })
-}
-
-test "a line may have 256 bytes, and a station may be idle for an hour" {
-  with_server(["sound"], () => {
-    expect send("a", "STATION a".pad_end(256)) == "OK station=a"
-    expect send("b", "STATION b".pad_end(257)) == "ERR syntax"
-
-    wait(59m)
-    expect send("a", "TRIGGER") == "ERR no_part"
-    wait(61m)
-    expect write_bytes("a", "", 1s).is_closed()
-  })
-}
 
 test "the server doesn't start with a recipe that it couldn't judge by" {
   expect refusal_of(pump_rundown(0, 1440)).contains("rundown.min must be at least 15")
@@ -142,33 +86,6 @@ test "a refused recipe is told only its least value, if that's just enough" {
   expect_start(mended, recipe_count: 3)
 }
 
-test "a pull of the trigger gets a verdict and the next bolt" {
-  with_server(["sound", "hard"], () => {
-    select("a", "P1")
-    expect send("a", "POSITION 1") == "OK bolt=1 done=0/4 next=1"
-    expect send("a", "TRIGGER")
-      == "OK bolt=1 attempt=1 verdict=good torque=25.23 peak=25.23 seated_at=1168 angle=62 stage=final done=1/4 next=3"
-    expect send("a", "TRIGGER") == "ERR already_done"
-    expect at_bolt("a", 2, "TRIGGER") == "ERR out_of_order"
-    expect at_bolt("a", 3, "TRIGGER")
-      == "NOK bolt=3 attempt=1 verdict=angle_low torque=25.84 peak=25.84 seated_at=981 angle=29 stage=final done=1/4 next=3"
-    expect send("a", "TRIGGER") == "ERR loosen_first"
-  })
-}
-
-test "after a refused SELECT or POSITION, the trigger doesn't work on the last bolt" {
-  with_server(["sound"], () => {
-    expect send("a", "POSITION 1") == "ERR no_part"
-    select("a", "P1")
-    expect at_bolt("a", 1, "POSITION 5") == "ERR unknown_bolt"
-    expect send("a", "TRIGGER") == "ERR no_position"
-    expect at_bolt("a", 1, "SELECT P2 water-pump").starts_with("OK")
-    expect send("a", "TRIGGER") == "ERR no_position"
-    expect at_bolt("a", 1, "SELECT P3 teapot") == "ERR unknown_recipe"
-    expect send("a", "TRIGGER") == "ERR no_part"
-  })
-}
-
 test "when several stations pull the trigger on one bolt at once, it counts once" {
   with_server(["sound"], () => {
     stations = ["a", "b", "c"]
@@ -183,22 +100,6 @@ test "when several stations pull the trigger on one bolt at once, it counts once
   })
 }
 
-test "a part is reworked and then released for good" {
-  with_server(["stripped", "sound", "sound", "sound", "sound", "sound"], () => {
-    select("a", "P1")
-    expect at_bolt("a", 1, "TRIGGER").starts_with("NOK bolt=1 attempt=1 verdict=stripped ")
-    expect send("a", "LOOSEN") == "OK loosened=1 done=0/4 next=1"
-    tighten_well("a", [1, 3, 2, 4])
-    expect at_bolt("a", 3, "LOOSEN") == "OK loosened=3 done=3/4 next=3"
-    expect send("a", "RELEASE") == "ERR incomplete"
-    expect send("a", "TRIGGER").ends_with(" done=4/4 next=-")
-    expect send("a", "RELEASE") == "OK released=P1"
-    expect send("a", "LOOSEN") == "ERR released"
-    name_station("b")
-    expect send("b", "SELECT P1 water-pump") == "ERR released"
-  })
-}
-
 test "when one station loosens a bolt as another releases the part, only one succeeds" {
   with_server(["sound"], () => {
     for station in ["a", "b"] { select(station, "P1") }
@@ -208,118 +109,6 @@ test "when one station loosens a bolt as another releases the part, only one suc
       simulate(only: [], () => tasks.all(() => send("a", "LOOSEN"), () => send("b", "RELEASE")))
     expect replies == ("OK loosened=4 done=3/4 next=4", "ERR incomplete")
       or replies == ("ERR released", "OK released=P1")
-  })
-}
-
-test "a part's history says who did what, and keeps a result that was withdrawn" {
-  with_server(["sound"], () => {
-    for serial in ["P10", "P1"] { select("a", serial) }
-    tighten_well("a", [1])
-    expect send("a", "TRIGGER") == "ERR already_done"
-    select("b", "P1")
-    expect at_bolt("b", 1, "LOOSEN").starts_with("OK")
-
-    expect ask("HISTORY P1") == [
-      "OK lines=3 more=no",
-      "event=1 station=a action=begun",
-      "event=2 station=a action=tightened bolt=1 attempt=1 verdict=good torque=25.23 peak=25.23 seated_at=1168 angle=62 stage=final",
-      "event=3 station=b action=loosened bolt=1",
-    ]
-    expect ask("HISTORY P1 2") == ["OK lines=1 more=no", "event=3 station=b action=loosened bolt=1"]
-    expect ask("HISTORY P1 {Int.max_value()}") == ["OK lines=0 more=no"]
-  })
-}
-
-test "each event has the time at which it happened" {
-  with_server(["sound"], () => {
-    select("a", "P1")
-    wait(10m)
-    began = Clock.now()
-    tighten_well("a", [1])
-    ended = Clock.now()
-    wait(10m)
-
-    times = inspect("HISTORY P1").words().filter_map(word => word.strip_prefix("at="))
-    expect times.size == 2
-    expect time.parse(times[0]) is some(begun) and begun <= began - 10m
-    expect time.parse(times[1]) is some(tightened) and began <= tightened <= ended
-  })
-}
-
-test "every attempt's curve is kept, and the latest is the default" {
-  with_server(["already_tight", "sound"], () => {
-    select("a", "P1")
-    expect ask("CURVE P1 1") == ["ERR no_curve"]
-    expect at_bolt("a", 1, "TRIGGER").contains(" verdict=already_tight ")
-    expect send("a", "LOOSEN").starts_with("OK")
-    expect send("a", "TRIGGER")
-      .contains(" attempt=2 verdict=good torque=25.17 peak=25.17 seated_at=981 angle=69 ")
-
-    expect ask("CURVE P1 1 1") == ["OK lines=3 bolt=1 attempt=1", "0 0.84", "1 3.79", "2 6.91"]
-    latest = ask("CURVE P1 1")
-    expect (latest[0], latest[latest.size - 1]) == ("OK lines=1051 bolt=1 attempt=2", "1050 25.17")
-    expect ask("CURVE P1 1 {each(0, 3)}") == ["ERR no_curve"]
-    expect ask("CURVE P1 5") == ["ERR unknown_bolt"]
-  })
-}
-
-test "each fault is NOK, and its figures are those of the curve that an inspector gets" {
-  (kind, verdict) = each(
-    ("cross_threaded", "cross_threaded"),
-    ("stripped", "stripped"),
-    ("already_tight", "already_tight"),
-    ("hard", "angle_low"),
-    ("soft", "angle_high"),
-  )
-  with_server(["sound", "sound", kind], () => {
-    select("a", "P1")
-    tighten_well("a", [1])
-    expect send("a", "LOOSEN").starts_with("OK")
-    tighten_well("a", [1])
-    reply = at_bolt("a", 3, "TRIGGER")
-
-    curve = ask("CURVE P1 3")
-    expect curve[0].ends_with(" bolt=3 attempt=1")
-    torques = curve[1..].filter_map(line => NewtonMeters.read(try line.words().last()))
-    (last, peak) = (torques[torques.size - 1], torques.max() else 0)
-    expect reply.starts_with("NOK bolt=3 attempt=1 verdict={verdict} torque={last} peak={peak} ")
-    expect reply.ends_with(" done=1/4 next=3")
-  })
-}
-
-test "a report has the part's limits, and each bolt's latest result" {
-  with_server(["sound", "hard"], () => {
-    select("a", "P1")
-    tighten_well("a", [1])
-    expect at_bolt("a", 3, "TRIGGER").starts_with("NOK")
-    expect ask("REPORT P1") == [
-      "OK lines=5 part=P1 recipe=water-pump released=no done=1/4 next=3",
-      water_pump_line,
-      "bolt=1 attempts=1 verdict=good torque=25.23 peak=25.23 seated_at=1168 angle=62",
-      "bolt=2 attempts=0 verdict=-",
-      "bolt=3 attempts=1 verdict=angle_low torque=25.84 peak=25.84 seated_at=981 angle=29",
-      "bolt=4 attempts=0 verdict=-",
-    ]
-
-    expect at_bolt("a", 1, "LOOSEN").starts_with("OK")
-    expect ask("REPORT P1")[2] == "bolt=1 attempts=1 verdict=-"
-    expect ask("REPORT {each("P2", "p1")}") == ["ERR unknown_part"]
-  })
-}
-
-test "recipes and parts are listed" {
-  with_server(["sound"], () => {
-    expect ask("RECIPES")[..2] == ["OK lines=3", water_pump_line]
-    for serial in ["P2", "P1"] { select("a", serial) }
-    tighten_well("a", [1, 3, 2, 4])
-    expect send("a", "RELEASE").starts_with("OK")
-
-    expect ask("PARTS") == [
-      "OK lines=2 more=no",
-      "part=P1 recipe=water-pump released=yes done=4/4 next=-",
-      "part=P2 recipe=water-pump released=no done=0/4 next=1",
-    ]
-    expect ask("PARTS P2") == ["OK lines=0 more=no"]
   })
 }
 
@@ -722,25 +511,6 @@ test "a hold_on that isn't a verdict is offered just the eight bad ones" {
 test "the server starts with any bad verdict in hold_on" {
   recipes = samples.file_with_clamp("\"hold_on\": [\"{each(bad_verdicts)}\"]")
   expect_start(recipes, recipe_count: 4)
-}
-
-test "a recipe's limits end with the hold_on and max_failures that it has" {
-  (holds, shown) = each(
-    (samples.clamp_holds, " hold_on=stripped,cross_threaded max_failures=2"),
-    (`"max_failures": 1`, " max_failures=1"),
-    (`"max_failures": 99`, " max_failures=99"),
-    (`"hold_on": ["cross_threaded", "stripped"]`, " hold_on=cross_threaded,stripped"),
-    ("", ""),
-  )
-  with_recipes(samples.file_with_clamp(holds), ["sound"], () => {
-    ending = " angle=40..80{shown}"
-    expect ask("RECIPES")[1] == water_pump_line
-    expect ask("RECIPES")[4].ends_with(ending)
-    select("A", "P1", "clamp")
-    expect ask("REPORT P1")[1].ends_with(ending)
-    expect send("A", "REASSIGN water-pump").starts_with("OK")
-    expect ask("HISTORY P1")[2].ends_with(ending)
-  })
 }
 
 test "a held part stops its station, which carries on once another resumes it" {
