@@ -136,3 +136,6 @@ pub fn expect_same_listings(queries: [Text], steps: fn()) {
 
 // How RECIPES and REPORT show the shipped water pump.
 pub const water_pump_line = "recipe=water-pump pattern=1,3,2,4 rundown=720..1440 max_drag=2.00 snug_torque=6.00 target_torque=25.00 torque=23.00..27.00 angle=40..80"
+
+// How a `reassigned` event shows the shipped wheel hub's limits.
+pub const wheel_hub_limits = "pattern=1,3,5,2,4 rundown=1440..2520 max_drag=8.00 snug_torque=30.00 target_torque=120.00 torque=112.00..128.00 angle=45..90"
