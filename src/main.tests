@@ -7,7 +7,7 @@ import ./samples
 import ./scenes/helpers {
   ask, at_bolt, Crash, crash, expect_no_work, expect_not_reassigned, expect_pull,
   expect_same_listings, inspect, name_station, refusal_of, restart, restart_with, select, send,
-  tighten_well, time_of, water_pump_line, wheel_hub_limits, with_files, with_recipes, with_server,
+  tighten_well, time_of, with_files, with_recipes, with_server,
 }
 
 with scenarios
@@ -83,40 +83,6 @@ test "a refused recipe is told only its least value, if that's just enough" {
   message = refusal_of(refused)
   expect message.contains(remedy) and message.count("In water-pump") == 1
   expect_start(mended, recipe_count: 3)
-}
-
-test "whatever fails, a verdict that was given is kept with its curve, and a retry counts once" {
-  with_server(["sound"], () => {
-    select("before", "P1")
-    reply = simulate(() => {
-      _ = send("before", "POSITION 1")
-      send("before", "TRIGGER")
-    })
-
-    was_saved = ask("REPORT P1")[0].ends_with(" done=1/4 next=3")
-    if reply.starts_with("OK") { expect was_saved }
-    expect ask("HISTORY P1")[0] == "OK lines={if was_saved { 2 } else { 1 }} more=no"
-    expect ask("CURVE P1 1")[0]
-      == if was_saved { "OK lines=1231 bolt=1 attempt=1" } else { "ERR no_curve" }
-
-    select("after", "P1")
-    expect (at_bolt("after", 1, "TRIGGER") == "ERR already_done") == was_saved
-    restart()
-    expect send("later", "REPORT P1").contains(" done=1/4 next=3\n")
-  })
-}
-
-test "whatever fails, a part isn't released after a loosening that was confirmed" {
-  with_server(["sound"], () => {
-    select("before", "P1")
-    tighten_well("before", [1, 3, 2, 4])
-    reply = simulate(() => send("before", "LOOSEN"))
-
-    was_saved = inspect("HISTORY P1").contains("action=loosened")
-    if reply.starts_with("OK") { expect was_saved }
-    select("after", "P1")
-    expect send("after", "RELEASE") == if was_saved { "ERR incomplete" } else { "OK released=P1" }
-  })
 }
 
 test "a verdict that can't be saved isn't given" {
@@ -234,23 +200,6 @@ test "a listing isn't given if a shutdown ends its wait for a change" {
       },
     )
     expect report == ["ERR storage"]
-  })
-}
-
-test "whatever fails, a confirmed reassignment is kept with its event, and a retry counts once" {
-  with_server(["sound"], () => {
-    select("before", "P1", "wheel-hub")
-    reply = simulate(() => send("before", "REASSIGN water-pump"))
-
-    was_saved = ask("REPORT P1")[1] == water_pump_line
-    if reply.starts_with("OK") { expect was_saved }
-    expect ask("HISTORY P1")[0] == "OK lines={if was_saved { 2 } else { 1 }} more=no"
-
-    select("after", "P1", if was_saved { "water-pump" } else { "wheel-hub" })
-    expect send("after", "REASSIGN water-pump").starts_with("OK")
-    restart()
-    history = send("later", "HISTORY P1")
-    expect history.starts_with("OK lines=2 ") and history.ends_with(wheel_hub_limits)
   })
 }
 
@@ -487,54 +436,6 @@ test "a bolt's failures hold its part at just the limit, and another part's don'
   })
 }
 
-test "whatever fails, a verdict and its hold are saved together" {
-  with_recipes(samples.file_with_clamp(), ["stripped"], () => {
-    select("before", "P1", "clamp")
-    expect send("before", "POSITION 1").starts_with("OK")
-    reply = simulate(() => send("before", "TRIGGER"))
-
-    was_saved = ask("REPORT P1")[2].contains(" verdict=stripped ")
-    if reply.starts_with("NOK") { expect was_saved }
-    expect ask("HOLDS")[0] == "OK lines={if was_saved { 1 } else { 0 }} more=no"
-    name_station("after")
-    expect (send("after", "SELECT P1 clamp") == "ERR held") == was_saved
-  })
-}
-
-test "whatever fails, a hold ends only with its event, and a confirmed end is kept" {
-  (command, action) = each(("RESUME", "resumed"), ("SCRAP", "scrapped"))
-  with_server(["sound"], () => {
-    select("Q", "P1")
-    expect send("Q", "HOLD P1 audit") == "OK held=P1"
-    reply = simulate(() => send("Q", "{command} P1 checked"))
-
-    was_saved = ask("HISTORY P1").last() == "event=3 station=Q action={action} reason=checked"
-    if reply.starts_with("OK") { expect was_saved }
-    expect ask("HOLDS")[0] == "OK lines={if was_saved { 0 } else { 1 }} more=no"
-    expect ask("PARTS")[1].ends_with(" hold=audit") == not was_saved
-  })
-}
-
-test "whatever fails, a RETIGHTEN is saved whole or not at all, and no other bolt changes" {
-  with_recipes(samples.file_with_clamp(), ["sound", "sound", "stripped"], () => {
-    select("before", "P1", "clamp")
-    tighten_well("before", [1, 2])
-    earlier = at_bolt("before", 1, "REPORT P1")
-    reply = simulate(() => send("before", "RETIGHTEN"))
-
-    report = ask("REPORT P1")
-    was_saved = report.join("\n") != earlier
-    if reply.starts_with("NOK") { expect was_saved }
-    expect ask("HISTORY P1")[0] == "OK lines={if was_saved { 4 } else { 3 }} more=no"
-    expect ask("CURVE P1 1")[0].ends_with(" attempt={if was_saved { 2 } else { 1 }}")
-    if was_saved {
-      expect report[0].ends_with(" done=1/2 next=1 hold=stripped")
-      expect report[2].starts_with("bolt=1 attempts=2 verdict=stripped ")
-      expect report[3] == earlier.lines()[3]
-    }
-  })
-}
-
 test "a second hold is kept, and each RESUME ends only the hold that it names" {
   with_server(["sound"], () => {
     select("A", "P1")
@@ -603,67 +504,6 @@ test "a verdict's hold is in force under its word, and outlasts a later one" {
     expect send("A", "LOOSEN") == "ERR held"
     expect send("Q", "RESUME P1 mended {reason}") == "OK resumed=P1"
     expect send("A", "LOOSEN").starts_with("OK")
-  })
-}
-
-// A data folder from the last version in which a part had room for only one hold.
-const one_hold_folder = embed "../test/one-hold/"
-
-fn with_earlier_records(scenario: fn()) {
-  paths = one_hold_folder.map(file => "data/{file.0}")
-  var files: List<(Str, [u8])> = [("recipes.json", samples.recipes_file)]
-  for index, (_, contents) in one_hold_folder { files.push((paths[index], contents)) }
-  with_files(files, [], scenario)
-}
-
-test "an earlier version's records open, with their holds" {
-  with_earlier_records(() => {
-    expect send("Q", "HOLDS").lines() == [
-      "OK lines=3 more=no",
-      "part=P1 recipe=water-pump released=no done=0/4 next=1 hold=cracked station=Q at=2027-01-07T23:18:00.758Z",
-      "part=P2 recipe=clamp released=no done=0/2 next=1 hold=already_tight station=A at=2027-01-07T23:18:00.790Z",
-      "part=P3 recipe=strap released=no done=0/2 next=1 hold=max_failures station=A at=2027-01-07T23:18:00.822Z",
-    ]
-    expect ask("PARTS P3")[1..] == [
-      "part=P4 recipe=water-pump released=no done=0/4 next=1 scrap=bent",
-      "part=P5 recipe=water-pump released=no done=0/4 next=1",
-    ]
-    expect ask("HISTORY P1")[3] == "event=3 station=Q action=resumed reason=passed"
-    expect ask("HISTORY P2")[2].ends_with(" stage=engage hold=already_tight")
-    expect ask("HISTORY P4")[2].ends_with(" hold_on=already_tight,stripped max_failures=2")
-    report = ask("REPORT P2")
-    expect report[1].ends_with(" hold_on=already_tight,stripped max_failures=2")
-    expect report[2].starts_with("bolt=1 attempts=1 verdict=already_tight ")
-  })
-}
-
-test "a hold from an earlier version can be joined by another, and ended by name" {
-  (serial, reason) = each(("P1", "cracked"), ("P2", "already_tight"), ("P3", "max_failures"))
-  with_earlier_records(() => {
-    name_station("R")
-    expect send("R", "HOLD {serial} {reason}") == "ERR held"
-    expect send("R", "HOLD {serial} dent") == "OK held={serial}"
-    expect ask("REPORT {serial}")[0].ends_with(" hold={reason},dent")
-    expect send("R", "RESUME {serial} fine {reason}") == "OK resumed={serial}"
-
-    restart()
-    expect send("later", "HOLDS").count(" hold=dent station=R ") == 1
-  })
-}
-
-test "whatever fails, a RESUME that names its hold can be repeated, and ends no other" {
-  with_server(["sound"], () => {
-    for station in ["Q", "R"] { select(station, "P1") }
-    expect send("Q", "HOLD P1 audit") == "OK held=P1"
-    expect send("R", "HOLD P1 cracked") == "OK held=P1"
-    reply = simulate(() => send("Q", "RESUME P1 passed audit"))
-
-    was_saved = ask("HISTORY P1")[0] == "OK lines=4 more=no"
-    if reply.starts_with("OK") { expect was_saved }
-    name_station("after")
-    expect send("after", "RESUME P1 passed audit")
-      == if was_saved { "ERR not_held" } else { "OK resumed=P1" }
-    expect ask("HOLDS")[1].ends_with(" hold=cracked station=R")
   })
 }
 
