@@ -75,6 +75,15 @@ test "an inspector's commands are refused in order, and then change nothing" {
   })
 }
 
+test "a HOLD needs a reason, then a station's name, and then a known part" {
+  with_server(["sound"], () => {
+    select("Q", "P1")
+    expect send("Q", "HOLD P9 x") == "ERR unknown_part"
+    expect send("unnamed", "HOLD P9 x") == "ERR no_station"
+    expect send("unnamed", "HOLD P1") == "ERR syntax"
+  })
+}
+
 test "a second hold is kept, and each RESUME ends only the hold that it names" {
   with_server(["sound"], () => {
     select("A", "P1")
@@ -129,113 +138,114 @@ test "holds are listed oldest first, and a SCRAP ends them all" {
   })
 }
 
-// Stations A and Q have given their names. The joints are for the three parts below, in turn.
-fn with_clamps(scenario: fn()) {
-  script: [Str] = [
-    "sound", "stripped", "sound", "hard", "sound", "soft", "soft", "hard", "stripped",
-    "cross-threaded",
-  ]
+// A clamp is held by a stripped or cross-threaded bolt, or by a bolt's second failure. Stations A
+// and Q have given their names.
+fn with_clamps(script: [Str], scenario: fn()) {
   with_recipes(samples.file_with_clamp(), script, () => {
     for station in ["A", "Q"] { name_station(station) }
     scenario()
   })
 }
 
-fn strip_and_release_p1() {
-  select("A", "P1", "clamp")
-  tighten_well("A", [1])
-  expect_pull("A", 2, "NOK bolt=2 attempt=1 verdict=stripped ", " done=1/2 next=2 hold=stripped")
-  expect_no_work("A", "held")
-  expect ask("HISTORY P1") is [_, _, _, last] and last.ends_with(" stage=final hold=stripped")
-  at = time_of("P1", 3)
-  wait(1m)
-  expect send("Q", "HOLDS")
-    == "OK lines=1 more=no\npart=P1 recipe=clamp released=no done=1/2 next=2 hold=stripped station=A at={at}"
-  expect ask("HOLDS P1") == ["OK lines=0 more=no"]
-
-  expect send("A", "RESUME P1 fine") == "ERR own_work"
-  expect send("Q", "HOLD P1 stripped") == "ERR held"
-  expect send("Q", "RESUME P1 insert-fitted") == "OK resumed=P1"
-  expect send("A", "TRIGGER") == "ERR loosen_first"
-  expect send("A", "LOOSEN") == "OK loosened=2 done=1/2 next=2"
-  reply = send("A", "TRIGGER")
-  expect reply.starts_with("OK ") and reply.ends_with(" done=2/2 next=-")
-
-  expect send("Q", "HOLD P1 audit") == "OK held=P1"
-  expect ask("HOLDS")[1].ends_with(" done=2/2 next=- hold=audit station=Q")
-  expect send("A", "RELEASE") == "ERR held"
-  expect send("Q", "RESUME P1 passed") == "OK resumed=P1"
-  expect send("A", "RELEASE") == "OK released=P1"
-  expect send("Q", "HOLD P1 late") == "ERR released"
-  history = ask("HISTORY P1")
-  expect history[0] == "OK lines=9 more=no"
-  expect history[4] == "event=4 station=Q action=resumed reason=insert-fitted"
-  expect history[7] == "event=7 station=Q action=held reason=audit"
+// The clamp's recipe loses its `hold_on` and `max_failures` in a restart, which changes none of the
+// part's listings. Station A then connects again.
+fn expect_same_after_restart(serial: Str) {
+  queries: List<Text> = ["PARTS", "HOLDS", "REPORT {serial}", "HISTORY {serial}"]
+  expect_same_listings(queries, () => restart_with(samples.file_with_clamp("")))
+  close("A")
+  name_station("A")
 }
 
-fn fail_and_scrap_p2() {
-  select("A", "P2", "clamp")
-  expect_pull("A", 1, "NOK bolt=1 attempt=1 verdict=angle_low ", " done=0/2 next=1")
-  curve = ask("CURVE P2 1 1")
-  expect send("A", "LOOSEN").starts_with("OK")
-  tighten_well("A", [1])
-  expect_pull("A", 2, "NOK bolt=2 attempt=1 verdict=angle_high ", " done=1/2 next=2")
+test "a part that's held for a verdict, and then for an audit, is released once both are resumed" {
+  with_clamps(["sound", "stripped", "sound"], () => {
+    select("A", "P1", "clamp")
+    tighten_well("A", [1])
+    expect_pull("A", 2, "NOK bolt=2 attempt=1 verdict=stripped ", " done=1/2 next=2 hold=stripped")
+    expect_no_work("A", "held")
+    expect ask("HISTORY P1") is [_, _, _, last] and last.ends_with(" stage=final hold=stripped")
+    at = time_of("P1", 3)
+    wait(1m)
+    expect send("Q", "HOLDS")
+      == "OK lines=1 more=no\npart=P1 recipe=clamp released=no done=1/2 next=2 hold=stripped station=A at={at}"
+    expect ask("HOLDS P1") == ["OK lines=0 more=no"]
 
-  for bolt in [1, 2] { expect at_bolt("A", bolt, "LOOSEN").starts_with("OK") }
-  expect send("A", "REASSIGN water-pump").starts_with("OK")
-  expect ask("HISTORY P2")[8].ends_with(" max_failures=2")
-  expect send("A", "REASSIGN clamp").starts_with("OK")
-  expect_pull(
-    "A",
-    1,
-    "NOK bolt=1 attempt=3 verdict=angle_high ",
-    " done=0/2 next=1 hold=max_failures",
-  )
-  expect send("Q", "RESUME P2 retry") == "OK resumed=P2"
-  expect send("A", "LOOSEN").starts_with("OK")
-  expect_pull("A", 1, "NOK bolt=1 attempt=4 verdict=angle_low ", " hold=max_failures")
+    expect send("A", "RESUME P1 fine") == "ERR own_work"
+    expect send("Q", "HOLD P1 stripped") == "ERR held"
+    expect send("Q", "RESUME P1 insert-fitted") == "OK resumed=P1"
+    expect send("A", "TRIGGER") == "ERR loosen_first"
+    expect send("A", "LOOSEN") == "OK loosened=2 done=1/2 next=2"
+    reply = send("A", "TRIGGER")
+    expect reply.starts_with("OK ") and reply.ends_with(" done=2/2 next=-")
 
-  expect send("A", "SCRAP P2 bad-casting") == "OK scrapped=P2"
-  for command in ["LOOSEN", "SELECT P2 oil-pan"] { expect send("A", command) == "ERR scrapped" }
-  for command in ["RESUME", "HOLD", "SCRAP"] {
-    expect send("Q", "{command} P2 x") == "ERR scrapped"
-  }
-
-  expect ask("PARTS")[1..] == [
-    "part=P1 recipe=clamp released=yes done=2/2 next=-",
-    "part=P2 recipe=clamp released=no done=0/2 next=1 scrap=bad-casting",
-  ]
-  expect ask("HOLDS") == ["OK lines=0 more=no"]
-  expect ask("CURVE P2 1 1") == curve
+    expect send("Q", "HOLD P1 audit") == "OK held=P1"
+    expect ask("HOLDS")[1].ends_with(" done=2/2 next=- hold=audit station=Q")
+    expect send("A", "RELEASE") == "ERR held"
+    expect send("Q", "RESUME P1 passed") == "OK resumed=P1"
+    expect send("A", "RELEASE") == "OK released=P1"
+    expect send("Q", "HOLD P1 late") == "ERR released"
+    history = ask("HISTORY P1")
+    expect history[0] == "OK lines=9 more=no"
+    expect history[4] == "event=4 station=Q action=resumed reason=insert-fitted"
+    expect history[7] == "event=7 station=Q action=held reason=audit"
+    expect ask("PARTS")[1..] == ["part=P1 recipe=clamp released=yes done=2/2 next=-"]
+    expect ask("HOLDS") == ["OK lines=0 more=no"]
+    expect_same_after_restart("P1")
+  })
 }
 
-fn reassign_and_hold_p3() {
-  select("A", "P3")
-  expect_pull("A", 1, "NOK bolt=1 attempt=1 verdict=stripped ", " done=0/4 next=1")
-  expect send("Q", "SCRAP P3 x") == "ERR not_held"
-  expect send("A", "RESUME P3 x") == "ERR not_held"
-  expect send("Q", "HOLD P9 x") == "ERR unknown_part"
-  expect send("new", "HOLD P9 x") == "ERR no_station"
-  expect send("new", "HOLD P3") == "ERR syntax"
+test "a bolt's failures outlast a REASSIGN and a RESUME, and hold its part until it's scrapped" {
+  with_clamps(["hard", "sound", "soft", "soft", "hard"], () => {
+    select("A", "P1", "clamp")
+    expect_pull("A", 1, "NOK bolt=1 attempt=1 verdict=angle_low ", " done=0/2 next=1")
+    curve = ask("CURVE P1 1 1")
+    expect send("A", "LOOSEN").starts_with("OK")
+    tighten_well("A", [1])
+    expect_pull("A", 2, "NOK bolt=2 attempt=1 verdict=angle_high ", " done=1/2 next=2")
 
-  expect send("A", "LOOSEN").starts_with("OK")
-  expect send("A", "REASSIGN clamp") == "OK part=P3 recipe=clamp done=0/2 next=1"
-  expect_pull("A", 1, "NOK bolt=1 attempt=2 verdict=cross_threaded ", " hold=cross_threaded")
+    for bolt in [1, 2] { expect at_bolt("A", bolt, "LOOSEN").starts_with("OK") }
+    expect send("A", "REASSIGN water-pump").starts_with("OK")
+    expect ask("HISTORY P1")[8].ends_with(" max_failures=2")
+    expect send("A", "REASSIGN clamp").starts_with("OK")
+    expect_pull(
+      "A",
+      1,
+      "NOK bolt=1 attempt=3 verdict=angle_high ",
+      " done=0/2 next=1 hold=max_failures",
+    )
+    expect send("Q", "RESUME P1 retry") == "OK resumed=P1"
+    expect send("A", "LOOSEN").starts_with("OK")
+    expect_pull("A", 1, "NOK bolt=1 attempt=4 verdict=angle_low ", " hold=max_failures")
+
+    expect send("A", "SCRAP P1 bad-casting") == "OK scrapped=P1"
+    for command in ["LOOSEN", "SELECT P1 oil-pan"] { expect send("A", command) == "ERR scrapped" }
+    for command in ["RESUME", "HOLD", "SCRAP"] {
+      expect send("Q", "{command} P1 x") == "ERR scrapped"
+    }
+
+    expect ask("PARTS")[1..]
+      == ["part=P1 recipe=clamp released=no done=0/2 next=1 scrap=bad-casting"]
+    expect ask("HOLDS") == ["OK lines=0 more=no"]
+    expect ask("CURVE P1 1 1") == curve
+
+    expect_same_after_restart("P1")
+    expect send("A", "SELECT P1 clamp") == "ERR scrapped"
+  })
 }
 
-test "parts are held for a verdict or for failures under any recipe, and stay so after a restart" {
-  with_clamps(() => {
-    strip_and_release_p1()
-    fail_and_scrap_p2()
-    reassign_and_hold_p3()
-    var queries: List<Text> = ["PARTS", "HOLDS"]
-    for serial in ["P1", "P2", "P3"] { queries.extend(["REPORT {serial}", "HISTORY {serial}"]) }
-    expect_same_listings(queries, () => restart_with(samples.file_with_clamp("")))
+test "a verdict holds a part only by the recipe that it has now, and hold_on gives the reason" {
+  with_clamps(["stripped", "cross-threaded"], () => {
+    select("A", "P1")
+    expect_pull("A", 1, "NOK bolt=1 attempt=1 verdict=stripped ", " done=0/4 next=1")
+    expect send("Q", "SCRAP P1 x") == "ERR not_held"
+    expect send("A", "RESUME P1 x") == "ERR not_held"
 
-    expect send("later", "STATION A") == "OK station=A"
-    expect send("later", "SELECT P3 clamp") == "ERR held"
-    expect send("later", "RESUME P3 x") == "ERR own_work"
-    expect send("later", "SELECT P2 clamp") == "ERR scrapped"
+    expect send("A", "LOOSEN").starts_with("OK")
+    expect send("A", "REASSIGN clamp") == "OK part=P1 recipe=clamp done=0/2 next=1"
+    expect_pull("A", 1, "NOK bolt=1 attempt=2 verdict=cross_threaded ", " hold=cross_threaded")
+
+    expect_same_after_restart("P1")
+    expect send("A", "SELECT P1 clamp") == "ERR held"
+    expect send("A", "RESUME P1 x") == "ERR own_work"
   })
 }
 
