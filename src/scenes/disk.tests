@@ -180,6 +180,19 @@ test "listings warn for as long as the disk fails, and not once a change has bee
   })
 }
 
+test "a refusal doesn't warn of a failing disk, though a listing does" {
+  with_server(["sound"], () => {
+    select("A", "P1")
+    expect send("A", "POSITION 1").starts_with("OK")
+    break_disk()
+    expect send("A", "TRIGGER") == "ERR storage"
+
+    expect ask("CURVE P1 1") == ["ERR no_curve"]
+    expect ask("REPORT P2") == ["ERR unknown_part"]
+    expect ask("PARTS")[0] == "OK lines=1 more=no storage=failing"
+  })
+}
+
 test "however the disk fails under any change, a listing that a restart contradicts had warned" {
   set_time_limit(120s)
   work = all_kinds_of_work()

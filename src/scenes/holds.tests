@@ -138,6 +138,20 @@ test "holds are listed oldest first, and a SCRAP ends them all" {
   })
 }
 
+test "reasons that differ only in case are different holds" {
+  with_server(["sound"], () => {
+    select("A", "P1")
+    for station in ["Q", "R"] { name_station(station) }
+    expect send("Q", "HOLD P1 audit") == "OK held=P1"
+    expect send("R", "HOLD P1 Audit") == "OK held=P1"
+    expect ask("PARTS")[1].ends_with(" hold=audit,Audit")
+
+    expect send("Q", "RESUME P1 fine AUDIT") == "ERR not_held"
+    expect send("Q", "RESUME P1 fine audit") == "OK resumed=P1"
+    expect ask("HOLDS")[1].ends_with(" hold=Audit station=R")
+  })
+}
+
 // A clamp is held by a stripped or cross-threaded bolt, or by a bolt's second failure. Stations A
 // and Q have given their names.
 fn with_clamps(script: [Str], scenario: fn()) {

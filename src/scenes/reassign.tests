@@ -1,10 +1,10 @@
 // Giving a part another recipe, and what that means for the stations that have it.
-import server/scenarios { write_bytes_until }
+import server/scenarios { close, write_bytes_until }
 import ../samples
 import ../units { NewtonMeters }
 import ./helpers {
   ask, at_bolt, expect_not_reassigned, expect_same_listings, name_station, restart_with, select,
-  send, tighten_well, water_pump_line, wheel_hub_limits, with_server,
+  send, tighten_well, water_pump_line, wheel_hub_limits, with_recipes, with_server,
 }
 
 with scenarios
@@ -156,6 +156,55 @@ test "a part takes up corrected limits only when it's reassigned" {
     old_limits = water_pump_line.trim_prefix("recipe=water-pump ")
     expect ask("HISTORY P1 2")[1..]
       == ["event=3 station=A2 action=reassigned to=water-pump from=water-pump {old_limits}"]
+  })
+}
+
+test "a part goes on with a recipe that has left the file, but no part can be given it" {
+  with_server(["sound"], () => {
+    select("A", "P1")
+    restart_with(samples.recipes_file.replace("water-pump", "fuel-pump"))
+    close("A")
+
+    name_station("A")
+    expect send("A", "SELECT P2 water-pump") == "ERR unknown_recipe"
+    expect send("A", "SELECT P1 water-pump") == "OK part=P1 recipe=water-pump done=0/4 next=1"
+    expect at_bolt("A", 1, "TRIGGER")
+      == "OK bolt=1 attempt=1 verdict=good torque=25.23 peak=25.23 seated_at=1168 angle=62 stage=final done=1/4 next=3"
+    expect_not_reassigned("A", "water-pump", "unknown_recipe")
+  })
+}
+
+test "a corrected pattern can drop the bolt that another station's tool is on" {
+  with_server(["sound"], () => {
+    select("A", "P1")
+    restart_with(samples.recipes_file.replace("[1, 3, 2, 4]", "[1, 2]"))
+    close("A")
+
+    for station in ["A", "B"] { select(station, "P1") }
+    expect send("B", "POSITION 4") == "OK bolt=4 done=0/4 next=1"
+    expect send("A", "REASSIGN water-pump") == "OK part=P1 recipe=water-pump done=0/2 next=1"
+    for command in ["TRIGGER", "LOOSEN", "RETIGHTEN"] {
+      expect send("B", command) == "ERR unknown_bolt"
+    }
+
+    expect send("B", "POSITION 1") == "OK bolt=1 done=0/2 next=1"
+  })
+}
+
+fn pump_holding_on(verdicts: Str) -> List<u8> {
+  samples.recipes_file.replace(`"water-pump"`, "\"water-pump\", \"hold_on\": {verdicts}")
+}
+
+test "another order in hold_on makes another recipe" {
+  with_recipes(pump_holding_on(`["stripped", "angle_low"]`), ["sound"], () => {
+    select("A", "P1")
+    restart_with(pump_holding_on(`["angle_low", "stripped"]`))
+    close("A")
+
+    select("A", "P1")
+    for _ in 0..2 { expect send("A", "REASSIGN water-pump").starts_with("OK") }
+    expect ask("HISTORY P1") is [_, _, second] and second.ends_with(" hold_on=stripped,angle_low")
+    expect ask("REPORT P1")[1].ends_with(" hold_on=angle_low,stripped")
   })
 }
 
