@@ -1,5 +1,4 @@
 // What a part's history is made of.
-import server/store
 import ./judge { Judgement }
 import ./parts { HoldReason, lacks_only, Part }
 import ./recipes { Recipe }
@@ -8,16 +7,6 @@ import ./wrench { Stage }
 
 // Who did something, and when.
 pub data Stamp { station: Name, at: Moment }
-
-// Who began each of a part's holds, and when, in the order of `Part.holds`.
-pub data HoldStamps { each: List<Stamp> }
-
-pub HoldStamps is store.Row {
-  version = 2
-
-  // A part could once have only one hold.
-  fn upgrade(take old: Stamp) -> HoldStamps { HoldStamps { each: [old] } }
-}
 
 pub data Tightening {
   bolt: Int,
@@ -53,8 +42,6 @@ pub fn Action.tightening(self) -> read Tightening? {
 pub fn Action.resumption(reason: Name, named: Name?) -> Action {
   if named is some(hold) { :resumed_from(reason, hold) } else { :resumed(reason) }
 }
-
-pub fn Action.is_resumption(self) -> Bool { self is :resumed(_) | :resumed_from(_, _) }
 
 // If this action is a resumption, the place among the part's holds of the one that it ends.
 pub fn Action.ended_hold(self, part: Part) -> Int? {

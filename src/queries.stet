@@ -27,10 +27,8 @@ fn parts(state: State, after: Name?) -> Text {
 
 fn holds(state: State, after: Name?) -> Text {
   start: Str = if after is some(serial) { serial } else { "" }
-  rows = state.holds.all().after(start).limit(page_size + 1).to_list()
-  page(rows.map(((serial, began)) => {
+  page(state.oldest_holds(start, page_size + 1).map(((serial, oldest)) => {
     part = state.parts.get(serial) else panic("a held part has a record")
-    oldest = began.each[0]
     "{replies.summary(serial, part)} station={oldest.station} at={oldest.at}"
   }))
 }

@@ -1,9 +1,9 @@
 // The stored tables, and how to look things up in them. Only this module's parts can change them.
-part state/changes, state/history, state/rules
+part state/changes, state/history, state/hold_stamps, state/rules
 
 import server/saved_state
 import server/store
-import ./events { Action, Event, HoldStamps, Stamp, Tightening }
+import ./events { Action, Event, Stamp, Tightening }
 import ./joints { Supply }
 import ./judge { Curve, Verdict }
 import ./parts { HoldReason, lacks_only, Part }
@@ -21,7 +21,7 @@ pub type State {
   curves: store.Table<(Name, Int, Int), Curve, store.OnDisk> = store.Table(),
   // Who began each hold that's in force, and when. It's in memory, where a hold that has ended
   // leaves nothing for a listing to skip over.
-  pub readonly holds: store.Table<Name, HoldStamps> = store.Table(),
+  holds: store.Table<Name, HoldStamps> = store.Table(),
   joints_used: Size = 0,
 }
 
@@ -30,8 +30,6 @@ pub State is store.Tables
 pub const database = saved_state.Database<State>.new()
 
 pub fn State.new() -> State { State {} }
-
-fn State.hold_stamps(self, serial: Name) -> List<Stamp> { @holds.get(serial)?.each else [] }
 
 // How many times a bolt has been tightened.
 pub fn State.attempts(self, serial: Name, bolt: Int) -> Int { @curves.count_under((serial, bolt)) }

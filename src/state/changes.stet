@@ -223,11 +223,7 @@ pub fn State.resume(edit self, serial: Name, reason: Name, named: Name?, stamp: 
   var part = @part(serial)
   place = part.resume(named)
   if @has_tightened(serial, stamp.station) { fail Refusal.own_work }
-
-  var stamps = @hold_stamps(serial)
-  _ = stamps.remove(place)
-  @holds.put(serial, HoldStamps { each: stamps })
-  @save(serial, part, stamp, Action.resumption(reason, named))
+  @save(serial, part, stamp, Action.resumption(reason, named), ended_hold: place)
 }
 
 pub fn State.scrap(edit self, serial: Name, reason: Name, stamp: Stamp) {
@@ -240,16 +236,18 @@ pub fn State.scrap(edit self, serial: Name, reason: Name, stamp: Stamp) {
   @save(serial, part, stamp, :scrapped(reason))
 }
 
-fn State.save(edit self, serial: Name, part: Part, stamp: Stamp, action: Action) {
+// If the change is a resumption, `ended_hold` is the place that its hold had among the part's.
+fn State.save(
+  edit self,
+  serial: Name,
+  part: Part,
+  stamp: Stamp,
+  action: Action,
+  ended_hold: Int? = none,
+) {
   @parts.put(serial, part)
   @history.insert((serial, @history.count_under(serial) + 1), Event { stamp, action })
-
-  // An event that leaves its part held has either ended a hold or begun one.
-  if part.status is not :held(_) {
-    @holds.remove(serial)
-  } else if not action.is_resumption() {
-    @holds.put(serial, HoldStamps { each: @hold_stamps(serial) + [stamp] })
-  }
+  @update_hold_stamps(serial, part, stamp, ended_hold)
 }
 
 // Whether this is the part's next event since `before`, and no other part has changed.
