@@ -1,4 +1,6 @@
 // One part on the line, and the rules for working on it. Other modules can't write its fields.
+part parts/upgrade
+
 import server/store
 import ./judge { Curve, Judgement, Verdict }
 import ./recipes { Recipe }
@@ -44,40 +46,6 @@ pub type Part {
   }
   // A held or scrapped part isn't a released one.
   claim if @is_released { @status is :clear }
-
-pub Part is store.Row {
-  version = 2
-
-  fn upgrade(take old: PartV1) -> Part {
-    status: Status = match old.status {
-      :clear => :clear
-      :held(reason) => :held([reason])
-      :scrapped(reason) => :scrapped(reason)
-    }
-
-    Part { recipe: old.recipe, results: old.results, is_released: old.is_released, status }
-  }
-}
-
-// A part as it was saved when it could have only one hold.
-type PartV1 {
-  recipe: Recipe,
-  results: List<Judgement?>,
-  is_released: Bool = false,
-  status: StatusV1 = :clear,
-}
-  claim @results.size == @recipe.pattern.size
-  claim every latest in @results {
-    if latest is some(judgement) and judgement.verdict is :good { judgement.meets(@recipe) }
-  }
-  claim if @is_released {
-    every latest in @results { is_good(latest) }
-  }
-  claim if @is_released { @status is :clear }
-
-pub PartV1 is store.Row
-
-type StatusV1 = clear | held(HoldReason) | scrapped(reason: Name)
 
 pub fn Part.new(recipe: Recipe) -> Part {
   claim result.recipe == recipe and result.is_open()
@@ -125,21 +93,17 @@ pub fn Part.check_has_bolt(self, bolt: Int) {
 // Whether stations may work on it.
 pub fn Part.is_open(self) -> Bool { not @is_released and @status is :clear }
 
-pub fn Part.check_is_open(self) {
-  if @is_released { fail Refusal.released }
-  match @status {
-    :clear => {}
-    :held(_) => fail Refusal.held
-    :scrapped(_) => fail Refusal.scrapped
-  }
-}
-
 // Whether it has been released or scrapped.
 pub fn Part.is_final(self) -> Bool { @is_released or @status is :scrapped(_) }
 
 fn Part.check_is_not_final(self) {
   if @is_released { fail Refusal.released }
   if @status is :scrapped(_) { fail Refusal.scrapped }
+}
+
+pub fn Part.check_is_open(self) {
+  @check_is_not_final()
+  if @status is :held(_) { fail Refusal.held }
 }
 
 fn Part.check_is_held(self) {
