@@ -1,6 +1,7 @@
 // What a part's history is made of.
 import ./judge { Judgement }
-import ./parts { HoldReason, lacks_only, Part }
+import ./lists { is_removal_at }
+import ./parts { HoldReason, Part }
 import ./recipes { Recipe }
 import ./units { Name }
 import ./wrench { Stage }
@@ -83,7 +84,7 @@ pub fn Action.explains(self, before: Part?, after: Part?) -> Bool {
       and now.holds() == was.holds() + [HoldReason.stated(reason)]
       and now.has_same_work(was)
     :resumed(_) | :resumed_from(_, _) => @ended_hold(was) is some(place)
-      and lacks_only(place, was.holds(), now.holds())
+      and is_removal_at(place, was.holds(), now.holds())
       and not now.is_final()
       and now.has_same_work(was)
     :scrapped(reason) =>

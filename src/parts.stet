@@ -3,6 +3,7 @@ part parts/upgrade
 
 import server/store
 import ./judge { Curve, Judgement, Verdict }
+import ./lists { is_removal_at }
 import ./recipes { Recipe }
 import ./refusal { Refusal }
 import ./units { Name }
@@ -220,7 +221,7 @@ pub fn Part.resume(edit self, named: Name?) -> Int {
   claim if fails { @status == old @status }
   claim if succeeds {
     (old self).find_hold(named) == some(result)
-      and lacks_only(result, (old self).holds(), @holds())
+      and is_removal_at(result, (old self).holds(), @holds())
       and not @is_final()
   }
 
@@ -240,14 +241,6 @@ pub fn Part.resume(edit self, named: Name?) -> Int {
   _ = left.remove(place)
   @status = if left.is_empty() { :clear } else { :held(left) }
   place
-}
-
-// Whether `after` has all of `before`'s items, in order, but for the one at this place.
-pub fn lacks_only<T: Equal>(place: Int, before: [T], after: [T]) -> Bool {
-  0 <= place < before.size
-    and after.size == before.size - 1
-    and after[..place] == before[..place]
-    and after[place..] == before[place + 1..]
 }
 
 pub fn Part.scrap(edit self, reason: Name) {

@@ -6,7 +6,8 @@ import server/store
 import ./events { Action, Event, Stamp, Tightening }
 import ./joints { Supply }
 import ./judge { Curve, Verdict }
-import ./parts { HoldReason, lacks_only, Part }
+import ./lists { is_removal_at }
+import ./parts { HoldReason, Part }
 import ./recipes { Recipe }
 import ./refusal { Refusal }
 import ./units { Name }

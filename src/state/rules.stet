@@ -231,7 +231,8 @@ fn hold_lasts(before: State, after: State) -> Bool {
     now.holds().first_items(was.holds().size) == was.holds()
       or after.has_new_event(before, serial, action => {
         action is :scrapped(_)
-          or (action.ended_hold(was) is some(place) and lacks_only(place, was.holds(), now.holds()))
+          or (action.ended_hold(was) is some(place)
+            and is_removal_at(place, was.holds(), now.holds()))
       })
   })
 }
@@ -251,7 +252,7 @@ fn stamps_follow_holds(before: State, after: State) -> Bool {
 
     (earlier, later) = (before.hold_stamps(serial), after.hold_stamps(serial))
     if before.parts.get(serial) is some(was) and event.action.ended_hold(was) is some(place) {
-      lacks_only(place, earlier, later)
+      is_removal_at(place, earlier, later)
     } else {
       later == earlier + [event.stamp]
     }
