@@ -1,40 +1,12 @@
 // Judges a bolt from its curve and its recipe alone. It isn't told what the joint was.
 part proofs/judge
 
-import format
-import json { Json }
 import ./recipes { Recipe, windup_degrees }
 import ./units { Torque }
+import ./verdicts { Verdict }
 
 // The torque at each whole degree, from where the wrench started to where it stopped.
 pub type Curve = List<Torque> where not it.is_empty()
-
-// If several faults apply, the verdict is the first of them.
-pub type Verdict =
-  | good
-  | already_tight   // It was snug almost as soon as it began to turn.
-  | not_seated      // It wasn't seated by the end of the rundown.
-  | cross_threaded  // It bound in the thread, or took load too early to have run down.
-  | stripped        // It seated, and then the torque fell away.
-  | torque_low      // It ended below the torque window.
-  | angle_low       // It reached the torque too soon after it seated.
-  | angle_high      // It reached the torque too long after it seated.
-  | torque_high     // It went above the torque window.
-
-// The only verdicts in JSON are those of a recipe's `hold_on`. The usual reader would offer `good`.
-pub Verdict is Json {
-  fn put_to(self, edit out: json.Out, _: format.Levels) { out.put_text(@name) }
-
-  fn get_from<I: format.Reader of json.In>(edit input: I, _: format.Levels) -> Verdict? {
-    verdict = if input.text_to_read() is some(word) { Verdict.from_name(word) } else { none }
-    input.read_or_unfit(verdict, bad_verdict_advice)
-  }
-}
-
-const bad_verdicts: List<Verdict> = Verdict.all.filter(verdict => verdict is not :good)
-
-const bad_verdict_advice: Text =
-  "must be one or more of {bad_verdicts.map(verdict => verdict.name).join(", ")}"
 
 pub data Seating {
   at: Int,     // The degrees that the bolt turned before it seated.

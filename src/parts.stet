@@ -2,11 +2,12 @@
 part parts/upgrade
 
 import server/store
-import ./judge { Curve, Judgement, Verdict }
+import ./judge { Curve, Judgement }
 import ./lists { is_removal_at }
 import ./recipes { Recipe }
 import ./refusal { Refusal }
 import ./units { Name }
+import ./verdicts { Verdict }
 
 pub type HoldReason =
   | verdict(Verdict)  // The recipe's `hold_on` has this verdict.

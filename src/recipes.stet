@@ -1,8 +1,8 @@
 // A recipe says in what order a kind of part's bolts are tightened, and what a good one looks like.
 import json { Json }
 import settings
-import ./judge { Verdict }
 import ./units { Degrees, Name, NewtonMeters, Torque }
+import ./verdicts { BadVerdicts, Verdict }
 
 const max_bolts = 200
 
@@ -12,9 +12,6 @@ pub const windup_degrees = 15
 // A window includes both of its ends.
 pub data TorqueWindow { min: Torque, max: Torque } where min <= max, "min can't be above max"
 pub data AngleWindow { min: Degrees, max: Degrees } where min <= max, "min can't be above max"
-
-pub type BadVerdicts = List<Verdict>
-  where are_bad_verdicts(it), "must be one or more different bad verdicts"
 
 pub type FailureLimit = Int where 1 <= it <= 99
 
@@ -36,13 +33,6 @@ pub data Recipe {
     torque.min <= target_torque <= torque.max, "target_torque must be inside the torque window"
 
 pub Recipe is Json { null_is_none = false }
-
-fn are_bad_verdicts(verdicts: [Verdict]) -> Bool {
-  not verdicts.is_empty()
-    and verdicts.all(
-      verdict => verdict is not :good and verdicts.count(each => each == verdict) == 1
-    )
-}
 
 fn is_pattern(bolts: [Int]) -> Bool {
   bolts.all(bolt => 1 <= bolt <= bolts.size)

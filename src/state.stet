@@ -5,12 +5,13 @@ import server/saved_state
 import server/store
 import ./events { Action, Event, Stamp, Tightening }
 import ./joints { Supply }
-import ./judge { Curve, Verdict }
+import ./judge { Curve }
 import ./lists { is_removal_at }
 import ./parts { HoldReason, Part }
 import ./recipes { Recipe }
 import ./refusal { Refusal }
 import ./units { Name }
+import ./verdicts { Verdict }
 import ./wrench
 
 // The records are on disk, since a plant never stops making parts.

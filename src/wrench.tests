@@ -1,9 +1,10 @@
 import random { Rng }
 import ./joints { Kind, Supply }
-import ./judge { Verdict }
+import ./judge
 import ./recipes { AngleWindow, TorqueWindow }
 import ./samples { all_recipes, water_pump }
 import ./units { NewtonMeters }
+import ./verdicts { Verdict }
 
 fn run_on(kind: Kind, recipe: Recipe, seed: Int) -> Run {
   tighten(recipe, Supply { seed, script: [kind] }.joint(0, recipe))
