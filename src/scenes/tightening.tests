@@ -5,7 +5,7 @@ import ./helpers { ask, at_bolt, name_station, restart, select, send, tighten_we
 
 with scenarios
 
-test "a part keeps the recipe that it was begun with" {
+test "a SELECT needs a station and a known recipe, and can't give its part another" {
   with_server(["sound"], () => {
     expect send("a", "SELECT P1 water-pump") == "ERR no_station"
     name_station("a")
