@@ -75,11 +75,12 @@ test "a curve can't be replaced, and a result can't be saved without one" {
     .contains("never changed")
   expect broken_rule(state => {
     state.curves.insert(("P2", 3, 1), samples.even_curve(angle: 100))
-    state.save("P2", with_third_bolt(state), stamp(), tightened(3))
+    state.save("P2", with_third_bolt(state), stamp(), :tightened(pull(3)))
   }).contains("its latest curve")
 
-  expect broken_rule(state => state.save("P2", with_third_bolt(state), stamp(), tightened(3)))
-    .contains("its latest curve")
+  expect broken_rule(
+    state => state.save("P2", with_third_bolt(state), stamp(), :tightened(pull(3)))
+  ).contains("its latest curve")
 }
 
 // P2 after its next bolt has been tightened along an even curve.
@@ -89,9 +90,9 @@ fn with_third_bolt(state: State) -> Part {
   part
 }
 
-fn tightened(bolt: Int, attempt: Int = 1, curve: Curve = samples.even_curve()) -> Action {
-  judgement = judge.judge(samples.water_pump(), curve)
-  :tightened(Tightening { bolt, attempt, stage: :final, judgement })
+// What's recorded of a water pump's bolt that was tightened along this curve.
+fn pull(bolt: Int, attempt: Int = 1, curve: Curve = samples.even_curve()) -> Tightening {
+  Tightening { bolt, attempt, stage: :final, judgement: judge.judge(samples.water_pump(), curve) }
 }
 
 // Returns the rule that's broken if that tightening is saved with this event.
@@ -103,11 +104,18 @@ fn tighten_as(action: Action, attempt: Int = 1) -> Text {
 }
 
 test "a tightening can't be recorded as anything else" {
-  expect tighten_as(tightened(3)) == ""
-  other_verdict = tightened(3, curve: samples.even_curve(angle: 100))
-  lie = each(Action.begun, :released, :loosened(3), tightened(2), retightened(3, 1), other_verdict)
+  expect tighten_as(:tightened(pull(3))) == ""
+  other_verdict = Action.tightened(pull(3, curve: samples.even_curve(angle: 100)))
+  lie = each(
+    Action.begun,
+    :released,
+    :loosened(3),
+    :tightened(pull(2)),
+    :retightened(pull(3, 1)),
+    other_verdict,
+  )
   expect tighten_as(lie).contains("tells just what was done")
-  expect tighten_as(tightened(3, attempt: 2), attempt: 2).contains("its latest curve")
+  expect tighten_as(:tightened(pull(3, attempt: 2)), attempt: 2).contains("its latest curve")
 }
 
 test "a result can't go without a loosening of its own bolt" {
@@ -122,7 +130,7 @@ test "a result can't go without a loosening of its own bolt" {
     var part = Part(samples.water_pump())
     _ = part.record(1, samples.even_curve())
     state.curves.insert(("P2", 1, 2), samples.even_curve())
-    state.save("P2", part, stamp(), tightened(1, attempt: 2))
+    state.save("P2", part, stamp(), :tightened(pull(1, attempt: 2)))
   }).contains("only by a loosening")
 }
 
@@ -167,7 +175,7 @@ test "a bolt can't get a result out of turn" {
     _ = part.record(2, samples.even_curve())
     part.loosen(3)
     state.curves.insert(("P2", 2, 1), samples.even_curve())
-    state.save("P2", part, stamp(), tightened(2))
+    state.save("P2", part, stamp(), :tightened(pull(2)))
   }).contains("only the next bolt")
 }
 
@@ -176,7 +184,7 @@ test "an event can't leave out a part of what was done" {
     var part = with_third_bolt(state)
     _ = part.record(2, samples.even_curve())
     state.curves.insert(("P2", 3, 1), samples.even_curve())
-    state.save("P2", part, stamp(), tightened(3))
+    state.save("P2", part, stamp(), :tightened(pull(3)))
   }).contains("tells just what was done")
 
   expect broken_rule(state => state.save("P3", state.part(each("P1", "P2")), stamp(), :begun))
@@ -185,7 +193,7 @@ test "an event can't leave out a part of what was done" {
 
 test "an event or a curve can't be made up" {
   expect broken_rule(state => {
-    action = each(Action.begun, :released, :loosened(1), :loosened(3), tightened(3))
+    action = each(Action.begun, :released, :loosened(1), :loosened(3), :tightened(pull(3)))
     state.save("P2", state.part("P2"), stamp(), action)
   }).contains("tells just what was done")
 
@@ -276,11 +284,6 @@ test "the list of holds can't miss one, keep one or make one up" {
   }).contains("a hold is listed")
 }
 
-fn retightened(bolt: Int, attempt: Int, curve: Curve = samples.even_curve()) -> Action {
-  judgement = judge.judge(samples.water_pump(), curve)
-  :retightened(Tightening { bolt, attempt, stage: :final, judgement })
-}
-
 // Saves a second attempt at a bolt with this event. The bolts in `left_loose` lose their results.
 fn do_over_as(action: Action, bolt: Int, left_loose: [Int] = []) -> Text {
   broken_rule(state => {
@@ -294,10 +297,11 @@ fn do_over_as(action: Action, bolt: Int, left_loose: [Int] = []) -> Text {
 }
 
 test "a retightening can't leave its bolt loose, or take another's result" {
-  expect do_over_as(retightened(1, 2), 1) == ""
-  expect do_over_as(retightened(1, 2), 1, left_loose: [1]).contains("tells just what was done")
-  expect do_over_as(retightened(1, 2), 1, left_loose: [2]).contains("only by a loosening")
-  expect do_over_as(retightened(2, 2), 1).contains("only by a loosening")
+  expect do_over_as(:retightened(pull(1, 2)), 1) == ""
+  expect do_over_as(:retightened(pull(1, 2)), 1, left_loose: [1])
+    .contains("tells just what was done")
+  expect do_over_as(:retightened(pull(1, 2)), 1, left_loose: [2]).contains("only by a loosening")
+  expect do_over_as(:retightened(pull(2, 2)), 1).contains("only by a loosening")
 }
 
 test "a bolt can't be done over out of turn, even to the very result that it had" {
@@ -308,7 +312,7 @@ test "a bolt can't be done over out of turn, even to the very result that it had
     for bolt in [3, 2] { _ = part.record(bolt, curve) }
     part.loosen(3)
     state.curves.insert(("GAP", 2, 2), curve)
-    state.save("GAP", part, stamp(), retightened(2, 2, curve))
+    state.save("GAP", part, stamp(), :retightened(pull(2, 2, curve)))
   }).contains("only the next bolt")
 }
 
