@@ -53,6 +53,18 @@ fn broken_rule(make_edit: fn(edit State) fails Refusal) -> Text {
   if tx.broken_rule is some(rule) { "{rule}" } else { "" }
 }
 
+// What's recorded of a water pump's bolt that was tightened along this curve.
+fn pull(bolt: Int, attempt: Int = 1, curve: Curve = samples.even_curve()) -> Tightening {
+  Tightening { bolt, attempt, stage: :final, judgement: judge.judge(samples.water_pump(), curve) }
+}
+
+// ONE_GOOD after its next bolt has been tightened along an even curve.
+fn with_third_bolt(state: State) -> Part {
+  var part = state.part("ONE_GOOD")
+  _ = part.record(3, samples.even_curve())
+  part
+}
+
 test "the rules allow ordinary work" {
   expect broken_rule(state => {
     _ = state.tighten(as_pump("ONE_GOOD"), 3, sound_joints, stamp())
@@ -72,15 +84,12 @@ test "the rules allow ordinary work" {
   expect broken_rule(state => state.scrap("HELD", "cracked", stamp())) == ""
 }
 
+// What's final.
+
 test "the history can't be rewritten or bypassed" {
   expect broken_rule(state => state.history.remove(("ONE_GOOD", 2))).contains("never changed")
   expect broken_rule(state => state.parts.put("ONE_GOOD", Part(samples.water_pump())))
     .contains("in its history")
-}
-
-test "a released part can't be begun again" {
-  expect broken_rule(state => state.save("RELEASED", Part(samples.water_pump()), stamp(), :begun))
-    .contains("a released part")
 }
 
 test "a curve can't be replaced, and a result can't be saved without one" {
@@ -96,61 +105,22 @@ test "a curve can't be replaced, and a result can't be saved without one" {
   ).contains("its latest curve")
 }
 
-// ONE_GOOD after its next bolt has been tightened along an even curve.
-fn with_third_bolt(state: State) -> Part {
-  var part = state.part("ONE_GOOD")
-  _ = part.record(3, samples.even_curve())
-  part
+test "a released part can't be begun again" {
+  expect broken_rule(state => state.save("RELEASED", Part(samples.water_pump()), stamp(), :begun))
+    .contains("a released part")
 }
 
-// What's recorded of a water pump's bolt that was tightened along this curve.
-fn pull(bolt: Int, attempt: Int = 1, curve: Curve = samples.even_curve()) -> Tightening {
-  Tightening { bolt, attempt, stage: :final, judgement: judge.judge(samples.water_pump(), curve) }
-}
-
-// Returns the rule that's broken if ONE_GOOD's next bolt is tightened, and saved with this event.
-fn tighten_as(action: Action, attempt: Int = 1) -> Text {
-  broken_rule(state => {
-    state.curves.insert(("ONE_GOOD", 3, attempt), samples.even_curve())
-    state.save("ONE_GOOD", with_third_bolt(state), stamp(), action)
-  })
-}
-
-test "a tightening can't be recorded as anything else" {
-  expect tighten_as(:tightened(pull(3))) == ""
-  other_verdict = Action.tightened(pull(3, curve: samples.even_curve(angle: 100)))
-  lie = each(
-    Action.begun,
-    :released,
-    :loosened(3),
-    :tightened(pull(2)),
-    :retightened(pull(3, 1)),
-    other_verdict,
-  )
-  expect tighten_as(lie).contains("tells just what was done")
-  expect tighten_as(:tightened(pull(3, attempt: 2)), attempt: 2).contains("its latest curve")
-}
-
-test "a result can't go without a loosening of its own bolt" {
-  expect broken_rule(state => {
-    var part = state.part("ONE_GOOD")
-    part.loosen(1)
-    state.save(
-      "ONE_GOOD",
-      part,
-      stamp(),
-      each(Action.begun, :loosened(0), :loosened(2), :loosened(5)),
-    )
-  }).contains("only by a loosening")
-
-  // Nor can another take its place.
+test "a scrapped part can't be worked on, even if it's scrapped again in the same change" {
   expect broken_rule(state => {
     var part = Part(samples.water_pump())
-    _ = part.record(1, samples.even_curve())
-    state.curves.insert(("ONE_GOOD", 1, 2), samples.even_curve())
-    state.save("ONE_GOOD", part, stamp(), :tightened(pull(1, attempt: 2)))
-  }).contains("only by a loosening")
+    for bolt in [1, 3, 2] { _ = part.record(bolt, state.curve("SCRAPPED", bolt, 1)) }
+    part.hold(:stated("audit"))
+    part.scrap("cracked")
+    state.save("SCRAPPED", part, stamp(), :loosened(4))
+  }).contains("a scrapped part")
 }
+
+// A part's recipe.
 
 test "a part can't be removed, or be given other limits without a reassignment" {
   expect broken_rule(state => state.parts.remove("ONE_GOOD")).contains("never removed")
@@ -188,14 +158,70 @@ test "a reassignment can neither drop a result nor carry it over" {
   }).contains("no result outlasts")
 }
 
-test "a bolt can't get a result out of turn" {
+// A part's history.
+
+test "a result can't go without a loosening of its own bolt" {
   expect broken_rule(state => {
-    var part = with_third_bolt(state)
-    _ = part.record(2, samples.even_curve())
-    part.loosen(3)
-    state.curves.insert(("ONE_GOOD", 2, 1), samples.even_curve())
-    state.save("ONE_GOOD", part, stamp(), :tightened(pull(2)))
-  }).contains("only the next bolt")
+    var part = state.part("ONE_GOOD")
+    part.loosen(1)
+    state.save(
+      "ONE_GOOD",
+      part,
+      stamp(),
+      each(Action.begun, :loosened(0), :loosened(2), :loosened(5)),
+    )
+  }).contains("only by a loosening")
+
+  // Nor can another take its place.
+  expect broken_rule(state => {
+    var part = Part(samples.water_pump())
+    _ = part.record(1, samples.even_curve())
+    state.curves.insert(("ONE_GOOD", 1, 2), samples.even_curve())
+    state.save("ONE_GOOD", part, stamp(), :tightened(pull(1, attempt: 2)))
+  }).contains("only by a loosening")
+}
+
+// Saves a second attempt at a bolt with this event. The bolts in `left_loose` lose their results.
+fn do_over_as(action: Action, bolt: Int, left_loose: [Int] = []) -> Text {
+  broken_rule(state => {
+    var part = state.part("GAP_AT_3")
+    part.loosen(bolt)
+    _ = part.record(bolt, samples.even_curve())
+    for loose in left_loose { part.loosen(loose) }
+    state.curves.insert(("GAP_AT_3", bolt, 2), samples.even_curve())
+    state.save("GAP_AT_3", part, stamp(), action)
+  })
+}
+
+test "a retightening can't leave its bolt loose, or take another's result" {
+  expect do_over_as(:retightened(pull(1, 2)), 1) == ""
+  expect do_over_as(:retightened(pull(1, 2)), 1, left_loose: [1])
+    .contains("tells just what was done")
+  expect do_over_as(:retightened(pull(1, 2)), 1, left_loose: [2]).contains("only by a loosening")
+  expect do_over_as(:retightened(pull(2, 2)), 1).contains("only by a loosening")
+}
+
+// Returns the rule that's broken if ONE_GOOD's next bolt is tightened, and saved with this event.
+fn tighten_as(action: Action, attempt: Int = 1) -> Text {
+  broken_rule(state => {
+    state.curves.insert(("ONE_GOOD", 3, attempt), samples.even_curve())
+    state.save("ONE_GOOD", with_third_bolt(state), stamp(), action)
+  })
+}
+
+test "a tightening can't be recorded as anything else" {
+  expect tighten_as(:tightened(pull(3))) == ""
+  other_verdict = Action.tightened(pull(3, curve: samples.even_curve(angle: 100)))
+  lie = each(
+    Action.begun,
+    :released,
+    :loosened(3),
+    :tightened(pull(2)),
+    :retightened(pull(3, 1)),
+    other_verdict,
+  )
+  expect tighten_as(lie).contains("tells just what was done")
+  expect tighten_as(:tightened(pull(3, attempt: 2)), attempt: 2).contains("its latest curve")
 }
 
 test "an event can't leave out a part of what was done" {
@@ -228,39 +254,31 @@ test "a part's events can't skip a number" {
   }).contains("its part's next")
 }
 
-// The held part with its hold ended.
-fn resumed_part(state: State) -> Part {
-  var part = state.part("HELD")
-  _ = part.resume(none)
-  part
-}
+// A bolt's new result.
 
-test "a held part can't be worked on, even if it's held again in the same change" {
+test "a bolt can't get a result out of turn" {
   expect broken_rule(state => {
-    var part = resumed_part(state)
-    part.loosen(1)
-    part.hold(:stated("audit"))
-    state.save("HELD", part, stamp(), :loosened(1))
-  }).contains("a held part isn't worked on")
+    var part = with_third_bolt(state)
+    _ = part.record(2, samples.even_curve())
+    part.loosen(3)
+    state.curves.insert(("ONE_GOOD", 2, 1), samples.even_curve())
+    state.save("ONE_GOOD", part, stamp(), :tightened(pull(2)))
+  }).contains("only the next bolt")
 }
 
-test "a scrapped part can't be worked on, even if it's scrapped again in the same change" {
+test "a bolt can't be done over out of turn, even to the very result that it had" {
   expect broken_rule(state => {
-    var part = Part(samples.water_pump())
-    for bolt in [1, 3, 2] { _ = part.record(bolt, state.curve("SCRAPPED", bolt, 1)) }
-    part.hold(:stated("audit"))
-    part.scrap("cracked")
-    state.save("SCRAPPED", part, stamp(), :loosened(4))
-  }).contains("a scrapped part")
+    curve = if each(true, false) { state.curve("GAP_AT_3", 2, 1) } else { samples.even_curve() }
+    var part = state.part("GAP_AT_3")
+    part.loosen(2)
+    for bolt in [3, 2] { _ = part.record(bolt, curve) }
+    part.loosen(3)
+    state.curves.insert(("GAP_AT_3", 2, 2), curve)
+    state.save("GAP_AT_3", part, stamp(), :retightened(pull(2, 2, curve)))
+  }).contains("only the next bolt")
 }
 
-test "a hold can't end without its event, or be resumed by a station that did the work" {
-  lie = each(Action.released, :held("audit"), :scrapped("cracked"))
-  expect broken_rule(state => state.save("HELD", resumed_part(state), inspector(), lie))
-    .contains("tells just what was done")
-  expect broken_rule(state => state.save("HELD", resumed_part(state), stamp(), :resumed("fine")))
-    .contains("its own work")
-}
+// A hold, from its beginning to its end.
 
 // Returns the rule that's broken if the clamp's second attempt is saved with these holds.
 fn tighten_clamp(curve: Curve, in_event: HoldReason?, on_part: HoldReason?) -> Text {
@@ -289,51 +307,28 @@ test "a verdict can be saved only with the hold that it calls for" {
   }
 }
 
-test "the list of holds can't miss one, keep one or make one up" {
-  expect broken_rule(state => state.holds.remove("HELD")).contains("a hold is listed")
-  expect broken_rule(state => state.holds.put("ONE_GOOD", HoldStamps { each: [stamp()] }))
-    .contains("a hold is listed")
-  expect broken_rule(state => {
-    state.hold("ONE_GOOD", "audit", inspector())
-    state.holds.put("ONE_GOOD", HoldStamps { each: [stamp()] })
-  }).contains("a hold is listed")
-
-  expect broken_rule(state => {
-    state.scrap("HELD", "cracked", stamp())
-    state.holds.put("HELD", HoldStamps { each: [stamp()] })
-  }).contains("a hold is listed")
+// The held part with its hold ended.
+fn resumed_part(state: State) -> Part {
+  var part = state.part("HELD")
+  _ = part.resume(none)
+  part
 }
 
-// Saves a second attempt at a bolt with this event. The bolts in `left_loose` lose their results.
-fn do_over_as(action: Action, bolt: Int, left_loose: [Int] = []) -> Text {
-  broken_rule(state => {
-    var part = state.part("GAP_AT_3")
-    part.loosen(bolt)
-    _ = part.record(bolt, samples.even_curve())
-    for loose in left_loose { part.loosen(loose) }
-    state.curves.insert(("GAP_AT_3", bolt, 2), samples.even_curve())
-    state.save("GAP_AT_3", part, stamp(), action)
-  })
+test "a held part can't be worked on, even if it's held again in the same change" {
+  expect broken_rule(state => {
+    var part = resumed_part(state)
+    part.loosen(1)
+    part.hold(:stated("audit"))
+    state.save("HELD", part, stamp(), :loosened(1))
+  }).contains("a held part isn't worked on")
 }
 
-test "a retightening can't leave its bolt loose, or take another's result" {
-  expect do_over_as(:retightened(pull(1, 2)), 1) == ""
-  expect do_over_as(:retightened(pull(1, 2)), 1, left_loose: [1])
+test "a hold can't end without its event, or be resumed by a station that did the work" {
+  lie = each(Action.released, :held("audit"), :scrapped("cracked"))
+  expect broken_rule(state => state.save("HELD", resumed_part(state), inspector(), lie))
     .contains("tells just what was done")
-  expect do_over_as(:retightened(pull(1, 2)), 1, left_loose: [2]).contains("only by a loosening")
-  expect do_over_as(:retightened(pull(2, 2)), 1).contains("only by a loosening")
-}
-
-test "a bolt can't be done over out of turn, even to the very result that it had" {
-  expect broken_rule(state => {
-    curve = if each(true, false) { state.curve("GAP_AT_3", 2, 1) } else { samples.even_curve() }
-    var part = state.part("GAP_AT_3")
-    part.loosen(2)
-    for bolt in [3, 2] { _ = part.record(bolt, curve) }
-    part.loosen(3)
-    state.curves.insert(("GAP_AT_3", 2, 2), curve)
-    state.save("GAP_AT_3", part, stamp(), :retightened(pull(2, 2, curve)))
-  }).contains("only the next bolt")
+  expect broken_rule(state => state.save("HELD", resumed_part(state), stamp(), :resumed("fine")))
+    .contains("its own work")
 }
 
 // The part that has two holds, with these in their place.
@@ -358,6 +353,21 @@ test "a new hold can't replace an earlier one, or go before it" {
   expect broken_rule(
     state => state.save("TWO_HOLDS", held_for(state, left), inspector(), :held("bent"))
   ).contains("tells just what was done")
+}
+
+test "the list of holds can't miss one, keep one or make one up" {
+  expect broken_rule(state => state.holds.remove("HELD")).contains("a hold is listed")
+  expect broken_rule(state => state.holds.put("ONE_GOOD", HoldStamps { each: [stamp()] }))
+    .contains("a hold is listed")
+  expect broken_rule(state => {
+    state.hold("ONE_GOOD", "audit", inspector())
+    state.holds.put("ONE_GOOD", HoldStamps { each: [stamp()] })
+  }).contains("a hold is listed")
+
+  expect broken_rule(state => {
+    state.scrap("HELD", "cracked", stamp())
+    state.holds.put("HELD", HoldStamps { each: [stamp()] })
+  }).contains("a hold is listed")
 }
 
 test "a hold can't be put down to the station that began another" {
