@@ -73,6 +73,9 @@ data Model {
   restarts: Int = 0,  // A station makes a new connection after each.
 }
 
+// The model expects `ERR` and this word, which it spells out for itself.
+data Refused { word: Text }
+
 // What the recipes file now says.
 fn Model.limits(self, product: Product) -> Text {
   match product {
@@ -107,29 +110,59 @@ fn ModelPart.hold_field(self) -> Text {
 
 fn ModelPart.is_held_for(self, reason: Reason) -> Bool { @holds.any(hold => hold.0 == reason) }
 
-// The reply to any work on the part, if it can take none.
-fn ModelPart.refusal(self) -> Text? {
-  if @is_released { return "ERR released" }
-  if @scrap is not none { return "ERR scrapped" }
-  if not @holds.is_empty() { return "ERR held" }
-  none
+fn ModelPart.check_takes_work(self) {
+  if @is_released { fail Refused { word: "released" } }
+  if @scrap is not none { fail Refused { word: "scrapped" } }
+  if not @holds.is_empty() { fail Refused { word: "held" } }
+}
+
+fn ModelPart.withdraw(edit self, bolt: Int) {
+  if @figures.swap_remove(bolt) is none { fail Refused { word: "not_tightened" } }
+}
+
+// Gives a bolt its verdict, and the part any hold that this calls for. Returns the reply.
+fn ModelPart.record(
+  edit self,
+  station: Station,
+  action: Str,
+  bolt: Int,
+  verdict: Str,
+  real_reply: Str,
+) -> Text {
+  @attempts.increment(bolt)
+  figures = "verdict={verdict} {real_reply.words().list().first_items(8).last_items(4).join(" ")}"
+  @figures[bolt] = figures
+  told = "bolt={bolt} attempt={@attempts[bolt]} {figures} stage=final"
+  earlier_failures = @tightenings().count(line => {
+    line.contains(" bolt={bolt} ") and not line.contains(" verdict=good ")
+  })
+
+  if @product is :clamp and verdict == "stripped" {
+    @holds.push((:stripped, station))
+  } else if @product is :clamp and verdict != "good" and earlier_failures > 0 {
+    @holds.push((:max_failures, station))
+  }
+
+  hold = @hold_field()
+  @log(station, "{action} {told}{hold}")
+  "{if verdict == "good" { "OK" } else { "NOK" }} {told} {@progress()}{hold}"
 }
 
 fn ModelPart.rule(edit self, station: Station, ruling: Ruling, serial: Serial) -> Text {
-  if @holds.is_empty() and @refusal() is some(refusal) { return refusal }
-  if @holds.is_empty() and ruling is not :hold(_) { return "ERR not_held" }
+  if @holds.is_empty() { @check_takes_work() }
+  if @holds.is_empty() and ruling is not :hold(_) { fail Refused { word: "not_held" } }
   match ruling {
     :hold(reason) => {
-      if @is_held_for(reason) { return "ERR held" }
+      if @is_held_for(reason) { fail Refused { word: "held" } }
       @holds.push((reason, station))
       @log(station, "held reason={reason.name}")
       "OK held={serial.name}"
     }
     :resume(named) => {
-      if named is some(reason) and not @is_held_for(reason) { return "ERR not_held" }
-      if named is none and @holds.size > 1 { return "ERR which_hold" }
+      if named is some(reason) and not @is_held_for(reason) { fail Refused { word: "not_held" } }
+      if named is none and @holds.size > 1 { fail Refused { word: "which_hold" } }
       if @tightenings().any(line => line.contains(" station={station.name} ")) {
-        return "ERR own_work"
+        fail Refused { word: "own_work" }
       }
 
       @holds.retain(hold => named is some(reason) and hold.0 != reason)
@@ -202,7 +235,8 @@ fn Model.take_step(edit self, station: Station, step: Step) {
   }
 
   reply = send("{station.name}{@restarts}", line)
-  expect reply == @reply_to(station, step, reply)
+  expected = @reply_to(station, step, reply) catch refused { "ERR {refused.word}" }
+  expect reply == expected
 }
 
 // Tightens the next bolt of the station's part, after loosening it if it's bad. If the part is
@@ -222,105 +256,138 @@ fn Model.advance(edit self, station: Station) {
 
 // Only a tightening's figures are taken from the real reply.
 fn Model.reply_to(edit self, station: Station, step: Step, real_reply: Str) -> Text {
-  listed = Product.all.map(product => @limits(product))
-  edit tool = @stations[Int(station)]
-  if step is :name {
-    tool = ModelStation { is_named: true }
-    return "OK station={station.name}"
+  match step {
+    :name => @name(station)
+    :select(serial, product) => @select(station, (serial, product))
+    :select_unknown_recipe => @select(station, none)
+    :reassign(product) => @reassign(station, product)
+    :reassign_unknown_recipe => @reassign(station, none)
+    :position(bolt) => @position(station, bolt)
+    :trigger => @trigger(station, real_reply)
+    :loosen => @loosen(station)
+    :retighten => @retighten(station, real_reply)
+    :release => @release(station)
+    :rule(ruling, serial) => @rule(station, ruling, serial)
+    :advance | :finish | :loosen_all | :retighten_all | :cut_power | :correct_pump =>
+      panic("that step isn't one command")
   }
+}
 
-  if step is :rule(ruling, which) {
-    if not tool.is_named { return "ERR no_station" }
-    edit inspected = @parts.get(which) else return "ERR unknown_part"
-    return inspected.rule(station, ruling, which)
-  }
+fn Model.name(edit self, station: Station) -> Text {
+  @stations[Int(station)] = ModelStation { is_named: true }
+  "OK station={station.name}"
+}
 
-  if step is :select(_, _) | :select_unknown_recipe {
-    tool = ModelStation { is_named: tool.is_named }
-    if not tool.is_named { return "ERR no_station" }
-    :select(wanted, product) = step else return "ERR unknown_recipe"
-    edit selected =
-      @parts.get_or_insert(wanted, ModelPart { product, limits: listed[Int(product)] })
-    if selected.refusal() is some(refusal) { return refusal }
-    if selected.product != product { return "ERR wrong_recipe" }
-    if selected.history.is_empty() { selected.log(station, "begun") }
-    tool.selection = (wanted, product)
-    return "OK part={wanted.name} recipe={product.recipe} {selected.progress()}"
-  }
+// `wanted` is none for a new part with an unknown recipe.
+fn Model.select(edit self, station: Station, wanted: (Serial, Product)?) -> Text {
+  is_named = @stations[Int(station)].is_named
+  @stations[Int(station)] = ModelStation { is_named }
+  if not is_named { fail Refused { word: "no_station" } }
+  (serial, product) = wanted else fail Refused { word: "unknown_recipe" }
 
-  (serial, selected_as) = tool.selection else return "ERR no_part"
+  limits = @limits(product)
+  edit part = @parts.get_or_insert(serial, ModelPart { product, limits })
+  part.check_takes_work()
+  if part.product != product { fail Refused { word: "wrong_recipe" } }
+  if part.history.is_empty() { part.log(station, "begun") }
+  @stations[Int(station)].selection = wanted
+  "OK part={serial.name} recipe={product.recipe} {part.progress()}"
+}
+
+// `wanted` is none for an unknown recipe.
+fn Model.reassign(edit self, station: Station, wanted: Product?) -> Text {
+  selection = replace(edit @stations[Int(station)].selection, none)
+  @stations[Int(station)].bolt = none
+  serial = @current_serial(selection)
+  @parts[serial].check_takes_work()
+  product = wanted else fail Refused { word: "unknown_recipe" }
+
+  limits = @limits(product)
   edit part = @parts[serial]
-  if step is :trigger | :loosen | :retighten and tool.bolt is none { return "ERR no_position" }
-  if step is :position(_) { tool.bolt = none }
-  if step is :reassign(_) | :reassign_unknown_recipe { tool = ModelStation { is_named: true } }
-  if selected_as != part.product { return "ERR wrong_recipe" }
-
-  if step is :position(wanted) {
-    tool.bolt = if part.product.pattern.has(wanted) { some(wanted) } else { none }
-    return if tool.bolt is none { "ERR unknown_bolt" } else { "OK bolt={wanted} {part.progress()}" }
+  if not part.figures.is_empty() { fail Refused { word: "loosen_first" } }
+  if product != part.product or limits != part.limits {
+    part.log(station, "reassigned to={product.recipe} from={part.product.recipe} {part.limits}")
   }
 
-  if step is :reassign(_) | :reassign_unknown_recipe {
-    if part.refusal() is some(refusal) { return refusal }
-    :reassign(product) = step else return "ERR unknown_recipe"
-    if not part.figures.is_empty() { return "ERR loosen_first" }
-    limits = listed[Int(product)]
-    if product != part.product or limits != part.limits {
-      part.log(station, "reassigned to={product.recipe} from={part.product.recipe} {part.limits}")
-    }
+  part.product = product
+  part.limits = limits
+  @stations[Int(station)].selection = (serial, product)
+  "OK part={serial.name} recipe={product.recipe} {part.progress()}"
+}
 
-    part.product = product
-    part.limits = limits
-    tool = ModelStation { is_named: true, selection: (serial, product) }
-    return "OK part={serial.name} recipe={product.recipe} {part.progress()}"
-  }
+fn Model.position(edit self, station: Station, bolt: Int) -> Text {
+  @stations[Int(station)].bolt = none
+  part = @parts[@current_serial(@stations[Int(station)].selection)]
+  if not part.product.pattern.has(bolt) { fail Refused { word: "unknown_bolt" } }
+  @stations[Int(station)].bolt = bolt
+  "OK bolt={bolt} {part.progress()}"
+}
 
-  if step is :release {
-    if part.refusal() is some(refusal) { return refusal }
-    if part.next() is not none { return "ERR incomplete" }
-    part.is_released = true
-    part.log(station, "released")
-    return "OK released={serial.name}"
-  }
+fn Model.trigger(edit self, station: Station, real_reply: Str) -> Text {
+  (serial, bolt) = @bolt_to_turn(station)
+  part = @parts[serial]
+  if part.is_good(bolt) { fail Refused { word: "already_done" } }
+  if part.figures.has(bolt) { fail Refused { word: "loosen_first" } }
+  if part.next() != some(bolt) { fail Refused { word: "out_of_order" } }
+  verdict = @next_verdict()
+  @parts[serial].record(station, "tightened", bolt, verdict, real_reply)
+}
 
-  bolt = tool.bolt else panic("that was refused above")
-  if part.refusal() is some(refusal) { return refusal }
-  if step is :loosen {
-    if part.figures.swap_remove(bolt) is none { return "ERR not_tightened" }
-    part.log(station, "loosened bolt={bolt}")
-    return "OK loosened={bolt} {part.progress()}"
-  }
+fn Model.loosen(edit self, station: Station) -> Text {
+  (serial, bolt) = @bolt_to_turn(station)
+  edit part = @parts[serial]
+  part.withdraw(bolt)
+  part.log(station, "loosened bolt={bolt}")
+  "OK loosened={bolt} {part.progress()}"
+}
 
-  if step is :retighten {
-    var loosened = copy part
-    if loosened.figures.swap_remove(bolt) is none { return "ERR not_tightened" }
-    if loosened.next() != some(bolt) { return "ERR out_of_order" }
-    part = loosened
-  }
+fn Model.retighten(edit self, station: Station, real_reply: Str) -> Text {
+  (serial, bolt) = @bolt_to_turn(station)
+  var loosened = copy @parts[serial]
+  loosened.withdraw(bolt)
+  if loosened.next() != some(bolt) { fail Refused { word: "out_of_order" } }
+  verdict = @next_verdict()
+  @parts[serial].record(station, "retightened", bolt, verdict, real_reply)
+}
 
-  if part.is_good(bolt) { return "ERR already_done" }
-  if part.figures.has(bolt) { return "ERR loosen_first" }
-  if part.next() != some(bolt) { return "ERR out_of_order" }
-  verdict = @script[@pulls % @script.size].verdict
+fn Model.release(edit self, station: Station) -> Text {
+  serial = @current_serial(@stations[Int(station)].selection)
+  edit part = @parts[serial]
+  part.check_takes_work()
+  if part.next() is not none { fail Refused { word: "incomplete" } }
+  part.is_released = true
+  part.log(station, "released")
+  "OK released={serial.name}"
+}
+
+fn Model.rule(edit self, station: Station, ruling: Ruling, serial: Serial) -> Text {
+  if not @stations[Int(station)].is_named { fail Refused { word: "no_station" } }
+  edit part = @parts.get(serial) else fail Refused { word: "unknown_part" }
+  part.rule(station, ruling, serial)
+}
+
+// A station's part, so long as it still has the recipe that it was selected by.
+fn Model.current_serial(self, selection: (Serial, Product)?) -> Serial {
+  (serial, product) = selection else fail Refused { word: "no_part" }
+  if product != @parts[serial].product { fail Refused { word: "wrong_recipe" } }
+  serial
+}
+
+// The part and the bolt that the station's tool is on, so long as it may work there.
+fn Model.bolt_to_turn(self, station: Station) -> (Serial, Int) {
+  tool = @stations[Int(station)]
+  if tool.selection is none { fail Refused { word: "no_part" } }
+  bolt = tool.bolt else fail Refused { word: "no_position" }
+  serial = @current_serial(tool.selection)
+  @parts[serial].check_takes_work()
+  (serial, bolt)
+}
+
+// Uses up a joint.
+fn Model.next_verdict(edit self) -> Text {
+  joint = @script[@pulls % @script.size]
   @pulls += 1
-  part.attempts.increment(bolt)
-  figures = "verdict={verdict} {real_reply.words().list().first_items(8).last_items(4).join(" ")}"
-  part.figures[bolt] = figures
-  told = "bolt={bolt} attempt={part.attempts[bolt]} {figures} stage=final"
-  earlier_failures = part.tightenings().count(line => {
-    line.contains(" bolt={bolt} ") and not line.contains(" verdict=good ")
-  })
-
-  if part.product is :clamp and verdict == "stripped" {
-    part.holds.push((:stripped, station))
-  } else if part.product is :clamp and verdict != "good" and earlier_failures > 0 {
-    part.holds.push((:max_failures, station))
-  }
-
-  hold = part.hold_field()
-  action = if step is :retighten { "retightened" } else { "tightened" }
-  part.log(station, "{action} {told}{hold}")
-  "{if verdict == "good" { "OK" } else { "NOK" }} {told} {part.progress()}{hold}"
+  joint.verdict
 }
 
 // An inspector has to find just what the stations did and were told.
