@@ -1,25 +1,22 @@
 # Bolt Tightening Controller
 
-A TCP server that plays an electric wrench and its controller. A station selects a part, positions
-the tool and pulls the trigger. The server makes up a joint, tightens it in stages, judges the curve
-of torque against angle, and replies with a verdict and the next bolt. It keeps every verdict and
-curve on disk for inspectors.
+This program gives a plant's quality inspectors a record that every bolt was tightened properly. It's a
+TCP server that plays an electric wrench and its controller. A station selects a part, positions the
+tool and pulls the trigger. The server makes up a joint, tightens it in stages, judges the curve of
+torque against angle, and replies with a verdict and the next bolt. It releases a part only when every
+bolt is good, and keeps every verdict and curve on disk for good.
 
 ## Running it
+Build the server and start it. These flags make the example repeatable, so long as its data folder is
+new:
 
     stet build
-    tmp/main --listen 127.0.0.1:9000 --seed 1 --joint sound --joint hard
+    tmp/main --listen 127.0.0.1:9000 --data tmp/pump-example --seed 1 \
+      --joint sound --joint hard --joint sound --joint sound --joint sound
 
-It reads its recipes from recipes.json (`--recipes`), and keeps its records in data/ (`--data`).
-Joints are random, and 85% of them are sound. To try out a station, each `--joint` names a kind to
-meet in turn: `sound`, `cross-threaded`, `stripped`, `already-tight`, `hard` (too stiff) or `soft`
-(too yielding). `--seed` makes them repeatable. A restart carries on from the last joint, so use an
-empty data folder to meet the same ones again.
-
-Records from earlier versions still open. Those versions can't read this one's records, so keep a copy
-of the data folder if you may go back.
-
-Connect with any line-based client, such as `nc 127.0.0.1 9000`, and type the lines marked `>`:
+Connect with any line-based client, such as `nc 127.0.0.1 9000`, and type the lines marked `>`. The
+station gives its name and begins a water pump, whose bolts go in the order 1, 3, 2, 4. A second pull on
+a good bolt doesn't count:
 
     > STATION line-1
     OK station=line-1
@@ -31,20 +28,82 @@ Connect with any line-based client, such as `nc 127.0.0.1 9000`, and type the li
     OK bolt=1 attempt=1 verdict=good torque=25.23 peak=25.23 seated_at=1168 angle=62 stage=final done=1/4 next=3
     > TRIGGER
     ERR already_done
+
+Bolt 3 reaches its torque at too small an angle, so it fails. The station loosens it and tries again:
+
     > POSITION 3
     OK bolt=3 done=1/4 next=3
     > TRIGGER
     NOK bolt=3 attempt=1 verdict=angle_low torque=25.84 peak=25.84 seated_at=981 angle=29 stage=final done=1/4 next=3
-    > LOOSEN
-    OK loosened=3 done=1/4 next=3
     > RELEASE
     ERR incomplete
+    > LOOSEN
+    OK loosened=3 done=1/4 next=3
+    > TRIGGER
+    OK bolt=3 attempt=2 verdict=good torque=25.24 peak=25.24 seated_at=1046 angle=60 stage=final done=2/4 next=2
+
+Once the last two bolts are good, the part can be released:
+
+    > POSITION 2
+    OK bolt=2 done=2/4 next=2
+    > TRIGGER
+    OK bolt=2 attempt=1 verdict=good torque=25.38 peak=25.38 seated_at=974 angle=57 stage=final done=3/4 next=4
+    > POSITION 4
+    OK bolt=4 done=3/4 next=4
+    > TRIGGER
+    OK bolt=4 attempt=1 verdict=good torque=25.40 peak=25.40 seated_at=1045 angle=59 stage=final done=4/4 next=-
+    > RELEASE
+    OK released=P100
+
+An inspector, on any connection, can then see the part's limits and each bolt's latest result:
+
+    > REPORT P100
+    OK lines=5 part=P100 recipe=water-pump released=yes done=4/4 next=-
+    recipe=water-pump pattern=1,3,2,4 rundown=720..1440 max_drag=2.00 snug_torque=6.00 target_torque=25.00 torque=23.00..27.00 angle=40..80
+    bolt=1 attempts=1 verdict=good torque=25.23 peak=25.23 seated_at=1168 angle=62
+    bolt=2 attempts=1 verdict=good torque=25.38 peak=25.38 seated_at=974 angle=57
+    bolt=3 attempts=2 verdict=good torque=25.24 peak=25.24 seated_at=1046 angle=60
+    bolt=4 attempts=1 verdict=good torque=25.40 peak=25.40 seated_at=1045 angle=59
+
+| Flag | What it does |
+|-|-|
+| `--listen ADDRESS` | Says where stations connect |
+| `--recipes FILE` | Reads the recipes from this file, in place of recipes.json |
+| `--data FOLDER` | Keeps the records in this folder, in place of data/ |
+| `--joint KIND` | Adds a kind of joint to meet in turn. With none, joints are random, and 85% are sound |
+| `--seed NUMBER` | Makes the joints repeatable |
+
+A recipe gives the order of a part's bolts, which is its pattern, and the limits that they're judged by.
+The server reads its recipes once, at startup, and doesn't start if the file is invalid.
+
+The kinds of joint are `sound`, `cross-threaded`, `stripped`, `already-tight`, `hard` (too stiff) and
+`soft` (too yielding). A restart carries on from the last joint, so use an empty data folder to meet the
+same ones again.
+
+Records from earlier versions still open. Versions from before a part could have several holds can't
+read this one's records, so keep a copy of the data folder if you may go back.
 
 There's no sign-in or encryption, so listen only where the plant's own stations can connect.
+
+## What you can rely on
+The compiler proves these rules, for every recipe and whatever the stations do:
+- Bolts are tightened in the pattern's order, and no bolt counts twice.
+- A bolt is good only if its torque, and its angle from the seat that was found, are within its recipe's
+  limits. So reaching the target torque at the wrong angle is a failure.
+- A part is released only when every bolt's latest result is good and it isn't on hold. Loosening a
+  bolt withdraws its result.
+- Each change to a part is in its history, no event or curve is changed or removed, and a released or
+  scrapped part never changes.
+
+It's only tested that a noisy joint gets the verdict of its kind, that a command reaches the right part
+and gets the right reply, and that the records survive a crash or a failing disk.
+[What's proved](#whats-proved) and [What's only tested](#whats-only-tested) have the whole account.
 
 ## The protocol
 A command is one line of words. Torques are in newton meters, angles are in degrees, and a dash
 means that there's no value. A name or a serial number has 1 to 64 letters, digits, `.`, `-` or `_`.
+A hold stops all work on a part until it's resumed or scrapped, as [Holding a part](#holding-a-part)
+explains.
 
 | Command | What it does |
 |-|-|
@@ -67,17 +126,48 @@ means that there's no value. A name or a serial number has 1 to 64 letters, digi
 | `CURVE serial bolt [attempt]` | Lists the torque at each degree, of the latest attempt by default |
 
 A reply begins with `OK`, with `NOK` for a bolt that was tightened and failed, or with `ERR` and a
-word that src/refusal.stet explains. A listing begins `OK lines=N`, and N lines follow. PARTS, HOLDS
+word from the table below. A listing begins `OK lines=N`, and N lines follow. PARTS, HOLDS
 and HISTORY give 1,000 at a time, so after `more=yes`, ask again with the last serial or event number.
 Commands may be sent together. They run in order, and each is answered before the next one starts.
 
+### Refusals
+A refused command changes no record, and isn't in the part's history.
+
+| After `ERR` | What it means |
+|-|-|
+| `no_station` | The station hasn't given its name |
+| `no_part` | The station hasn't selected a part |
+| `no_position` | The station hasn't put the tool on a bolt |
+| `unknown_recipe` | RECIPES lists no such recipe |
+| `unknown_part` | No part has that serial number |
+| `unknown_bolt` | The part has no bolt with that number |
+| `wrong_recipe` | The part's recipe isn't the one that the station selected it by |
+| `already_done` | The bolt has a good result |
+| `loosen_first` | The bolt has a bad result, or a part that's to be reassigned has any result |
+| `out_of_order` | A bolt that comes before it in the pattern isn't good yet |
+| `not_tightened` | The bolt has no result to withdraw |
+| `incomplete` | Some bolt isn't good, so the part can't be released |
+| `released` | The part has been released for good. It can be inspected, but not selected or changed |
+| `held` | The part is held. To a HOLD, it's already held for that reason |
+| `scrapped` | The part has been scrapped for good |
+| `not_held` | The part has no hold to end, or not the one that was named |
+| `which_hold` | The part has several holds, and the RESUME named none |
+| `own_work` | The station has tightened one of the part's bolts, so it can't resume it |
+| `no_curve` | The bolt has had no such attempt |
+
+The server hangs up after three other errors. `ERR syntax` means that the line is too long or isn't a
+command, `ERR busy` that there's no room for another connection, and `ERR storage` that the server
+couldn't reach its records.
+
+### Doing a bolt over
 RETIGHTEN does a good or a bad bolt over, as its next attempt, and the new result replaces the old one
 even if it's worse. Its reply is as TRIGGER's, and the tool stays on the bolt. It adds one event, like
 TRIGGER's but with `action=retightened`, which stands for the loosening too. It's refused wherever
 LOOSEN would be, with the same word, and then with `out_of_order` if an earlier bolt in the pattern
 isn't good. A refused one changes nothing, and uses up no joint. It counts as a tightening wherever
-this page speaks of one, as for `hold_on`, `max_failures` and `own_work`.
+this page speaks of one.
 
+### Changing a part's recipe
 REASSIGN corrects a mistaken SELECT, or takes up a recipe's corrected limits under the same name.
 Loosen every bolt first. Its reply is as SELECT's, and its refusals, in order, are `no_part`,
 `wrong_recipe`, `released`, `held` or `scrapped`, `unknown_recipe` and `loosen_first`. Unless the part
@@ -90,11 +180,11 @@ again.
 A refused REASSIGN changes no record, but like a refused SELECT it leaves the station with no part,
 whatever the refusal. So the commands that were sent behind it can't turn a bolt under the old recipe.
 
-The server hangs up after `ERR syntax`, `ERR busy` and `ERR storage`. After `ERR storage` or a lost
-reply, a change may or may not have been saved. If its command was sent alone, after the last reply,
-REPORT tells which: a listing waits for every change that the server has begun. Commands that were sent
-together may still be carried out after their connection has closed, so a listing can miss those that
-the server hasn't begun.
+### A lost reply or a failing disk
+After `ERR storage` or a lost reply, a change may or may not have been saved. If its command was sent
+alone, after the last reply, REPORT tells which: a listing waits for every change that the server has
+begun. Commands that were sent together may still be carried out after their connection has closed, so a
+listing can miss those that the server hasn't begun.
 
 While the disk is failing, a listing shows what's known to be saved, and a change that got `ERR storage`
 may still appear after a restart. For as long as it could, every listing's first line ends
@@ -103,32 +193,44 @@ been saved. A refusal has no such warning, so after `ERR storage`, check an `unk
 a `no_curve` by REPORT.
 
 ## Holding a part
-A recipe may have either or both of `hold_on` and `max_failures`. With neither, as in the shipped
-recipes, only a HOLD holds a part.
+A station holds a part with HOLD. A bad verdict can hold it too, if its recipe has either or both of
+the fields `hold_on` and `max_failures`. The shipped recipes have neither. This file has one recipe,
+with both:
 
-    {
-      "name": "clamp",
-      "pattern": [1, 2],
-      "rundown": { "min": 720, "max": 1440 },
-      "max_drag": 2,
-      "snug_torque": 6,
-      "target_torque": 25,
-      "torque": { "min": 23, "max": 27 },
-      "angle": { "min": 40, "max": 80 },
-      "hold_on": ["stripped", "cross_threaded"],
-      "max_failures": 2
-    }
+    [
+      {
+        "name": "clamp",
+        "pattern": [1, 2],
+        "rundown": { "min": 720, "max": 1440 },
+        "max_drag": 2,
+        "snug_torque": 6,
+        "target_torque": 25,
+        "torque": { "min": 23, "max": 27 },
+        "angle": { "min": 40, "max": 80 },
+        "hold_on": ["stripped", "cross_threaded"],
+        "max_failures": 2
+      }
+    ]
 
 `hold_on` lists one or more different bad verdicts, and `max_failures` is a whole number from 1 to 99.
-With any other value, the server exits with 2. They come last wherever a recipe's limits are shown, as
-in `hold_on=stripped,cross_threaded max_failures=2`.
+With any other value, even `null`, the server exits with 2. They come last wherever a recipe's limits
+are shown, as in `hold_on=stripped,cross_threaded max_failures=2`.
 
 A bad verdict holds the part if it's in the `hold_on` of the part's own recipe, and is then the hold's
 reason. Otherwise it does if that bolt has now had `max_failures` bad verdicts or more, and the reason
 is `max_failures`. Failures count over the part's whole history, under any recipe, and nothing resets
-them. Here's a hold from start to end, with `--seed 1 --joint sound --joint stripped`, on two
-connections that have given the names line-1 and qa:
+them. A RETIGHTEN counts as a TRIGGER does, for `hold_on`, `max_failures` and `own_work`.
 
+To see a hold from start to end, save that file as tmp/clamp.json. Stop the first example's server, and
+start one that reads the file:
+
+    tmp/main --listen 127.0.0.1:9000 --recipes tmp/clamp.json --data tmp/clamp-example --seed 1 \
+      --joint sound --joint stripped
+
+Then open two connections, for the stations line-1 and qa:
+
+    line-1> STATION line-1
+    OK station=line-1
     line-1> SELECT P200 clamp
     OK part=P200 recipe=clamp done=0/2 next=1
     line-1> POSITION 1
@@ -144,6 +246,8 @@ connections that have given the names line-1 and qa:
     line-1> RESUME P200 fine
     ERR own_work
 
+    qa> STATION qa
+    OK station=qa
     qa> HOLDS
     OK lines=1 more=no
     part=P200 recipe=clamp released=no done=1/2 next=2 hold=stripped station=line-1 at=2027-01-07T20:44:02.628Z
@@ -214,7 +318,7 @@ A recipe may have up to 200 bolts, 10,000 Nm, and 36,000 degrees in each window.
   For the water pump, R is 6 / 4, so 2, and N is 2 × 80 / (50 × 23), so 1: each needs 5 degrees. With
   a `max_drag` of 5.9, R is 60 and N is 60 × 80 / (50 × 19.1), so 6: each needs 30.
 
-The server then exits with 2. Its message names the recipe, and gives the least `rundown.min` or
+The server then exits with 2. Its message names each such recipe, and gives the least `rundown.min` or
 `angle.min` that it needs with the other fields as they are. It gives the third limit too, exactly when
 putting those values in wouldn't be enough:
 
@@ -265,7 +369,7 @@ released, held or scrapped:
   one. That ends this hold and no other, so the part stays held if it had more.
 - It can be scrapped exactly when it's held.
 
-Of every change that the server makes to its records (`rules` in src/state.stet). These are also
+Of every change that the server makes to its records (src/state/rules.stet). These are also
 checked as it runs, and a change that broke one wouldn't be saved:
 - No event or curve is changed or removed, and no part is removed. A released or scrapped part never
   changes.
@@ -288,7 +392,7 @@ checked as it runs, and a change that broke one wouldn't be saved:
 - A hold joins the list of holds with its event's station and time, and leaves it when it ends. Nothing
   else changes that list.
 
-Of each kind of change (src/state.stet), once it's been given its part, bolt, station and time:
+Of each kind of change (src/state/changes.stet), once it's been given its part, bolt, station and time:
 - It changes no other part, and its event has that bolt, station and time, and any reason.
 - Beginning a part, reassigning, tightening, loosening and releasing are accepted exactly when the
   part's rules above allow, the station named the recipe that the part has, and any new recipe is
@@ -335,7 +439,20 @@ Of a connection (src/talk.stet): a reply that's queued is sent before the next c
   very reply that a LOOSEN and a TRIGGER would.
 
 ## The code
-In src/, talk.stet reads lines, protocol.stet parses them, and session.stet and queries.stet carry
-them out. state.stet has the stored tables and their rules, events.stet says what each event means,
-and joints.stet makes up the joints. test/plant.stet runs the built server with 50 stations, with the
-largest recipe, and with 500 hubs that hold on a stripped thread.
+To check a change, run `stet prove --thorough` and then `stet test --thorough --scripts`.
+
+| In src/ | What's there |
+|-|-|
+| main.stet, talk.stet, protocol.stet | Starting the server, reading lines and parsing them |
+| session.stet, queries.stet | Carrying out a station's commands, and an inspector's |
+| replies.stet, refusal.stet | The words of replies and refusals |
+| recipes.stet, units.stet, verdicts.stet | Recipes and their check at startup, quantities, and the verdicts |
+| joints.stet, wrench.stet, judge.stet | Making up a joint, tightening it and judging its curve |
+| parts.stet, events.stet | One part's rules, and what each event in its history means |
+| state.stet, state/ | The stored tables, the changes to them, and the rules of every change |
+
+Each module's tests are beside it. src/main.tests covers startup, and src/scenes/ runs the whole server
+on a simulated network and disk, with a file for each subject. src/model.tests compares the records with
+a plain model, and src/session.tests does that for the whole server. test/plant.stet runs the built
+server with 50 stations, with the largest recipe and listings, and with 500 hubs that hold on a stripped
+thread.
